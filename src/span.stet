@@ -1,0 +1,37 @@
+pub type Count = Size where it > 0
+
+// The numbers from `start` up to, but not including, `end`.
+pub data Span { start: Size, end: Size } where start <= end
+
+pub fn Span.size(self) -> Size { @end - @start }
+
+pub fn Span.has(self, number: Int) -> Bool { @start <= number < @end }
+
+pub fn Span.covers(self, other: Span) -> Bool { @start <= other.start and other.end <= @end }
+
+pub fn Span.overlaps(self, other: Span) -> Bool { max(@start, other.start) < min(@end, other.end) }
+
+pub fn Span.overlap(self, other: Span) -> Span? {
+  if not @overlaps(other) { return none }
+  Span { start: max(@start, other.start), end: min(@end, other.end) }
+}
+
+// Returns what's left of the spans when `hole` is cut out of them, in the same order.
+pub fn without(spans: [Span], hole: Span) -> List<Span> {
+  claim every part in result {
+    not part.overlaps(hole) and any span in spans { span.covers(part) }
+  }
+
+  var left = List<Span>()
+  for span in spans {
+    if not span.overlaps(hole) {
+      left.push(span)
+      continue
+    }
+
+    if span.start < hole.start { left.push(Span { start: span.start, end: hole.start }) }
+    if hole.end < span.end { left.push(Span { start: hole.end, end: span.end }) }
+  }
+
+  left
+}
