@@ -1,0 +1,73 @@
+// A bank is a group of chips that take turns to hold a range of addresses.
+import ./lane { Lane, exact_address }
+import ./shuffle { Shuffle, vector_size }
+import ./span { Count }
+
+// Runs this long are quicker to copy than to shuffle.
+const long_run = 64
+
+// From address `start`, each of `width` chips in turn holds `run` bytes. One round is a *stripe*.
+pub data Bank { start: Size, width: Count, run: Count }
+
+pub fn Bank.lane(self, position: Size) -> Lane {
+  require position < @width
+
+  Lane { first: @start + position * @run, run: @run, period: @stripe_size() }
+}
+
+fn Bank.stripe_size(self) -> Count { @width * @run }
+
+// Takes one chip's share out of some whole stripes.
+pub fn Bank.split(self, stripes: [u8], position: Size, edit share: [u8]) {
+  require position < @width, share.size % @run == 0, stripes.size == share.size * @width
+
+  if @width == 1 or share.is_empty() {
+    share.copy_from(stripes)
+  } else if @run >= long_run {
+    for n in 0..share.size / @run {
+      share[n * @run..][..@run].copy_from(stripes[(n * @width + position) * @run..][..@run])
+    }
+  } else {
+    tile = @tile_share()
+    sources: List<Size> = List.filled_by(tile, i => i / @run * @stripe_size() + i % @run)
+    Shuffle(sources, tile * @width).apply(stripes[position * @run..], edit share)
+  }
+}
+
+// Rebuilds whole stripes. `shares` has all of the first chip's bytes, then the second's, and so on.
+pub fn Bank.join(self, shares: [u8], edit stripes: [u8]) {
+  require shares.size == stripes.size, stripes.size % @stripe_size() == 0
+
+  share_size = shares.size / @width
+  if @width == 1 {
+    stripes.copy_from(shares)
+  } else if @run >= long_run {
+    for at in 0..stripes.size by @run {
+      stripes[at..][..@run].copy_from(shares[@place_in_shares(at, share_size)..][..@run])
+    }
+  } else {
+    tile = @tile_share()
+    sources = List.filled_by(tile * @width, at => @place_in_shares(at, share_size))
+    Shuffle(sources, tile).apply(shares, edit stripes)
+  }
+}
+
+fn Bank.place_in_shares(self, at: Size, share_size: Size) -> Size {
+  (position, index) = @locate(@start + at)
+  position * share_size + index
+}
+
+// Returns the position of the chip that holds an address, and the index of its byte there.
+pub fn Bank.locate(self, address: Size) -> (Size, Size) {
+  require address >= @start
+  claim result.0 < @width and exact_address(@lane(result.0), result.1) == address
+
+  at = address - @start
+  turn = at / @run
+  (turn % @width, turn / @width * @run + at % @run)
+}
+
+// The fewest bytes of one chip that make both whole runs and whole vectors.
+fn Bank.tile_share(self) -> Count { least_common_multiple(@run, vector_size) }
+
+pub fn least_common_multiple(a: Count, b: Count) -> Count { a / a.gcd(b) * b }
