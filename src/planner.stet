@@ -1,6 +1,7 @@
 // Chooses an address for every section.
 import ./bad_blocks { BadBlock }
 import ./lane { exact_address }
+import ./packing { Item }
 import ./span { Count, Span, without }
 
 pub type Position = fixed(address: Size) | movable(alignment: Count)
@@ -12,6 +13,8 @@ pub type Refusal =
   | on_bad_block(section: Size, block: BadBlock)
   | overlap(section: Size, other: Size)
   | no_room(section: Size)
+  | no_arrangement
+  | too_many_to_search
 
 // Stands for a section that has no address yet. It overlaps nothing.
 const unplaced = Span { start: 0, end: 0 }
@@ -26,78 +29,22 @@ pub fn plan(requests: [Request], capacity: Size, bad: [BadBlock]) -> List<Span> 
     every i, request in requests { satisfies(result[i], request) }
   }
 
-  var spans = place_fixed(requests, capacity, bad)
-  var gaps = find_gaps(spans, capacity, bad)
+  fixed = place_fixed(requests, capacity, bad)
+  gaps = find_gaps(fixed, capacity, bad)
 
-  // Large sections are the hardest to fit, so they choose first.
-  order = List.filled_by(requests.size, i => i).sorted_by(i => -requests[i].size)
-  for done, section in order {
-    invariant spans.size == requests.size and is_safe(spans, capacity, bad)
-    invariant every gap in gaps { is_free(gap, spans, capacity, bad) }
-    invariant every i, request in requests {
-      if request.position is :fixed(_) or order[..done].has(i) { satisfies(spans[i], request) }
-    }
+  // Large sections are the hardest to fit, so they choose first, unless that leaves one out.
+  largest_first = requests.map(request => -request.size)
+  if place_movable(requests, largest_first, fixed, gaps) is some(spans) { return spans }
 
-    :movable(alignment) = requests[section].position else continue
-    span = first_fit(gaps, requests[section].size, alignment) else fail :no_room(section)
-    spans[section] = span
-    gaps = without(gaps, span)
-  }
-
-  spans
-}
-
-// The section is whole, and it's at its fixed address or else on its alignment.
-spec fn satisfies(span: Span, request: Request) -> Bool {
-  span.end - span.start == request.size and match request.position {
-    :fixed(address) => span.start == address
-    :movable(alignment) => span.start % alignment == 0
-  }
-}
-
-// The addresses exist, and none of them belongs to a byte of a bad block.
-spec fn is_usable(start: Int, end: Int, capacity: Int, bad: [BadBlock]) -> Bool {
-  end <= capacity and every block in bad {
-    every index in block.indexes.start..block.indexes.end {
-      not (start <= exact_address(block.lane, index) < end)
-    }
-  }
-}
-
-spec fn is_safe(spans: [Span], capacity: Int, bad: [BadBlock]) -> Bool {
-  every i, span in spans {
-    is_usable(span.start, span.end, capacity, bad)
-      and every j, other in spans { i == j or not span.overlaps(other) }
-  }
-}
-
-spec fn is_free(gap: Span, taken: [Span], capacity: Int, bad: [BadBlock]) -> Bool {
-  is_usable(gap.start, gap.end, capacity, bad) and every span in taken { not gap.overlaps(span) }
-}
-
-// Every fixed address is usable, and no two fixed sections want the same byte.
-spec fn can_be_fixed(requests: [Request], capacity: Int, bad: [BadBlock]) -> Bool {
-  every i, request in requests {
-    if request.position is :fixed(start) {
-      is_usable(start, start + request.size, capacity, bad) and every j in 0..i {
-        if requests[j].position is :fixed(other) {
-          other + requests[j].size <= start or start + request.size <= other
-        }
-      }
-    }
-  }
+  // In a packing's own order, each section lands no higher than it does in that packing. So the
+  // next one's place there is still free.
+  place_movable(requests, search(requests, gaps), fixed, gaps) else panic("a packing's order fits")
 }
 
 fn place_fixed(requests: [Request], capacity: Size, bad: [BadBlock]) -> List<Span> fails Refusal {
   claim succeeds == can_be_fixed(requests, capacity, bad)
   claim if succeeds {
-    result.size == requests.size and is_safe(result, capacity, bad)
-  }
-
-  claim if succeeds {
-    every i, request in requests {
-      if request.position is :fixed(_) { satisfies(result[i], request) }
-    }
+    keeps_fixed_addresses(result, requests) and is_safe(result, capacity, bad)
   }
 
   var spans = List<Span>()
@@ -153,15 +100,121 @@ fn find_gaps(taken: [Span], capacity: Size, bad: [BadBlock]) -> List<Span> {
   gaps
 }
 
-fn first_fit(gaps: [Span], size: Count, alignment: Count) -> Span? {
+// Returns each movable section's address in some arrangement that has room for them all.
+fn search(requests: [Request], gaps: [Span]) -> List<Int> fails Refusal {
+  var sections = List<Size>(), items = List<Item>()
+  for section, request in requests {
+    :movable(alignment) = request.position else continue
+    sections.push(section)
+    items.push(Item { size: request.size, alignment })
+  }
+
+  var addresses = List.filled(requests.size, 0)
+  match packing.search(items, gaps) {
+    :packed(starts) => for item, start in starts { addresses[sections[item]] = start }
+    :fits_nowhere(item) => fail :no_room(sections[item])
+    :impossible => fail :no_arrangement
+    :too_many_items => fail :too_many_to_search
+  }
+
+  addresses
+}
+
+// Gives each movable section the lowest place that's left, in order of rank.
+fn place_movable(requests: [Request], ranks: [Int], fixed: [Span], room: [Span]) -> List<Span>? {
+  proved require keeps_fixed_addresses(fixed, requests) and are_apart(fixed)
+  proved require every gap in room { is_clear_of(gap, fixed) }
+  claim if result is some(spans) {
+    spans.size == requests.size and are_apart(spans) and every i, span in spans {
+      satisfies(span, requests[i]) and (span == fixed[i] or is_within(span, room))
+    }
+  }
+
+  var spans = copy fixed, gaps = copy room
+  order = List.filled_by(requests.size, i => i).sorted_by(i => ranks[i])
+  for done, section in order {
+    invariant spans.size == requests.size and are_apart(spans)
+    invariant every gap in gaps { is_clear_of(gap, spans) and is_within(gap, room) }
+    invariant every i, span in spans { span == fixed[i] or is_within(span, room) }
+    invariant every i, request in requests {
+      if request.position is :fixed(_) or order[..done].has(i) { satisfies(spans[i], request) }
+    }
+
+    :movable(alignment) = requests[section].position else continue
+    span = try first_fit(gaps, Item { size: requests[section].size, alignment })
+    spans[section] = span
+    gaps = without(gaps, span)
+  }
+
+  spans
+}
+
+fn first_fit(gaps: [Span], item: Item) -> Span? {
   claim if result is some(span) {
-    span.size() == size and span.start % alignment == 0 and any gap in gaps { gap.covers(span) }
+    span.size() == item.size and span.start % item.alignment == 0 and is_within(span, gaps)
   }
 
   for gap in gaps {
-    start = gap.start.round_up(alignment)
-    if start + size <= gap.end { return Span { start, end: start + size } }
+    if item.fit_in(gap) is some(span) { return span }
   }
 
   none
+}
+
+// The section is whole, and it's at its fixed address or else on its alignment.
+spec fn satisfies(span: Span, request: Request) -> Bool {
+  span.end - span.start == request.size and match request.position {
+    :fixed(address) => span.start == address
+    :movable(alignment) => span.start % alignment == 0
+  }
+}
+
+// The addresses exist, and none of them belongs to a byte of a bad block.
+spec fn is_usable(start: Int, end: Int, capacity: Int, bad: [BadBlock]) -> Bool {
+  end <= capacity and every block in bad {
+    every index in block.indexes.start..block.indexes.end {
+      not (start <= exact_address(block.lane, index) < end)
+    }
+  }
+}
+
+spec fn is_safe(spans: [Span], capacity: Int, bad: [BadBlock]) -> Bool {
+  are_apart(spans) and every span in spans { is_usable(span.start, span.end, capacity, bad) }
+}
+
+spec fn is_free(gap: Span, taken: [Span], capacity: Int, bad: [BadBlock]) -> Bool {
+  is_usable(gap.start, gap.end, capacity, bad) and is_clear_of(gap, taken)
+}
+
+spec fn are_apart(spans: [Span]) -> Bool {
+  every i, span in spans {
+    every j, other in spans { i == j or not span.overlaps(other) }
+  }
+}
+
+spec fn is_clear_of(gap: Span, taken: [Span]) -> Bool {
+  every span in taken { not gap.overlaps(span) }
+}
+
+spec fn is_within(span: Span, gaps: [Span]) -> Bool {
+  any gap in gaps { gap.covers(span) }
+}
+
+spec fn keeps_fixed_addresses(spans: [Span], requests: [Request]) -> Bool {
+  spans.size == requests.size and every i, request in requests {
+    if request.position is :fixed(_) { satisfies(spans[i], request) }
+  }
+}
+
+// Every fixed address is usable, and no two fixed sections want the same byte.
+spec fn can_be_fixed(requests: [Request], capacity: Int, bad: [BadBlock]) -> Bool {
+  every i, request in requests {
+    if request.position is :fixed(start) {
+      is_usable(start, start + request.size, capacity, bad) and every j in 0..i {
+        if requests[j].position is :fixed(other) {
+          other + requests[j].size <= start or start + request.size <= other
+        }
+      }
+    }
+  }
 }
