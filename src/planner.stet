@@ -178,7 +178,7 @@ spec fn is_usable(start: Int, end: Int, capacity: Int, bad: [BadBlock]) -> Bool 
   }
 }
 
-spec fn is_safe(spans: [Span], capacity: Int, bad: [BadBlock]) -> Bool {
+pub spec fn is_safe(spans: [Span], capacity: Int, bad: [BadBlock]) -> Bool {
   are_apart(spans) and every span in spans { is_usable(span.start, span.end, capacity, bad) }
 }
 

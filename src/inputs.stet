@@ -1,0 +1,48 @@
+// Loads the files that describe a job.
+import io
+import ./bad_blocks
+import ./board { Board }
+import ./board_file
+import ./job { Job, Refused, Section }
+import ./lines { Mistake }
+import ./section_list { Entry }
+
+// An input that could be read, but makes no sense. The message names the file.
+pub data Invalid { message: Text }
+
+pub fn load_board(path: Path) -> Board { parse_file(path, text => board_file.parse(text)) }
+
+pub fn load_job(board_path: Path, firmware: Path, bad_blocks_path: Path) -> Job {
+  board = load_board(board_path)
+  bad = parse_file(bad_blocks_path, text => bad_blocks.parse(text, board))
+  entries = parse_file(list_in(firmware), text => section_list.parse(text))
+  sections = entries.map(entry => load_section(firmware, entry, board.capacity()))
+  Job(board, bad, sections)
+}
+
+fn list_in(firmware: Path) -> Path { "{firmware}/sections.txt" }
+
+fn load_section(firmware: Path, entry: Entry, capacity: Size) -> Section {
+  path = firmware.resolve_inside(entry.file) catch _ {
+    message = "{entry.file} isn't inside the firmware's folder"
+    fail invalid(list_in(firmware), Mistake { line: entry.line, message })
+  }
+
+  bytes = io.read(path, max_bytes: capacity) catch io.Error { reason: :too_large, .. } {
+    fail Refused { message: "section {entry.name} is larger than the whole board" }
+  }
+
+  // An empty file is far likelier to be a failed build than a section that anyone wants.
+  if bytes.is_empty() { fail invalid(path, Mistake { message: "the file is empty" }) }
+  Section { name: entry.name, position: entry.position, bytes }
+}
+
+fn parse_file<T: Owned>(path: Path, parse: fn(Str) -> T fails Mistake) -> T {
+  text = io.read_text(path)
+  parse(text) catch mistake { fail invalid(path, mistake) }
+}
+
+fn invalid(path: Path, mistake: Mistake) -> Invalid {
+  line = if mistake.line is some(number) { ":{number}" } else { "" }
+  Invalid { message: "{path.display()}{line}: {mistake.message}" }
+}

@@ -1,0 +1,79 @@
+// A job is one firmware, placed on one set of chips.
+import ./bad_blocks { BadBlock }
+import ./board { Board }
+import ./packing
+import ./planner { Position, Refusal, Request }
+import ./span { Span }
+
+pub data Section { name: Text, position: Position, bytes: List<u8> } where bytes.size > 0
+
+pub data Refused { message: Text }
+
+// Section i has the addresses `spans[i]`.
+pub type Job {
+  pub readonly board: Board,
+  pub readonly bad_blocks: List<BadBlock>,
+  pub readonly sections: List<Section>,
+  pub readonly spans: List<Span>,
+}
+  claim @spans.size == @sections.size
+  claim every i, section in @sections {
+    @spans[i].end - @spans[i].start == section.bytes.size
+      and if section.position is :fixed(address) { @spans[i].start == address } else { true }
+  }
+
+pub fn Job.new(
+  take board: Board,
+  take bad_blocks: List<BadBlock>,
+  take sections: List<Section>,
+) -> Job fails Refused {
+  claim if succeeds {
+    planner.is_safe(result.spans, result.board.capacity(), result.bad_blocks)
+  }
+
+  requests = sections.map(each => Request { size: each.bytes.size, position: each.position })
+  spans = planner.plan(requests, board.capacity(), bad_blocks) catch refusal {
+    fail Refused { message: explain(refusal, board, sections) }
+  }
+
+  Job { board, bad_blocks, sections, spans }
+}
+
+fn explain(refusal: Refusal, board: Board, sections: [Section]) -> Text {
+  match refusal {
+    :past_end(i) => {
+      last = hex(board.capacity() - 1)
+      "fixed section {sections[i].name} goes past the board's last address, {last}"
+    }
+    :on_bad_block(i, block) => {
+      chip = board.chips[block.chip]
+      "fixed section {sections[i].name} lands in bad block {block.number} of {chip.name}"
+    }
+    :overlap(i, other) => "fixed sections {sections[other].name} and {sections[i].name} overlap"
+    :no_room(i) => "there's no room for section {sections[i].name}"
+    :no_arrangement => "there's room for each section, but not for all of them together"
+    :too_many_to_search => {
+      "the sections don't fit largest first, and other orders are only tried for up to "
+        + "{packing.max_items} movable ones: give some of them fixed addresses"
+    }
+  }
+}
+
+// Lists the sections in order of address.
+pub fn Job.plan_text(self) -> Text {
+  width = @sections.map(section => section.name.size).max() else 0
+  var text = ""
+  for i in List.filled_by(@spans.size, i => i).sorted_by(i => @spans[i].start) {
+    span = @spans[i]
+    kind = if @sections[i].position is :fixed(_) { "fixed " } else { "placed" }
+    text.add("{hex(span.start)}-{hex(span.end - 1)}  {kind}  ")
+    text.add("{@sections[i].name.pad_end(width)}  {span.size().with_noun("byte", "bytes")}\n")
+  }
+
+  used = @spans.sum(span => span.size())
+  usable = @board.capacity() - @bad_blocks.size * @board.block_capacity()
+  bad = @bad_blocks.size.with_noun("bad block", "bad blocks")
+  text + "{used} of {usable} usable bytes are taken, with {bad}\n"
+}
+
+pub fn hex(address: Size) -> Text { "0x{address.hex(8)}" }

@@ -1,0 +1,75 @@
+// These run the real main on a simulated machine.
+import server/scenarios { CommandResult, run_command, write_file }
+
+// A chip has 4 blocks of 2 pages, and a page has 2 bytes of data with a reserved one between them.
+const board_text = """
+  page-size 3
+  pages-per-block 2
+  blocks 4
+  reserve 1 at 1
+  bank interleave 1
+  chip U1
+  chip U2 wires 4 5 6 7 0 1 2 3
+  """
+
+const plan_text = """
+  0x00000000-0x00000002  fixed   boot    3 bytes
+  0x00000010-0x00000015  placed  kernel  6 bytes
+  9 of 28 usable bytes are taken, with 1 bad block
+
+  """
+
+fn with_job(scene: fn()) {
+  files: List<(Str, [u8])> = [
+    ("board", board_text),
+    ("bad", "U1 none\nU2 1\n"),
+    ("fw/sections.txt", "kernel kernel.bin align 2\nboot boot.bin at 0x0\n"),
+    ("fw/boot.bin", "ABC"),
+    ("fw/kernel.bin", "abcdef"),
+  ]
+
+  scenarios.run(main, autostart: false, files: files, scene)
+}
+
+fn failure(exit_code: Int, message: Str) -> CommandResult {
+  CommandResult { exit_code, stderr: "chipsplit: {message}\n" }
+}
+
+test "plan moves a section past a bad block" with scenarios {
+  with_job(() => {
+    expect run_command("plan board fw bad") == CommandResult { stdout: plan_text }
+  })
+}
+
+test "a refusal says why" with scenarios {
+  (sections, reason) = each(
+    ("a boot.bin at 7", "fixed section a lands in bad block 1 of U2"),
+    ("a boot.bin at 30", "fixed section a goes past the board's last address, 0x0000001f"),
+    ("a boot.bin at 0\nb boot.bin at 2", "fixed sections a and b overlap"),
+    ("a ten align 32", "there's no room for section a"),
+    ("a ten\nb ten", "there's room for each section, but not for all of them together"),
+    ("a huge", "section a is larger than the whole board"),
+  )
+
+  with_job(() => {
+    write_file("fw/sections.txt", sections)
+    write_file("fw/ten", "x".repeat(10))
+    write_file("fw/huge", "x".repeat(33))
+    expect run_command("plan board fw bad") == failure(3, "refused: {reason}")
+  })
+}
+
+test "a mistake in an input names its file and line" with scenarios {
+  (file, text, message) = each(
+    ("board", "\nblocks", "board:2: expected blocks COUNT"),
+    ("bad", "U1 4", "bad:1: a chip's blocks go from 0 to 3"),
+    ("fw/boot.bin", "", "fw/boot.bin: the file is empty"),
+    ("fw/sections.txt", "a gone", "fw/gone: no such file or folder"),
+    ("fw/sections.txt", "a ../bad", "fw/sections.txt:1: ../bad isn't inside the firmware's folder"),
+  )
+
+  with_job(() => {
+    write_file(file, text)
+    expect run_command("plan board fw bad") == failure(2, message)
+  })
+}

@@ -1,0 +1,16 @@
+test "a section is fixed, aligned or free, and two may share a file" {
+  expect parse("boot b.bin at 0x10\nspare b.bin align 4K\nlogo art/logo") == [
+    Entry { line: 1, name: "boot", file: "b.bin", position: :fixed(16) },
+    Entry { line: 2, name: "spare", file: "b.bin", position: :movable(4096) },
+    Entry { line: 3, name: "logo", file: "art/logo", position: :movable(1) },
+  ]
+}
+
+test "a mistyped address doesn't make a section movable" {
+  line = each("b f at", "b f 0", "b f At 0", "b f at zero", "b f at 0 align 4")
+  expect parse(line) fails Mistake { line: some(1), .. }
+}
+
+expect parse("a f align 0") fails Mistake { line: some(1), .. }
+expect parse("a f\na g") fails Mistake { line: some(2), .. }
+expect parse("# nothing") fails Mistake { line: none, .. }
