@@ -4,6 +4,7 @@ import ./board { Board }
 import ./packing
 import ./planner { Position, Refusal, Request }
 import ./span { Span }
+import ./wiring { erased }
 
 pub data Section { name: Text, position: Position, bytes: List<u8> } where bytes.size > 0
 
@@ -57,6 +58,32 @@ fn explain(refusal: Refusal, board: Board, sections: [Section]) -> Text {
         + "{packing.max_items} movable ones: give some of them fixed addresses"
     }
   }
+}
+
+pub fn Job.is_blank(self, addresses: Span) -> Bool {
+  not @spans.any(span => span.overlaps(addresses))
+}
+
+// Shows `look` what the board should read at these addresses, which is an erased byte wherever
+// there's no section. That's only copied, to `scratch`, if it isn't all in one section.
+pub fn Job.with_contents(self, addresses: Span, edit scratch: List<u8>, look: fn([u8])) {
+  if @spans.find_where(span => span.covers(addresses)) is some(i) {
+    look(@part(i, addresses))
+    return
+  }
+
+  scratch.clear()
+  scratch.grow_to(addresses.size(), erased)
+  for i, span in @spans {
+    overlap = span.overlap(addresses) else continue
+    scratch[overlap.start - addresses.start..][..overlap.size()].copy_from(@part(i, overlap))
+  }
+
+  look(scratch)
+}
+
+fn Job.part(self, section: Size, addresses: Span) -> [u8] {
+  @sections[section].bytes[addresses.start - @spans[section].start..][..addresses.size()]
 }
 
 // Lists the sections in order of address.

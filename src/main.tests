@@ -1,5 +1,5 @@
 // These run the real main on a simulated machine.
-import server/scenarios { CommandResult, run_command, write_file }
+import server/scenarios { CommandResult, read_file, read_file_bytes, run_command, write_file }
 
 // A chip has 4 blocks of 2 pages, and a page has 2 bytes of data with a reserved one between them.
 const board_text = """
@@ -71,5 +71,49 @@ test "a mistake in an input names its file and line" with scenarios {
   with_job(() => {
     write_file(file, text)
     expect run_command("plan board fw bad") == failure(2, message)
+  })
+}
+
+const split_command = "split board fw bad --out out"
+
+// A dot stands for an erased byte.
+fn bytes_of(picture: Str) -> List<u8> {
+  picture.bytes.map(c => if c == '.' { 0xff } else { c })
+}
+
+test "split writes the plan and an image for each chip" with scenarios {
+  with_job(() => {
+    expect run_command(split_command) == CommandResult { stdout: plan_text }
+    expect read_file("out/plan.txt") == plan_text
+    expect read_file_bytes("out/U1.bin") == bytes_of("A.C.........a.ce........")
+    expect read_file_bytes("out/U2.bin")
+      == bytes_of("B...........b.df........").map(byte => byte.rotate_left(4))
+  })
+}
+
+test "a refused job writes nothing" with scenarios {
+  with_job(() => {
+    write_file("bad", "U1 0\nU2 none")
+    expect run_command(split_command)
+      == failure(3, "refused: fixed section boot lands in bad block 0 of U1")
+    expect read_file("out/plan.txt") is none and read_file_bytes("out/U1.bin") is none
+  })
+}
+
+test "split leaves a folder that has files in it alone" with scenarios {
+  with_job(() => {
+    expect run_command("split board fw bad --out fw") == failure(4, "\"fw\": it already exists")
+    expect read_file("fw/boot.bin") == "ABC" and read_file_bytes("fw/U1.bin") is none
+  })
+}
+
+test "whatever fails, all of the images appear or none do" with scenarios {
+  with_job(() => scenarios.check_all_or_nothing(split_command))
+}
+
+test "two jobs that race for a folder don't mix their images" with scenarios {
+  with_job(() => {
+    write_file("other", "U1 2\nU2 1")
+    scenarios.check_concurrent(split_command, "split board fw other --out out", busy: ["busy"])
   })
 }

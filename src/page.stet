@@ -28,11 +28,14 @@ pub fn Page.with_reserved(size: Count, reserved: [Span]) -> Page? {
   Page { size, data_size: try Count.of(data.sum(span => span.size())), reserved, data }
 }
 
+// Returns the size of the whole pages that this many bytes of data fill.
+pub fn Page.padded_size(self, data_size: Size) -> Size { data_size / @data_size * @size }
+
 // Returns where a chip's data byte number `index` is in its image.
 pub fn Page.offset_of(self, index: Size) -> Size {
   var rest = index % @data_size
   for span in @data {
-    if rest < span.size() { return index / @data_size * @size + span.start + rest }
+    if rest < span.size() { return @padded_size(index) + span.start + rest }
     rest -= span.size()
   }
 
@@ -41,7 +44,7 @@ pub fn Page.offset_of(self, index: Size) -> Size {
 
 // Lays data out as whole pages, whose reserved bytes are erased.
 pub fn Page.spread(self, data: [u8], edit pages: [u8]) {
-  require data.size % @data_size == 0, pages.size == data.size / @data_size * @size
+  require data.size % @data_size == 0, pages.size == @padded_size(data.size)
 
   for n in 0..pages.size / @size {
     @spread_one(data[n * @data_size..][..@data_size], edit pages[n * @size..][..@size])
@@ -67,7 +70,7 @@ fn Page.spread_one(self, data: [u8], edit page: [u8]) {
 
 // Collects the data from whole pages, and drops their reserved bytes.
 pub fn Page.gather(self, pages: [u8], edit data: [u8]) {
-  require data.size % @data_size == 0, pages.size == data.size / @data_size * @size
+  require data.size % @data_size == 0, pages.size == @padded_size(data.size)
 
   var to: Size = 0
   for page in pages.chunks(@size) {

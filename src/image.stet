@@ -1,0 +1,36 @@
+// Makes the image that a chip is programmed with.
+import ./board { Chip, usual_window_size }
+import ./job { Job }
+import ./span { Count }
+import ./wiring { erased }
+
+// Passes the image to `add` a piece at a time.
+pub fn render<E>(
+  job: Job,
+  chip: Chip,
+  window_size: Count = usual_window_size,
+  add: fn([u8]) fails E,
+) {
+  var scratch = List<u8>(), share = List<u8>(), pages = List<u8>()
+  job.board.each_window(chip.bank, window_size, window => {
+    resize(edit pages, window.offsets.size())
+    if job.is_blank(window.addresses) {
+      pages.fill(erased)
+    } else {
+      resize(edit share, window.indexes.size())
+      job.with_contents(window.addresses, edit scratch, stripes => {
+        chip.bank.split(stripes, chip.position, edit share)
+      })
+
+      chip.wiring.all_to_chip(edit share)
+      job.board.page.spread(share, edit pages)
+    }
+
+    add(pages)
+  })
+}
+
+fn resize(edit buffer: List<u8>, size: Size) {
+  buffer.truncate(size)
+  buffer.grow_to(size, 0)
+}
