@@ -1,5 +1,6 @@
 // Makes the image that a chip is programmed with.
 import ./board { Chip, usual_window_size }
+import ./buffers { resize }
 import ./job { Job }
 import ./span { Count }
 import ./wiring { erased }
@@ -28,9 +29,4 @@ pub fn render<E>(
 
     add(pages)
   })
-}
-
-fn resize(edit buffer: List<u8>, size: Size) {
-  buffer.truncate(size)
-  buffer.grow_to(size, 0)
 }

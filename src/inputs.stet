@@ -1,4 +1,4 @@
-// Loads the files that describe a job.
+// Loads the files that describe a job, and opens the chips' readbacks.
 import io
 import ./bad_blocks
 import ./board { Board }
@@ -7,7 +7,7 @@ import ./job { Job, Refused, Section }
 import ./lines { Mistake }
 import ./section_list { Entry }
 
-// An input that could be read, but makes no sense. The message names the file.
+// An input that can't be used. The message names the file.
 pub data Invalid { message: Text }
 
 pub fn load_board(path: Path) -> Board { parse_file(path, text => board_file.parse(text)) }
@@ -35,6 +35,31 @@ fn load_section(firmware: Path, entry: Entry, capacity: Size) -> Section {
   // An empty file is far likelier to be a failed build than a section that anyone wants.
   if bytes.is_empty() { fail invalid(path, Mistake { message: "the file is empty" }) }
   Section { name: entry.name, position: entry.position, bytes }
+}
+
+// A file for each of a board's chips, in order.
+pub type Readbacks { files: List<io.File> }
+
+pub fn open_readbacks(folder: Path, board: Board) -> Readbacks {
+  files = board.chips.map(chip => {
+    path: Path = "{folder}/{chip.file_name()}"
+    file = io.open(path)
+    size = file.size()
+    if size != board.image_size() {
+      message = "expected the whole chip's {board.image_size()} bytes, but found {size}"
+      fail invalid(path, Mistake { message })
+    }
+
+    file
+  })
+
+  Readbacks { files }
+}
+
+pub fn Readbacks.fetch(self, chip: Size, offset: Size, edit bytes: [u8]) fails Invalid {
+  file = @files[chip]
+  size = file.read_at(offset, edit bytes) catch e { fail Invalid { message: e.unquoted() } }
+  if size < bytes.size { fail Invalid { message: file.error(:changed).unquoted() } }
 }
 
 fn parse_file<T: Owned>(path: Path, parse: fn(Str) -> T fails Mistake) -> T {

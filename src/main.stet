@@ -1,11 +1,12 @@
 import cli
-import error
 import file_trees
 import io
 import system
+import ./board { Board }
 import ./image
 import ./inputs { Invalid }
 import ./job { Job, Refused }
+import ./readback
 
 // Divides firmware among a board's memory chips.
 data Options { command: Command }
@@ -17,12 +18,19 @@ type Command =
   | plan(board: cli.File, firmware: cli.File, bad_blocks: cli.File)
   // write an image for each chip
   | split(board: cli.File, firmware: cli.File, bad_blocks: cli.File, Split)
+  // recombine the chips' readbacks into what the board would see
+  | join(board: cli.File, readbacks: cli.File, Join)
 
 data Split {
   out: cli.File,  // a new or empty folder for the images
 }
 
+data Join {
+  out: cli.File,  // a new file for the board's whole memory
+}
+
 Split is cli.Cli { out as "-o --out FOLDER" }
+Join is cli.Cli { out as "-o --out FILE" }
 
 table Exit  | code: u8 {
   success   | 0
@@ -30,6 +38,8 @@ table Exit  | code: u8 {
   refused   | 3
   not_saved | 4
 }
+
+type NotSaved { message: Text }
 
 fn run(command: Command) -> Exit {
   match command {
@@ -41,6 +51,9 @@ fn run(command: Command) -> Exit {
       job = inputs.load_job(board.path(), firmware.path(), bad_blocks.path())
       save_images(job, options.out.path())
       print_lines(job.plan_text())
+    }
+    :join(board, readbacks, options) => {
+      save_joined(inputs.load_board(board.path()), readbacks.path(), options.out.path())
     }
   }
 
@@ -60,7 +73,28 @@ fn save_images(job: Job, folder: Path) {
     for chip in job.board.chips {
       tree.add_file(chip.file_name(), add => image.render(job, chip, add))
     }
-  })
+  }) catch e {
+    fail NotSaved { message: "{folder.display()}: {e.reason}" }
+  }
+}
+
+fn save_joined(board: Board, folder: Path, out: Path) {
+  readbacks = inputs.open_readbacks(folder, board)
+  {
+    // This also keeps the output from replacing an input.
+    if io.exists(out) { fail io.error(out, :exists) }
+    io.save_with(
+      out,
+      add => readback.recombine(
+        board,
+        [],
+        (chip, offset, edit bytes) => readbacks.fetch(chip, offset, edit bytes),
+        (_, bytes) => add(bytes),
+      ),
+    )
+  } catch io.Error(e) {
+    fail NotSaved { message: e.unquoted() }
+  }
 }
 
 fn print_lines(text: Str) { Console.print(text.trim_suffix("\n")) }
@@ -76,7 +110,7 @@ fn main() -> u8 {
       Invalid(e) => report(:bad_input, e.message)
       io.Error(e) => report(:bad_input, e.unquoted())
       Refused(e) => report(:refused, "refused: {e.message}")
-      error.Error(e) => report(:not_saved, "{e.detail()}")
+      NotSaved(e) => report(:not_saved, "can't save {e.message}")
     }
   }
 

@@ -102,7 +102,8 @@ test "a refused job writes nothing" with scenarios {
 
 test "split leaves a folder that has files in it alone" with scenarios {
   with_job(() => {
-    expect run_command("split board fw bad --out fw") == failure(4, "\"fw\": it already exists")
+    expect run_command("split board fw bad --out fw")
+      == failure(4, "can't save fw: it already exists")
     expect read_file("fw/boot.bin") == "ABC" and read_file_bytes("fw/U1.bin") is none
   })
 }
@@ -115,5 +116,31 @@ test "two jobs that race for a folder don't mix their images" with scenarios {
   with_job(() => {
     write_file("other", "U1 2\nU2 1")
     scenarios.check_concurrent(split_command, "split board fw other --out out", busy: ["busy"])
+  })
+}
+
+test "join gives back the firmware at its addresses" with scenarios {
+  with_job(() => {
+    expect run_command(split_command).exit_code == 0
+    expect run_command("join board out --out flat") == CommandResult {}
+    expect read_file_bytes("flat") == bytes_of("ABC.............abcdef..........")
+  })
+}
+
+test "join doesn't replace a file" with scenarios {
+  with_job(() => {
+    expect run_command(split_command).exit_code == 0
+    expect run_command("join board out --out out/U1.bin")
+      == failure(4, "can't save out/U1.bin: it already exists")
+  })
+}
+
+test "a readback of the wrong size is refused" with scenarios {
+  size = each(0, 23, 25)
+  with_job(() => {
+    expect run_command(split_command).exit_code == 0
+    write_file("out/U2.bin", "x".repeat(size))
+    expect run_command("join board out --out flat")
+      == failure(2, "out/U2.bin: expected the whole chip's 24 bytes, but found {size}")
   })
 }
