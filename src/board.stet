@@ -29,6 +29,14 @@ pub fn Board.capacity(self) -> Size { @chips.size * @chip_capacity() }
 // The size of one chip, with its reserved bytes.
 pub fn Board.image_size(self) -> Count { @blocks * @pages_per_block * @page.size }
 
+// Returns the chip that holds an address, as its place in `chips`, and the index of its byte there.
+pub fn Board.locate(self, address: Size) -> (Size, Size) {
+  // A bank has a chip's worth of addresses for each of its chips, so this is one of them.
+  member = address / @chip_capacity()
+  (position, index) = @chips[member].bank.locate(address)
+  (member - @chips[member].position + position, index)
+}
+
 // Visits all of a bank in order, in windows of about `size` addresses.
 pub fn Board.each_window<E>(self, bank: Bank, size: Count, visit: fn(Window) fails E) {
   step = size.ceil_div(bank.width).round_up(least_common_multiple(bank.run, @page.data_size))

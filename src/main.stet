@@ -3,6 +3,8 @@ import file_trees
 import io
 import system
 import ./board { Board }
+import ./fault_report
+import ./faults
 import ./image
 import ./inputs { Invalid }
 import ./job { Job, Refused }
@@ -18,6 +20,8 @@ type Command =
   | plan(board: cli.File, firmware: cli.File, bad_blocks: cli.File)
   // write an image for each chip
   | split(board: cli.File, firmware: cli.File, bad_blocks: cli.File, Split)
+  // compare the chips' readbacks with the firmware, and locate any faults
+  | verify(board: cli.File, firmware: cli.File, bad_blocks: cli.File, readbacks: cli.File, Verify)
   // recombine the chips' readbacks into what the board would see
   | join(board: cli.File, readbacks: cli.File, Join)
 
@@ -25,18 +29,24 @@ data Split {
   out: cli.File,  // a new or empty folder for the images
 }
 
+data Verify {
+  limit: Size = 20,  // how many faults to list one by one
+}
+
 data Join {
   out: cli.File,  // a new file for the board's whole memory
 }
 
 Split is cli.Cli { out as "-o --out FOLDER" }
+Verify is cli.Cli { limit as "--limit N" }
 Join is cli.Cli { out as "-o --out FILE" }
 
-table Exit  | code: u8 {
-  success   | 0
-  bad_input | 2
-  refused   | 3
-  not_saved | 4
+table Exit     | code: u8 {
+  success      | 0
+  faults_found | 1
+  bad_input    | 2
+  refused      | 3
+  not_saved    | 4
 }
 
 type NotSaved { message: Text }
@@ -51,6 +61,10 @@ fn run(command: Command) -> Exit {
       job = inputs.load_job(board.path(), firmware.path(), bad_blocks.path())
       save_images(job, options.out.path())
       print_lines(job.plan_text())
+    }
+    :verify(board, firmware, bad_blocks, readbacks, options) => {
+      job = inputs.load_job(board.path(), firmware.path(), bad_blocks.path())
+      return verify(job, readbacks.path(), options.limit)
     }
     :join(board, readbacks, options) => {
       save_joined(inputs.load_board(board.path()), readbacks.path(), options.out.path())
@@ -76,6 +90,14 @@ fn save_images(job: Job, folder: Path) {
   }) catch e {
     fail NotSaved { message: "{folder.display()}: {e.reason}" }
   }
+}
+
+fn verify(job: Job, folder: Path, limit: Size) -> Exit {
+  readbacks = inputs.open_readbacks(folder, job.board)
+  findings =
+    faults.find(job, limit, (chip, at, edit bytes) => readbacks.fetch(chip, at, edit bytes))
+  print_lines(fault_report.text(findings, job))
+  if findings.count() == 0 { :success } else { :faults_found }
 }
 
 fn save_joined(board: Board, folder: Path, out: Path) {
