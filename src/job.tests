@@ -1,0 +1,105 @@
+// These take generated jobs from their text to images and back, and judge them by the model.
+import sim
+import ./board_file
+import ./faults { Fault }
+import ./helpers { noise }
+import ./image
+import ./model { Model, any_model }
+
+fn make_job(model: Model, take sections: List<Section>) -> Job {
+  board = board_file.parse(model.board_text)
+  Job(board, bad_blocks.parse(model.bad_blocks_text, board), sections)
+}
+
+// Tries four sections, and keeps those that fit.
+fn any_job(model: Model) -> Job {
+  var sections = List<Section>()
+  for i in 0..4 {
+    position: Position = if Sim.below(3) == 2 {
+      :fixed(Sim.below(model.cells.size))
+    } else {
+      :movable(1 + Sim.below(8))
+    }
+
+    bytes = noise(1 + Sim.below(model.cells.size.ceil_div(2)), u32(i))
+    sections.push(Section { name: "s{i}", position, bytes })
+    _ = make_job(model, sections) catch Refused(_) { sections.truncate(sections.size - 1) }
+  }
+
+  make_job(model, sections)
+}
+
+fn any_window_size() -> Int { sim.one_of([1, 100, 700, 1 << 20]) }
+
+fn images_of(job: Job) -> List<List<u8>> {
+  var images = List<List<u8>>()
+  for chip in job.board.chips {
+    var bytes = List<u8>()
+    image.render(job, chip, any_window_size(), piece => bytes.extend(piece))
+    images.push(bytes)
+  }
+
+  images
+}
+
+test "the board reads back every section, and all else stays erased" (_run: u32) {
+  model = any_model()
+  job = any_job(model)
+  var images = images_of(job)
+  for i, section in job.sections {
+    start = if section.position is :fixed(address) { address } else { job.spans[i].start }
+    for at, byte in section.bytes {
+      expect model.is_usable(start + at) and model.read(images, start + at) == byte
+      cell = model.cells[start + at]
+      images[cell.chip][cell.offset] = 0xff
+    }
+  }
+
+  expect images == List.filled(model.chips.size, List.filled(model.image_size, u8(0xff)))
+}
+
+test "a fixed section is refused exactly when one of its addresses is unusable" (_run: u32) {
+  model = any_model()
+  for _ in 0..8 {
+    address = Sim.below(model.cells.size + 2)
+    size = 1 + Sim.below(sim.one_of([3, 300]))
+    section = Section { name: "s", position: :fixed(address), bytes: List.filled(size, u8(0)) }
+    if List.filled_by(size, at => address + at).all(each => model.is_usable(each)) {
+      expect make_job(model, [section]).spans == [Span { start: address, end: address + size }]
+    } else {
+      expect make_job(model, [section]) fails Refused { .. }
+    }
+  }
+}
+
+test "every damaged byte that matters is found, and nothing else is" (_run: u32) {
+  model = any_model()
+  job = any_job(model)
+  images = images_of(job)
+  var readbacks = copy images
+  for _ in 0..Sim.below(30) {
+    readbacks[Sim.below(images.size)][Sim.below(model.image_size)] ^= u8(Sim.below(256))
+  }
+
+  var expected = List<Fault>()
+  for address, cell in model.cells {
+    written = images[cell.chip][cell.offset]
+    found = readbacks[cell.chip][cell.offset]
+    if written != found and model.is_usable(address) {
+      expected.push(Fault { address, chip: cell.chip, offset: cell.offset, written, found })
+    }
+  }
+
+  findings = faults.find(job, 30, any_window_size(), (chip, offset, edit bytes) => {
+    bytes.copy_from(readbacks[chip][offset..offset + bytes.size])
+  })
+
+  expect findings.first_faults == expected
+  for chip, tally in findings.by_chip {
+    blocks =
+      expected.filter(fault => fault.chip == chip).map(fault => fault.offset / model.block_size)
+    expect tally.bytes == blocks.size
+    expect tally.blocks.flat_map(run => List.filled_by(run.size(), i => run.start + i))
+      == Set.of(blocks).keys()
+  }
+}
