@@ -1,5 +1,6 @@
 // A board's memory: its chips, which are all alike, and the addresses that each one holds.
 import ./bank { Bank, least_common_multiple }
+import ./buffers { resize }
 import ./lane { Lane }
 import ./page { Page }
 import ./span { Count, Span }
@@ -12,7 +13,7 @@ pub data Board { page: Page, pages_per_block: Count, blocks: Count, chips: List<
 
 // A part of a bank that's made of whole stripes and whole pages. Each of the bank's chips holds its
 // share of the `addresses` at the same `indexes`, which lie within these `offsets` of its image.
-pub data Window { addresses: Span, indexes: Span, offsets: Span }
+pub data Window { bank: Bank, addresses: Span, indexes: Span, offsets: Span }
 
 // About how many addresses to work on at once, so that the buffers stay in the processor's cache.
 pub const usual_window_size: Count = 1 << 19
@@ -20,6 +21,13 @@ pub const usual_window_size: Count = 1 << 19
 pub fn Chip.file_name(self) -> Text { "{@name}.bin" }
 
 pub fn Chip.lane(self) -> Lane { @bank.lane(@position) }
+
+// Sets `share` to the bytes that the chip has to hold for the board to read these whole stripes.
+pub fn Chip.take_share(self, stripes: [u8], edit share: List<u8>) {
+  resize(edit share, stripes.size / @bank.width)
+  @bank.split(stripes, @position, edit share)
+  @wiring.all_to_chip(edit share)
+}
 
 // How many bytes of firmware fit in a block, in a chip and on the whole board.
 pub fn Board.block_capacity(self) -> Count { @pages_per_block * @page.data_size }
@@ -44,6 +52,6 @@ pub fn Board.each_window<E>(self, bank: Bank, size: Count, visit: fn(Window) fai
     end = min(start + step, @chip_capacity())
     addresses = Span { start: bank.start + start * bank.width, end: bank.start + end * bank.width }
     offsets = Span { start: @page.padded_size(start), end: @page.padded_size(end) }
-    visit(Window { addresses, indexes: Span { start, end }, offsets })
+    visit(Window { bank, addresses, indexes: Span { start, end }, offsets })
   }
 }

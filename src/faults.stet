@@ -1,12 +1,8 @@
 // Compares the recombined readbacks with the firmware, and traces each difference to its chip.
-import ./board { Board, usual_window_size }
+import ./board { Board, Window, usual_window_size }
 import ./job { Job }
 import ./readback
 import ./span { Count, Span }
-import ./wiring { has_bit }
-
-// Most stretches of this size match, and a vector comparison passes over them.
-const stretch_size = 1024
 
 // `written` and `found` are the bytes in the chip, so their bits are its pins.
 pub data Fault { address: Size, chip: Size, offset: Size, written: u8, found: u8 }
@@ -32,51 +28,89 @@ pub fn find<E>(
 ) -> Findings {
   var findings = Findings { first_faults: [], by_chip: List.filled(job.board.chips.size, Tally {}) }
   var scratch = List<u8>()
-  readback.recombine(job.board, job.bad_blocks, window_size, fetch, (addresses, seen) => {
-    job.with_contents(addresses, edit scratch, expected => {
-      each_difference(expected, seen, at => {
-        findings.add(job.board, addresses.start + at, expected[at], seen[at], limit)
-      })
+  readback.recombine(job.board, job.bad_blocks, window_size, fetch, (window, seen) => {
+    job.with_contents(window.addresses, edit scratch, expected => {
+      if expected == seen { return }
+      findings.list_faults(job.board, window, expected, seen, limit)
+      findings.tally_faults(job.board, window, expected, seen)
     })
   })
 
   findings
 }
 
-fn each_difference(a: [u8], b: [u8], visit: fn(Size)) {
-  require a.size == b.size
+fn Findings.list_faults(
+  edit self,
+  board: Board,
+  window: Window,
+  expected: [u8],
+  seen: [u8],
+  limit: Size,
+) {
+  for at in 0..expected.size {
+    if expected[at] == seen[at] { continue }
+    if @first_faults.size == limit { return }
 
-  for start in 0..a.size by stretch_size {
-    end = min(start + stretch_size, a.size)
-    if a[start..end] == b[start..end] { continue }
-    for at in start..end {
-      if a[at] != b[at] { visit(at) }
-    }
-  }
-}
-
-fn Findings.add(edit self, board: Board, address: Size, expected: u8, seen: u8, limit: Size) {
-  (chip, index) = board.locate(address)
-  wiring = board.chips[chip].wiring
-  written = wiring.to_chip(expected)
-  found = wiring.to_chip(seen)
-  @by_chip[chip].add(index / board.block_capacity(), written, found)
-  if @first_faults.size < limit {
+    address = window.addresses.start + at
+    (chip, index) = board.locate(address)
+    wiring = board.chips[chip].wiring
+    (written, found) = (wiring.to_chip(expected[at]), wiring.to_chip(seen[at]))
     @first_faults.push(Fault { address, chip, offset: board.page.offset_of(index), written, found })
   }
 }
 
-// A chip's faults arrive in order.
-fn Tally.add(edit self, block: Size, written: u8, found: u8) {
-  @bytes += 1
+// A dead chip has a fault in nearly every byte. So this doesn't locate them one by one, but splits
+// both versions of the window among its chips, and counts with vectors.
+fn Findings.tally_faults(edit self, board: Board, window: Window, expected: [u8], seen: [u8]) {
+  var written = List<u8>(), found = List<u8>()
+  indexes = window.indexes
+  block_size = board.block_capacity()
+  for i, chip in board.chips {
+    if chip.bank != window.bank { continue }
+    chip.take_share(expected, edit written)
+    chip.take_share(seen, edit found)
+    for block in indexes.start / block_size..indexes.end.ceil_div(block_size) {
+      start = max(block * block_size, indexes.start) - indexes.start
+      end = min((block + 1) * block_size, indexes.end) - indexes.start
+      @by_chip[i].add(block, written[start..end], found[start..end])
+    }
+  }
+}
+
+// A chip's blocks arrive in order, though one may come in several parts.
+fn Tally.add(edit self, block: Size, written: [u8], found: [u8]) {
+  if written == found { return }
+
   if @blocks.last() is some(run) and block <= run.end {
     @blocks[@blocks.size - 1].end = block + 1
   } else {
     @blocks.push(Span { start: block, end: block + 1 })
   }
 
+  for start in 0..written.size by batch_size {
+    end = min(start + batch_size, written.size)
+    @count_batch(written[start..end], found[start..end])
+  }
+}
+
+// A batch is small enough to count in bytes, which fit the most counts in a vector.
+const batch_size = 128
+
+simd fn Tally.count_batch(edit self, written: [u8], found: [u8]) {
+  require written.size == found.size, written.size <= batch_size
+
+  var wrong = u8(0)
+  for at in 0..written.size { wrong += u8(written[at] != found[at]) }
+  @bytes += wrong
+
   for pin in 0..8 {
-    @read_high[pin] += Int(has_bit(found & ~written, pin))
-    @read_low[pin] += Int(has_bit(written & ~found, pin))
+    var high = u8(0), low = u8(0)
+    for at in 0..written.size {
+      high += ((found[at] & ~written[at]) >> pin) & 1
+      low += ((written[at] & ~found[at]) >> pin) & 1
+    }
+
+    @read_high[pin] += high
+    @read_low[pin] += low
   }
 }

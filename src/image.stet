@@ -18,12 +18,7 @@ pub fn render<E>(
     if job.is_blank(window.addresses) {
       pages.fill(erased)
     } else {
-      resize(edit share, window.indexes.size())
-      job.with_contents(window.addresses, edit scratch, stripes => {
-        chip.bank.split(stripes, chip.position, edit share)
-      })
-
-      chip.wiring.all_to_chip(edit share)
+      job.with_contents(window.addresses, edit scratch, bytes => chip.take_share(bytes, edit share))
       job.board.page.spread(share, edit pages)
     }
 

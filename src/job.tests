@@ -96,10 +96,14 @@ test "every damaged byte that matters is found, and nothing else is" (_run: u32)
 
   expect findings.first_faults == expected
   for chip, tally in findings.by_chip {
-    blocks =
-      expected.filter(fault => fault.chip == chip).map(fault => fault.offset / model.block_size)
-    expect tally.bytes == blocks.size
+    own = expected.filter(fault => fault.chip == chip)
+    expect tally.bytes == own.size
     expect tally.blocks.flat_map(run => List.filled_by(run.size(), i => run.start + i))
-      == Set.of(blocks).keys()
+      == Set.of(own.map(fault => fault.offset / model.block_size)).keys()
+    for pin in 0..8 {
+      mask = u8(1) << pin
+      expect tally.read_high[pin] == own.count(fault => fault.found & mask > fault.written & mask)
+      expect tally.read_low[pin] == own.count(fault => fault.found & mask < fault.written & mask)
+    }
   }
 }

@@ -1,6 +1,6 @@
 // Recombines what was read from the chips into what the board would see.
 import ./bad_blocks { BadBlock }
-import ./board { Board, usual_window_size }
+import ./board { Board, Window, usual_window_size }
 import ./buffers { resize }
 import ./span { Count, Span }
 import ./wiring { erased }
@@ -12,7 +12,7 @@ pub fn recombine<E>(
   ignored: [BadBlock],
   window_size: Count = usual_window_size,
   fetch: fn(Size, Size, edit [u8]) fails E,
-  visit: fn(Span, [u8]) fails E,
+  visit: fn(Window, [u8]) fails E,
 ) {
   var pages = List<u8>(), shares = List<u8>(), stripes = List<u8>()
   for first, leader in board.chips {
@@ -31,7 +31,7 @@ pub fn recombine<E>(
       }
 
       bank.join(shares, edit stripes)
-      visit(window.addresses, stripes)
+      visit(window, stripes)
     })
   }
 }
