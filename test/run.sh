@@ -1,0 +1,65 @@
+#!/bin/sh
+# Runs the built program, with its real vector instructions, on four 64 MiB NAND chips.
+set -e
+
+expect_exit() {
+  expected=$1
+  shift
+  code=0
+  "$PROGRAM" "$@" > printed 2>&1 || code=$?
+  if [ "$code" != "$expected" ]; then
+    echo "$*: expected exit code $expected, but got $code: $(cat printed)"
+    exit 1
+  fi
+}
+
+expect_printed() {
+  grep -qF -- "$1" printed || { echo "expected '$1', but got: $(cat printed)"; exit 1; }
+}
+
+cat > board <<END
+page-size 2112
+pages-per-block 64
+blocks 512
+reserve 64 at 2048
+bank interleave 1
+chip U1
+chip U2 wires 7 6 5 4 3 2 1 0
+chip U3 wires 1 2 3 4 5 6 7 0
+chip U4 wires 3 1 2 0 7 6 4 5
+END
+printf 'U1 none\nU2 3\nU3 none\nU4 500\n' > bad
+mkdir firmware
+printf 'boot boot.bin at 0\nroot root.bin align 4K\n' > firmware/sections.txt
+yes abc | head -c 1048576 > firmware/boot.bin
+root_size=200000001
+seq 30000000 | head -c $root_size > firmware/root.bin
+
+expect_exit 0 split board firmware bad --out images
+expect_printed '0x00200000-0x0c0bc200  placed  root'
+
+# U2 gets each b (0x62) of boot.bin, which is F (0x46) when it's reversed.
+head -c 2048 /dev/zero | tr '\0' F > page
+head -c 64 /dev/zero | LC_ALL=C tr '\0' '\377' >> page
+head -c 2112 images/U2.bin | cmp - page
+
+expect_exit 0 join board images --out memory
+head -c 1048576 memory | cmp - firmware/boot.bin
+tail -c +$((0x200000 + 1)) memory | head -c $root_size | cmp - firmware/root.bin
+expect_exit 0 verify board firmware bad images
+
+printf G | dd of=images/U2.bin bs=1 seek=$((65 * 2112 + 9)) conv=notrunc 2> /dev/null
+expect_exit 1 verify board firmware bad images
+expect_printed 'U2 block 1 page 1 byte 9 (offset 0x00021849): wrote 0x46, read 0x47 (D0)'
+expect_printed 'boot+0x82025 at address 0x00082025'
+expect_printed 'U2: 1 wrong byte in block 1'
+
+# A dead chip reads as zeros, and the firmware has none.
+head -c $((512 * 64 * 2112)) /dev/zero > images/U4.bin
+expect_exit 1 verify board firmware bad images
+expect_printed 'U4: 66,977,792 wrong bytes in blocks 0-499 501-511'
+
+echo 'U3 1' >> bad
+expect_exit 3 split board firmware bad --out refused
+expect_printed 'fixed section boot lands in bad block 1 of U3'
+[ ! -e refused ]
