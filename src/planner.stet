@@ -29,6 +29,11 @@ pub fn plan(requests: [Request], capacity: Size, bad: [BadBlock]) -> List<Span> 
     every i, request in requests { satisfies(result[i], request) }
   }
 
+  // A fixed address is blamed only when it really can't be used.
+  claim if fails :past_end(_) | :on_bad_block(_, _) | :overlap(_, _) {
+    not can_be_fixed(requests, capacity, bad)
+  }
+
   fixed = place_fixed(requests, capacity, bad)
   gaps = find_gaps(fixed, capacity, bad)
 

@@ -9,7 +9,11 @@ pub fn Span.has(self, number: Int) -> Bool { @start <= number < @end }
 
 pub fn Span.covers(self, other: Span) -> Bool { @start <= other.start and other.end <= @end }
 
-pub fn Span.overlaps(self, other: Span) -> Bool { max(@start, other.start) < min(@end, other.end) }
+pub fn Span.overlaps(self, other: Span) -> Bool {
+  claim result == any number in @start..@end { other.start <= number < other.end }
+
+  max(@start, other.start) < min(@end, other.end)
+}
 
 pub fn Span.overlap(self, other: Span) -> Span? {
   if not @overlaps(other) { return none }
