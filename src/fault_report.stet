@@ -48,7 +48,9 @@ fn summarize(tally: Tally) -> Text {
   var summary = "{tally.bytes.with_noun("wrong byte", "wrong bytes")} in {noun} {runs.join(" ")}\n"
   for pin in 0..8 {
     (high, low) = (tally.read_high[pin], tally.read_low[pin])
-    if high + low > 0 { summary.add("  D{pin}: {high} read high, {low} read low\n") }
+    if high + low > 0 {
+      summary.add("  D{pin}: {high.with_commas()} read high, {low.with_commas()} read low\n")
+    }
   }
 
   summary

@@ -100,7 +100,7 @@ pub fn Job.plan_text(self) -> Text {
   used = @spans.sum(span => span.size())
   usable = @board.capacity() - @bad_blocks.size * @board.block_capacity()
   bad = @bad_blocks.size.with_noun("bad block", "bad blocks")
-  text + "{used} of {usable} usable bytes are taken, with {bad}\n"
+  text + "{used.with_commas()} of {usable.with_commas()} usable bytes are taken, with {bad}\n"
 }
 
 pub fn hex(address: Size) -> Text { "0x{address.hex(8)}" }
