@@ -12,3 +12,15 @@
 4. Every section is placed whole, and never on top of another.
 5. A job that's refused or interrupted leaves no partial or mixed set of images.
 6. A readback that differs from its image, outside bad blocks and reserved bytes, never passes, and the fault is blamed on the right chip, byte and pin.
+
+## Other rules
+- Movable sections are placed largest first, with ties in the order listed, each at the lowest address that suits it. The same inputs always give the same plan, which verify relies on.
+- If that leaves one out, every arrangement is searched, for up to 22 movable sections. With more, the job is refused, and the message says that the search wasn't made.
+- A movable section stays out of the whole range from a bad block's first address to its last, even where another chip's good bytes lie within it. A fixed section may use those bytes.
+- An empty section, and a firmware with no sections, are input errors.
+- A section's file has to be inside the firmware's folder, and its name can't have a space or a `#`. Two sections may share a file.
+- Names of chips and sections are made of letters, digits, `_` and `-`, and are unique. Two chips' names can't differ only in case.
+- A chip's bad blocks may be repeated, in any order and on several lines, which add up.
+- Neither split nor join replaces an existing file.
+- A split that's killed may leave a hidden `.partial-tree-of-…` folder beside its output, which the next split to that output removes.
+- A bank's smallest run of whole pages and whole interleaves has to fit in memory. If it doesn't, the program stops with exit code 102.

@@ -1,0 +1,2 @@
+U1 none
+U2 1 9
