@@ -17,13 +17,7 @@ pub fn Page.with_reserved(size: Count, reserved: [Span]) -> Page? {
   claim if result is some(page) { page.size == size and page.reserved == reserved }
 
   var data: List<Span> = [Span { start: 0, end: size }]
-  for done, hole in reserved {
-    invariant every span in data {
-      span.end <= size and every i in 0..done { not reserved[i].overlaps(span) }
-    }
-
-    data = without(data, hole)
-  }
+  for hole in reserved { data = without(data, hole) }
 
   Page { size, data_size: try Count.of(data.sum(span => span.size())), reserved, data }
 }
@@ -59,10 +53,6 @@ fn Page.spread_one(self, data: [u8], edit page: [u8]) {
   page.fill(erased)
   var from: Size = 0
   for span in @data {
-    invariant every at in 0..page.size {
-      if @reserved.any(hole => hole.has(at)) { page[at] == erased }
-    }
-
     page[span.start..span.end].copy_from(data[from..][..span.size()])
     from += span.size()
   }

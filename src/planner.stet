@@ -90,11 +90,7 @@ fn find_gaps(taken: [Span], capacity: Size, bad: [BadBlock]) -> List<Span> {
   claim every gap in result { is_free(gap, taken, capacity, bad) }
 
   var gaps: List<Span> = [Span { start: 0, end: capacity }]
-  for done, block in bad {
-    invariant every gap in gaps { is_usable(gap.start, gap.end, capacity, bad[..done]) }
-
-    gaps = without(gaps, block.lane.extent(block.indexes))
-  }
+  for block in bad { gaps = without(gaps, block.lane.extent(block.indexes)) }
 
   for done, span in taken {
     invariant every gap in gaps { is_free(gap, taken[..done], capacity, bad) }

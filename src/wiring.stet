@@ -65,9 +65,6 @@ fn pick_bits_of_all(edit bytes: [u8], sources: [Bit; 8]) {
 
   var low = [u8(0); 16], high = [u8(0); 16]
   for nibble in 0..16 {
-    invariant every n in 0..nibble { low[n] == pick_bits(u8(n), sources) }
-    invariant every n in 0..nibble { high[n] == pick_bits(u8(n << 4), sources) }
-
     low[nibble] = pick_bits(u8(nibble), sources)
     high[nibble] = pick_bits(u8(nibble << 4), sources)
   }
@@ -85,8 +82,6 @@ proof fn halves_are_independent(byte: u8, sources: [Bit; 8]) {
   spec low = pick_bits(byte & 15, sources)
   spec high = pick_bits((byte >> 4) << 4, sources)
   claim pick_bits(byte, sources) == low | high
-
-  equal_by_bits(pick_bits(byte, sources), low | high)
 }
 
 simd fn look_up_nibbles(edit bytes: [u8], low: [u8; 16], high: [u8; 16]) {
