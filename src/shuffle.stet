@@ -53,7 +53,7 @@ fn picks_for(wanted: [Size]) -> List<Pick> {
   picks
 }
 
-// Fills `output`, which may end partway through a tile.
+// Fills `output`, which may end partway through a tile. `input` must have every byte it needs.
 pub fn Shuffle.apply(self, input: [u8], edit output: [u8]) {
   tiles_done = @apply_vectors(input, edit output)
   for at in tiles_done * @sources.size..output.size {
