@@ -1,4 +1,6 @@
 import cli
+import file_changes
+import file_details
 import file_trees
 import io
 import system
@@ -102,21 +104,37 @@ fn verify(job: Job, folder: Path, limit: Size) -> Exit {
 
 fn save_joined(board: Board, folder: Path, out: Path) {
   readbacks = inputs.open_readbacks(folder, board)
-  {
-    // This also keeps the output from replacing an input.
-    if io.exists(out) { fail io.error(out, :exists) }
-    io.save_with(
-      out,
-      add => readback.recombine(
-        board,
-        [],
-        (chip, offset, edit bytes) => readbacks.fetch(chip, offset, edit bytes),
-        (_, bytes) => add(bytes),
-      ),
-    )
-  } catch io.Error(e) {
-    fail NotSaved { message: e.unquoted() }
+  save_new_with(
+    out,
+    add => readback.recombine(
+      board,
+      [],
+      (chip, offset, edit bytes) => readbacks.fetch(chip, offset, edit bytes),
+      (_, bytes) => add(bytes),
+    ),
+  ) catch io.Error(e) {
+    fail NotSaved { message: "{out.display()}: {e.reason}" }
   }
+}
+
+// The file appears whole or not at all. The rename that names it fails if the name is taken, so it
+// can't replace an input, or a file that another program made while this one was being written.
+fn save_new_with<E>(path: Path, fill: fn(fn([u8]) fails io.Error) fails E | io.Error) {
+  // This look only saves writing a large file for nothing.
+  if io.exists(path) { fail io.error(path, :exists) }
+
+  options = file_changes.SaveOptions { mode: 0o666, overwrite: :nothing }
+  file_details.with_parent(path, (folder, name) => {
+    file_changes.with_uncommitted_file_in(folder, name, options, pending => {
+      var size = 0
+      fill(bytes => {
+        pending.file.write_at(size, bytes) catch reason { fail io.error(path, reason) }
+        size += bytes.size
+      })
+
+      pending.commit()
+    })
+  })
 }
 
 fn print_lines(text: Str) { Console.print(text.trim_suffix("\n")) }

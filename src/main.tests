@@ -1,4 +1,5 @@
 // These run the real main on a simulated machine.
+import sim
 import server/scenarios { CommandResult, read_file, read_file_bytes, run_command, write_file }
 
 // A chip has 4 blocks of 2 pages, and a page has 2 bytes of data with a reserved one between them.
@@ -119,11 +120,33 @@ test "two jobs that race for a folder don't mix their images" with scenarios {
   })
 }
 
+test "split doesn't replace a file that appears in its folder while it runs" with scenarios {
+  with_job(() => {
+    operation = each(1..=100)
+    (split, rival_was_first) = sim.pause_at_file_operation(
+      operation,
+      1m,
+      () => run_command(split_command),
+      _ => create_unless_taken("out/U1.bin", "rival"),
+    )
+
+    if operation == 100 { expect rival_was_first is none }  // So no operation was left out.
+    if rival_was_first == true {
+      expect split == failure(4, "can't save out: it already exists")
+      expect read_file("out/U1.bin") == "rival" and read_file_bytes("out/U2.bin") is none
+    } else {
+      expect split == CommandResult { stdout: plan_text }
+    }
+  })
+}
+
+const memory_picture = "ABC.............abcdef.........."
+
 test "join gives back the firmware at its addresses" with scenarios {
   with_job(() => {
     expect run_command(split_command).exit_code == 0
     expect run_command("join board out --out flat") == CommandResult {}
-    expect read_file_bytes("flat") == bytes_of("ABC.............abcdef..........")
+    expect read_file_bytes("flat") == bytes_of(memory_picture)
   })
 }
 
@@ -132,6 +155,48 @@ test "join doesn't replace a file" with scenarios {
     expect run_command(split_command).exit_code == 0
     expect run_command("join board out --out out/U1.bin")
       == failure(4, "can't save out/U1.bin: it already exists")
+  })
+}
+
+test "join doesn't replace a file that appears while it runs" with scenarios {
+  with_job(() => {
+    expect run_command(split_command).exit_code == 0
+    operation = each(1..=30)
+    (joined, rival_was_first) = sim.pause_at_file_operation(
+      operation,
+      1m,
+      () => run_command("join board out --out flat"),
+      _ => create_unless_taken("flat", "rival"),
+    )
+
+    if operation == 30 { expect rival_was_first is none }  // So no operation was left out.
+    if rival_was_first == true {
+      expect joined == failure(4, "can't save flat: it already exists")
+      expect read_file("flat") == "rival"
+    } else {
+      expect joined == CommandResult {} and read_file_bytes("flat") == bytes_of(memory_picture)
+    }
+  })
+}
+
+fn create_unless_taken(file: Str, text: Str) -> Bool {
+  is_free = read_file_bytes(file) is none
+  if is_free { write_file(file, text) }
+  is_free
+}
+
+test "of two joins that race for a file, one is refused" with scenarios {
+  with_job(() => {
+    expect run_command(split_command).exit_code == 0
+    write_file("other", board_text.replace("interleave 1", "interleave 2"))
+    scenarios.check_concurrent("join board out --out flat", "join other out --out flat")
+  })
+}
+
+test "whatever fails, join saves all of its file or none" with scenarios {
+  with_job(() => {
+    expect run_command(split_command).exit_code == 0
+    scenarios.check_all_or_nothing("join board out --out flat")
   })
 }
 
