@@ -63,3 +63,19 @@ echo 'U3 1' >> bad
 expect_exit 3 split board firmware bad --out refused
 expect_printed 'fixed section boot lands in bad block 1 of U3'
 [ ! -e refused ]
+
+# Largest first leaves one of these 22 sections out, so this is the longest search that's made.
+printf 'page-size 1\npages-per-block 1\nblocks 44\nbank\nchip U1\n' > board
+echo 'U1 20' > bad
+mkdir tight
+printf x > tight/one
+printf xx > tight/two
+echo 'first one align 64' > tight/sections.txt
+for i in $(seq 21); do echo "s$i two"; done >> tight/sections.txt
+expect_exit 3 plan board tight bad
+expect_printed 'not for all of them together'
+
+echo 'U1 21' > bad
+expect_exit 0 plan board tight bad
+expect_printed '0x00000000-0x00000000  placed  first'
+expect_printed '43 of 43 usable bytes are taken'
