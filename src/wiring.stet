@@ -8,7 +8,7 @@ pub const erased: u8 = 0xff
 const in_order: [Bit; 8] = [0, 1, 2, 3, 4, 5, 6, 7]
 
 // Bit i of the bus is wired to the chip's pin `pins[i]`, and pin i to the bus's bit `bus_bits[i]`.
-pub type Wiring { pins: [Bit; 8], bus_bits: [Bit; 8] }
+pub type Wiring { pub readonly pins: [Bit; 8], bus_bits: [Bit; 8] }
   claim are_inverses(@pins, @bus_bits)
 
 fn are_inverses(a: [Bit; 8], b: [Bit; 8]) -> Bool {
@@ -19,13 +19,19 @@ pub fn Wiring.straight() -> Wiring { Wiring { pins: in_order, bus_bits: in_order
 
 // Returns none unless every pin has a wire.
 pub fn Wiring.from_pins(pins: [Bit; 8]) -> Wiring? {
+  claim if result is some(wiring) { wiring.pins == pins }
+
   var bus_bits = in_order
   for bit in 0..8 { bus_bits[pins[bit]] = bit }
   if are_inverses(pins, bus_bits) { Wiring { pins, bus_bits } } else { none }
 }
 
 // Returns what the board reads when the chip holds `stored`.
-pub fn Wiring.to_bus(self, stored: u8) -> u8 { pick_bits(stored, @pins) }
+pub fn Wiring.to_bus(self, stored: u8) -> u8 {
+  claim every bit in 0..8 { has_bit(result, bit) == has_bit(stored, @pins[bit]) }
+
+  pick_bits(stored, @pins)
+}
 
 // Returns what the chip has to hold for the board to read `byte`.
 pub fn Wiring.to_chip(self, byte: u8) -> u8 { pick_bits(byte, @bus_bits) }
@@ -54,9 +60,17 @@ fn pick_bits(byte: u8, sources: [Bit; 8]) -> u8 {
   picked
 }
 
-pub fn Wiring.all_to_bus(self, edit bytes: [u8]) { pick_bits_of_all(edit bytes, @pins) }
+pub fn Wiring.all_to_bus(self, edit bytes: [u8]) {
+  claim every i in 0..bytes.size { bytes[i] == @to_bus((old bytes)[i]) }
 
-pub fn Wiring.all_to_chip(self, edit bytes: [u8]) { pick_bits_of_all(edit bytes, @bus_bits) }
+  pick_bits_of_all(edit bytes, @pins)
+}
+
+pub fn Wiring.all_to_chip(self, edit bytes: [u8]) {
+  claim every i in 0..bytes.size { bytes[i] == @to_chip((old bytes)[i]) }
+
+  pick_bits_of_all(edit bytes, @bus_bits)
+}
 
 // Each bit moves by itself, so the two halves of a byte can be looked up separately. A table for
 // half a byte has 16 entries, which makes each lookup a single vector shuffle.
