@@ -17,14 +17,33 @@ type Vector = [u8; vector_size]
 type Pick { from: Size, mask: Vector }
 
 pub type Shuffle {
-  sources: List<Size>,
-  stride: Size,
+  pub readonly sources: List<Size>,
+  pub readonly stride: Size,
   picks: List<List<Pick>>,  // Each vector of a tile is the union of its picks.
   reach: Size,              // How far past the start of its input a tile's loads go.
+}
+  claim @sources.size > 0 and @sources.size == @picks.size * vector_size
+  claim every position, picks in @picks { are_picks_for(picks, @sources, position * vector_size) }
+
+// Where the output's byte `at` comes from in the input.
+pub spec fn Shuffle.source_of(self, at: Int) -> Int {
+  require at >= 0
+
+  at / @sources.size * @stride + @sources[at % @sources.size]
+}
+
+// Together the picks select each of the 16 sources from `first` on, and select nothing else.
+spec fn are_picks_for(picks: [Pick], sources: [Size], first: Int) -> Bool {
+  0 <= first and first + vector_size <= sources.size and every k in 0..vector_size {
+    (any pick in picks { pick.mask[k] < unused }) and every pick in picks {
+      if pick.mask[k] < unused { pick.from + (pick.mask[k] & 15) == sources[first + k] }
+    }
+  }
 }
 
 pub fn Shuffle.new(take sources: List<Size>, stride: Size) -> Shuffle {
   require sources.size > 0, sources.size % vector_size == 0
+  claim result.sources == sources and result.stride == stride
 
   picks = sources.chunks(vector_size).map(wanted => picks_for(wanted))
   var reach: Size = 0
@@ -37,13 +56,34 @@ pub fn Shuffle.new(take sources: List<Size>, stride: Size) -> Shuffle {
 
 // Starting each load at the lowest byte that's still missing takes the fewest loads.
 fn picks_for(wanted: [Size]) -> List<Pick> {
+  require wanted.size == vector_size
+  claim are_picks_for(result, wanted, 0)
+
   var picks = List<Pick>(), covered = 0
-  for from in wanted.sorted() {
+  in_order = wanted.sorted()
+  for done, from in in_order {
+    invariant every pick in picks {
+      every k, source in wanted {
+        if pick.mask[k] < unused { pick.from + (pick.mask[k] & 15) == source }
+      }
+    }
+
+    invariant every i in 0..done { in_order[i] < covered }
+    invariant every k, source in wanted {
+      if source < covered {
+        any pick in picks { pick.mask[k] < unused }
+      }
+    }
+
     if from < covered { continue }
     covered = from + vector_size
 
     var mask = [unused; vector_size]
     for k, source in wanted {
+      invariant every j in 0..vector_size {
+        mask[j] == if j < k and from <= wanted[j] < covered { wanted[j] - from } else { unused }
+      }
+
       if from <= source < covered { mask[k] = u8(source - from) }
     }
 
@@ -55,6 +95,8 @@ fn picks_for(wanted: [Size]) -> List<Pick> {
 
 // Fills `output`, which may end partway through a tile. `input` must have every byte it needs.
 pub fn Shuffle.apply(self, input: [u8], edit output: [u8]) {
+  claim every at in 0..output.size { input.get(@source_of(at)) == output[at] }
+
   tiles_done = @apply_vectors(input, edit output)
   for at in tiles_done * @sources.size..output.size {
     output[at] = input[at / @sources.size * @stride + @sources[at % @sources.size]]
@@ -63,37 +105,111 @@ pub fn Shuffle.apply(self, input: [u8], edit output: [u8]) {
 
 // Fills as many tiles as it can without a load or a store running off the end, and counts them.
 simd fn Shuffle.apply_vectors(self, input: [u8], edit output: [u8]) -> Size {
+  claim result * @sources.size <= output.size
+  claim every at in 0..result * @sources.size { input.get(@source_of(at)) == output[at] }
+
   tile_size = @sources.size
-  stride = @stride
-  last_input = (tiles_at_once - 1) * stride
-  last_output = (tiles_at_once - 1) * tile_size
+  last_input = (tiles_at_once - 1) * @stride
 
   var tile: Size = 0
   while (tile + tiles_at_once) * tile_size <= output.size
-      and tile * stride + last_input + @reach <= input.size {
-    for position, picks in @picks {
-      var vectors = [[u8(0); vector_size]; tiles_at_once]
-      for pick in picks {
-        mask = load(pick.mask, 0)
-        from = input[tile * stride + pick.from..][..last_input + vector_size]
-        for t in 0..tiles_at_once {
-          loaded = load(from, t * stride)
-          for k in 0..vector_size {
-            vectors[t][k] |= if mask[k] < unused { loaded[Int(mask[k] & 15)] } else { 0 }
-          }
+      and tile * @stride + last_input + @reach <= input.size {
+    invariant tile * tile_size <= output.size
+    invariant every at in 0..tile * tile_size { input.get(@source_of(at)) == output[at] }
+
+    for position in 0..@picks.size {
+      invariant every at in 0..(tile + tiles_at_once) * tile_size {
+        if at < tile * tile_size or at % tile_size < position * vector_size {
+          input.get(@source_of(at)) == output[at]
         }
       }
 
-      edit to = output[tile * tile_size + position * vector_size..][..last_output + vector_size]
-      for t in 0..tiles_at_once {
-        for k in 0..vector_size { to[t * tile_size + k] = vectors[t][k] }
-      }
+      vectors = @pick_vectors(input, tile, position)
+      store_vectors(vectors, edit output, tile, tile_size, position * vector_size)
     }
 
     tile += tiles_at_once
   }
 
   tile
+}
+
+// Makes vector number `position` of each of the tiles from `tile` on.
+inline fn Shuffle.pick_vectors(
+  self,
+  input: [u8],
+  tile: Size,
+  position: Size,
+) -> [Vector; tiles_at_once] {
+  require position < @picks.size
+  spec first = position * vector_size
+  claim every t in 0..tiles_at_once {
+    every k in 0..vector_size {
+      input.get(tile * @stride + t * @stride + @sources[first + k]) == result[t][k]
+    }
+  }
+
+  var vectors = [[u8(0); vector_size]; tiles_at_once]
+  for done, pick in @picks[position] {
+    invariant every t in 0..tiles_at_once {
+      every k in 0..vector_size {
+        if @picks[position][..done].any(each => each.mask[k] < unused) {
+          input.get(tile * @stride + t * @stride + @sources[first + k]) == vectors[t][k]
+        } else {
+          vectors[t][k] == 0
+        }
+      }
+    }
+
+    add_pick(edit vectors, pick.mask, input[tile * @stride + pick.from..], @stride)
+  }
+
+  vectors
+}
+
+inline fn add_pick(edit vectors: [Vector; tiles_at_once], pick: Vector, input: [u8], stride: Size) {
+  claim (tiles_at_once - 1) * stride + vector_size <= input.size
+  claim every t in 0..tiles_at_once {
+    every k in 0..vector_size {
+      vectors[t][k]
+        == (old vectors)[t][k]
+          | if pick[k] < unused { input[t * stride + (pick[k] & 15)] } else { 0 }
+    }
+  }
+
+  mask = load(pick, 0)
+  from = input[..(tiles_at_once - 1) * stride + vector_size]
+  for t in 0..tiles_at_once {
+    loaded = load(from, t * stride)
+    for k in 0..vector_size {
+      vectors[t][k] |= if mask[k] < unused { loaded[Int(mask[k] & 15)] } else { 0 }
+    }
+  }
+}
+
+// Stores a vector at byte `first` of each of the tiles from `tile` on.
+inline fn store_vectors(
+  vectors: [Vector; tiles_at_once],
+  edit output: [u8],
+  tile: Size,
+  tile_size: Size,
+  first: Size,
+) {
+  proved require first + vector_size <= tile_size
+  claim every at in 0..output.size {
+    (t, k) = (at / tile_size - tile, at % tile_size - first)
+    output[at]
+      == if 0 <= t < tiles_at_once and 0 <= k < vector_size {
+        vectors[t][k]
+      } else {
+        (old output)[at]
+      }
+  }
+
+  edit to = output[tile * tile_size + first..][..(tiles_at_once - 1) * tile_size + vector_size]
+  for t in 0..tiles_at_once {
+    for k in 0..vector_size { to[t * tile_size + k] = vectors[t][k] }
+  }
 }
 
 inline fn load(bytes: [u8], at: Size) -> Vector {
