@@ -1,7 +1,7 @@
 // A bank is a group of chips that take turns to hold a range of addresses.
-import ./lane { Lane, exact_address }
+import ./lane { Lane }
 import ./shuffle { Shuffle, vector_size }
-import ./span { Count }
+import ./span { Count, multiples_stay_whole }
 
 // Runs this long are quicker to copy than to shuffle.
 const long_run = 64
@@ -9,8 +9,19 @@ const long_run = 64
 // From address `start`, each of `width` chips in turn holds `run` bytes. One round is a *stripe*.
 pub data Bank { start: Size, width: Count, run: Count }
 
+// How far into the bank byte number `index` of the chip at `position` is.
+pub spec fn Bank.place_of(self, position: Int, index: Int) -> Int {
+  (index / @run * @width + position) * @run + index % @run
+}
+
+// The chip that holds the byte at this place in the bank, and the index of that byte in the chip.
+pub spec fn Bank.position_at(self, place: Int) -> Int { place / @run % @width }
+pub spec fn Bank.index_at(self, place: Int) -> Int { place / @run / @width * @run + place % @run }
+
 pub fn Bank.lane(self, position: Size) -> Lane {
   require position < @width
+  claim result.first == @start + position * @run
+  claim result.run == @run and result.period == @width * @run
 
   Lane { first: @start + position * @run, run: @run, period: @stripe_size() }
 }
@@ -20,6 +31,7 @@ fn Bank.stripe_size(self) -> Count { @width * @run }
 // Takes one chip's share out of some whole stripes.
 pub fn Bank.split(self, stripes: [u8], position: Size, edit share: [u8]) {
   require position < @width, share.size % @run == 0, stripes.size == share.size * @width
+  claim every index in 0..share.size { stripes.get(@place_of(position, index)) == share[index] }
 
   if @width == 1 or share.is_empty() {
     share.copy_from(stripes)
@@ -30,29 +42,62 @@ pub fn Bank.split(self, stripes: [u8], position: Size, edit share: [u8]) {
   } else {
     tile = @tile_share()
     sources: List<Size> = List.filled_by(tile, i => i / @run * @stripe_size() + i % @run)
-    Shuffle(sources, tile * @width).apply(stripes[position * @run..], edit share)
+    shuffle = Shuffle(sources, tile * @width)
+    prove every index in 0..share.size {
+      position * @run + shuffle.source_of(index) == @place_of(position, index)
+    } by {
+      multiples_stay_whole(tile, @run, index / tile)
+      places_repeat(self, index / tile * tile, position, index % tile)
+    }
+
+    shuffle.apply(stripes[position * @run..], edit share)
   }
 }
 
 // Rebuilds whole stripes. `shares` has all of the first chip's bytes, then the second's, and so on.
 pub fn Bank.join(self, shares: [u8], edit stripes: [u8]) {
   require shares.size == stripes.size, stripes.size % @stripe_size() == 0
+  claim every place in 0..stripes.size {
+    shares.get(@position_at(place) * (shares.size / @width) + @index_at(place)) == stripes[place]
+  }
 
   share_size = shares.size / @width
   if @width == 1 {
     stripes.copy_from(shares)
   } else if @run >= long_run {
-    for at in 0..stripes.size by @run {
+    for n in 0..stripes.size / @run {
+      invariant every place in 0..n * @run {
+        shares.get(@position_at(place) * share_size + @index_at(place)) == stripes[place]
+      }
+
+      at = n * @run
+      prove every place in at..at + @run {
+        @position_at(place) == @position_at(at) and @index_at(place) == @index_at(at) + place - at
+      } by {
+        index_splits(n, 0, @run)
+        index_splits(n, place - at, @run)
+      }
+
       stripes[at..][..@run].copy_from(shares[@place_in_shares(at, share_size)..][..@run])
     }
   } else {
     tile = @tile_share()
     sources = List.filled_by(tile * @width, at => @place_in_shares(at, share_size))
-    Shuffle(sources, tile).apply(shares, edit stripes)
+    shuffle = Shuffle(sources, tile)
+    prove every place in 0..stripes.size {
+      shuffle.source_of(place) == @position_at(place) * share_size + @index_at(place)
+    } by {
+      multiples_stay_whole(tile, @run, place / (tile * @width))
+      bytes_repeat(self, place / (tile * @width) * tile, place % (tile * @width))
+    }
+
+    shuffle.apply(shares, edit stripes)
   }
 }
 
 fn Bank.place_in_shares(self, at: Size, share_size: Size) -> Size {
+  claim result == @position_at(at) * share_size + @index_at(at)
+
   (position, index) = @locate(@start + at)
   position * share_size + index
 }
@@ -60,7 +105,8 @@ fn Bank.place_in_shares(self, at: Size, share_size: Size) -> Size {
 // Returns the position of the chip that holds an address, and the index of its byte there.
 pub fn Bank.locate(self, address: Size) -> (Size, Size) {
   require address >= @start
-  claim result.0 < @width and exact_address(@lane(result.0), result.1) == address
+  claim result.0 == @position_at(address - @start) and result.1 == @index_at(address - @start)
+  claim result.0 < @width and @start + @place_of(result.0, result.1) == address
 
   at = address - @start
   turn = at / @run
@@ -70,4 +116,58 @@ pub fn Bank.locate(self, address: Size) -> (Size, Size) {
 // The fewest bytes of one chip that make both whole runs and whole vectors.
 fn Bank.tile_share(self) -> Count { least_common_multiple(@run, vector_size) }
 
-pub fn least_common_multiple(a: Count, b: Count) -> Count { a / a.gcd(b) * b }
+pub fn least_common_multiple(a: Count, b: Count) -> Count {
+  claim result % a == 0 and result % b == 0
+
+  a / a.gcd(b) * b
+}
+
+// Each place in a bank belongs to a byte of a chip.
+pub proof fn place_has_a_byte(bank: Bank, place: Int) {
+  require place >= 0
+  claim 0 <= bank.position_at(place) < bank.width and bank.index_at(place) >= 0
+  claim bank.place_of(bank.position_at(place), bank.index_at(place)) == place
+
+  index_splits(place / bank.run / bank.width, place % bank.run, bank.run)
+}
+
+// Each byte of a chip has a place of its own.
+pub proof fn byte_has_a_place(bank: Bank, position: Int, index: Int) {
+  require 0 <= position < bank.width, index >= 0
+
+  spec place = bank.place_of(position, index)
+  claim place >= 0 and bank.position_at(place) == position and bank.index_at(place) == index
+
+  index_splits(index / bank.run, position, bank.width)
+  index_splits(index / bank.run * bank.width + position, index % bank.run, bank.run)
+}
+
+// After `skipped` bytes of each chip, in whole runs, the pattern starts again.
+pub proof fn places_repeat(bank: Bank, skipped: Int, position: Int, index: Int) {
+  require skipped >= 0, skipped % bank.run == 0, index >= 0
+  claim bank.place_of(position, skipped + index)
+    == skipped * bank.width + bank.place_of(position, index)
+
+  division_is_unique(
+    skipped + index,
+    bank.run,
+    skipped / bank.run + index / bank.run,
+    index % bank.run,
+  )
+}
+
+pub proof fn bytes_repeat(bank: Bank, skipped: Int, place: Int) {
+  require skipped >= 0, skipped % bank.run == 0, place >= 0
+  claim bank.position_at(skipped * bank.width + place) == bank.position_at(place)
+  claim bank.index_at(skipped * bank.width + place) == skipped + bank.index_at(place)
+
+  place_has_a_byte(bank, place)
+  places_repeat(bank, skipped, bank.position_at(place), bank.index_at(place))
+  byte_has_a_place(bank, bank.position_at(place), skipped + bank.index_at(place))
+}
+
+// Whole runs of all the chips fill whole stripes.
+pub proof fn places_are_in_order(bank: Bank, size: Int, position: Int, index: Int) {
+  require size >= 0, size % bank.run == 0, 0 <= position < bank.width, index >= 0
+  claim (index < size) == (bank.place_of(position, index) < size * bank.width)
+}

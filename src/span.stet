@@ -1,5 +1,12 @@
 pub type Count = Size where it > 0
 
+pub proof fn multiples_stay_whole(size: Int, unit: Int, times: Int) {
+  require size >= 0, unit > 0, times >= 0, size % unit == 0
+  claim times * size % unit == 0
+
+  index_splits(times * (size / unit), 0, unit)
+}
+
 // The numbers from `start` up to, but not including, `end`.
 pub data Span { start: Size, end: Size } where start <= end
 
