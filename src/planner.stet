@@ -2,7 +2,7 @@
 import ./bad_blocks { BadBlock }
 import ./lane { exact_address }
 import ./packing { Item }
-import ./span { Count, Span, without }
+import ./span { Count, Span, is_within, without }
 
 pub type Position = fixed(address: Size) | movable(alignment: Count)
 pub data Request { size: Count, position: Position }
@@ -195,10 +195,6 @@ spec fn are_apart(spans: [Span]) -> Bool {
 
 spec fn is_clear_of(gap: Span, taken: [Span]) -> Bool {
   every span in taken { not gap.overlaps(span) }
-}
-
-spec fn is_within(span: Span, gaps: [Span]) -> Bool {
-  any gap in gaps { gap.covers(span) }
 }
 
 spec fn keeps_fixed_addresses(spans: [Span], requests: [Request]) -> Bool {

@@ -33,8 +33,26 @@ pub fn without(spans: [Span], hole: Span) -> List<Span> {
     not part.overlaps(hole) and any span in spans { span.covers(part) }
   }
 
+  claim if are_in_order(spans) { are_in_order(result) }
+  claim every piece: Span {
+    if piece.size() > 0 and is_within(piece, spans) and not piece.overlaps(hole) {
+      is_within(piece, result)
+    }
+  }
+
   var left = List<Span>()
-  for span in spans {
+  for done, span in spans {
+    invariant every part in left {
+      not part.overlaps(hole) and any earlier in spans[..done] { earlier.covers(part) }
+    }
+
+    invariant if are_in_order(spans) { are_in_order(left) }
+    invariant every piece: Span {
+      if piece.size() > 0 and is_within(piece, spans[..done]) and not piece.overlaps(hole) {
+        is_within(piece, left)
+      }
+    }
+
     if not span.overlaps(hole) {
       left.push(span)
       continue
@@ -45,4 +63,14 @@ pub fn without(spans: [Span], hole: Span) -> List<Span> {
   }
 
   left
+}
+
+pub spec fn are_in_order(spans: [Span]) -> Bool {
+  every j in 0..spans.size {
+    every i in 0..j { spans[i].end <= spans[j].start }
+  }
+}
+
+pub spec fn is_within(span: Span, gaps: [Span]) -> Bool {
+  any gap in gaps { gap.covers(span) }
 }
