@@ -1,15 +1,48 @@
 // A board's memory: its chips, which are all alike, and the addresses that each one holds.
 import ./bank { Bank, least_common_multiple }
 import ./buffers { resize }
-import ./lane { Lane }
+import ./lane { Lane, exact_address }
 import ./page { Page }
 import ./span { Count, Span }
 import ./wiring { Wiring }
 
+part proofs/board
+
 pub data Chip { name: Text, wiring: Wiring, bank: Bank, position: Size } where position < bank.width
 
 // The chips are in order of bank and then of position, and each bank starts where the last ended.
-pub data Board { page: Page, pages_per_block: Count, blocks: Count, chips: List<Chip> }
+pub type Board {
+  pub readonly page: Page,
+  pub readonly pages_per_block: Count,
+  pub readonly blocks: Count,
+  pub readonly chips: List<Chip>,
+}
+  claim every i in 0..@chips.size { is_in_its_bank(@chips, i, @indexes_per_chip()) }
+
+spec fn is_in_its_bank(chips: [Chip], i: Int, chip_capacity: Int) -> Bool {
+  require 0 <= i < chips.size
+
+  bank = chips[i].bank
+  first = i - chips[i].position
+  0 <= first
+    and first + bank.width <= chips.size
+    and bank.start == first * chip_capacity
+    and chip_capacity % bank.run == 0
+    and every j in first..first + bank.width {
+      chips[j].bank == bank and chips[j].position == j - first
+    }
+}
+
+pub spec fn Board.indexes_per_block(self) -> Int { @pages_per_block * @page.data_size }
+pub spec fn Board.indexes_per_chip(self) -> Int { @blocks * @indexes_per_block() }
+pub spec fn Board.offsets_per_block(self) -> Int { @pages_per_block * @page.size }
+pub spec fn Board.offsets_per_chip(self) -> Int { @blocks * @offsets_per_block() }
+pub spec fn Board.address_count(self) -> Int { @chips.size * @indexes_per_chip() }
+
+// What claims mean by the address of a chip's byte.
+pub spec fn Chip.address_of(self, index: Int) -> Int {
+  @bank.start + @bank.place_of(@position, index)
+}
 
 // A part of a bank that's made of whole stripes and whole pages. Each of the bank's chips holds its
 // share of the `addresses` at the same `indexes`, which lie within these `offsets` of its image.
@@ -18,12 +51,38 @@ pub data Window { bank: Bank, addresses: Span, indexes: Span, offsets: Span }
 // About how many addresses to work on at once, so that the buffers stay in the processor's cache.
 pub const usual_window_size: Count = 1 << 19
 
+// Returns a board that has no chips yet.
+pub fn Board.new(take page: Page, pages_per_block: Count, blocks: Count) -> Board {
+  Board { page, pages_per_block, blocks, chips: [] }
+}
+
+// Adds a bank after the others, whose named chips each hold `run` bytes in turn.
+pub fn Board.add_bank(edit self, run: Count, chips: [(Text, Wiring)]) {
+  require chips.size > 0, @chip_capacity() % run == 0
+
+  bank = Bank { start: @capacity(), width: chips.size, run }
+  @chips.append(List.filled_by(chips.size, position => {
+    (name, wiring) = chips[position]
+    Chip { name, wiring, bank, position }
+  }))
+}
+
 pub fn Chip.file_name(self) -> Text { "{@name}.bin" }
 
-pub fn Chip.lane(self) -> Lane { @bank.lane(@position) }
+pub fn Chip.lane(self) -> Lane {
+  claim every index: Size { exact_address(result, index) == @address_of(index) }
+
+  @bank.lane(@position)
+}
 
 // Sets `share` to the bytes that the chip has to hold for the board to read these whole stripes.
 pub fn Chip.take_share(self, stripes: [u8], edit share: List<u8>) {
+  claim share.size * @bank.width == stripes.size
+  claim every index in 0..share.size {
+    stripes.get(@bank.place_of(@position, index)) is some(byte)
+      and share[index] == @wiring.to_chip(byte)
+  }
+
   resize(edit share, stripes.size / @bank.width)
   @bank.split(stripes, @position, edit share)
   @wiring.all_to_chip(edit share)
@@ -37,8 +96,25 @@ pub fn Board.capacity(self) -> Size { @chips.size * @chip_capacity() }
 // The size of one chip, with its reserved bytes.
 pub fn Board.image_size(self) -> Count { @blocks * @pages_per_block * @page.size }
 
+// What claims mean by the chip that holds an address, and by the index of its byte there.
+// `address_has_a_byte` and `byte_has_an_address` show that these undo `Chip.address_of`.
+pub spec fn Board.chip_at(self, address: Int) -> Int {
+  member = address / @indexes_per_chip()
+  chip = @chips.get(member) else return -1
+  member - chip.position + chip.bank.position_at(address - chip.bank.start)
+}
+
+pub spec fn Board.index_at(self, address: Int) -> Int {
+  chip = @chips.get(address / @indexes_per_chip()) else return -1
+  chip.bank.index_at(address - chip.bank.start)
+}
+
 // Returns the chip that holds an address, as its place in `chips`, and the index of its byte there.
 pub fn Board.locate(self, address: Size) -> (Size, Size) {
+  claim address < @address_count()
+    and result.0 == @chip_at(address)
+    and result.1 == @index_at(address)
+
   // A bank has a chip's worth of addresses for each of its chips, so this is one of them.
   member = address / @chip_capacity()
   (position, index) = @chips[member].bank.locate(address)

@@ -1,6 +1,5 @@
 // Reads a board description. README.md gives the format.
-import ./bank { Bank }
-import ./board { Board, Chip }
+import ./board { Board }
 import ./lines { Line, Mistake }
 import ./page { Page }
 import ./span { Count, Span }
@@ -88,7 +87,7 @@ fn Draft.board(self) -> Board {
     fail Mistake { message: "the chips add up to more than 2^56 bytes" }
   }
 
-  var board = Board { page: @page(page_size), pages_per_block, blocks, chips: [] }
+  var board = Board(@page(page_size), pages_per_block, blocks)
   for bank in @banks { add_bank(edit board, bank) }
   board
 }
@@ -116,14 +115,11 @@ fn Draft.page(self, size: Count) -> Page {
 
 fn add_bank(edit board: Board, draft: DraftBank) {
   line = draft.line
-  width = Count.of(draft.chips.size) else fail Mistake { line, message: "this bank has no chips" }
+  if draft.chips.is_empty() { fail Mistake { line, message: "this bank has no chips" } }
   if board.chip_capacity() % draft.run != 0 {
     message = "the interleave has to divide a chip's {board.chip_capacity()} unreserved bytes"
     fail Mistake { line, message }
   }
 
-  bank = Bank { start: board.capacity(), width, run: draft.run }
-  for position, (name, wiring) in draft.chips {
-    board.chips.push(Chip { name, wiring, bank, position })
-  }
+  board.add_bank(draft.run, draft.chips)
 }
