@@ -1,6 +1,6 @@
 // Reads the list of each chip's bad blocks. README.md gives the format.
 import ./board { Board }
-import ./lane { Lane }
+import ./lane { Lane, exact_address }
 import ./lines { Line, Mistake }
 import ./span { Span }
 
@@ -8,10 +8,47 @@ import ./span { Span }
 pub data BadBlock { chip: Size, number: Size, lane: Lane, indexes: Span }
   where indexes.start < indexes.end
 
+// The block's lane and indexes are those that its chip and number have on this board.
+pub spec fn BadBlock.is_on(self, board: Board) -> Bool {
+  @chip < board.chips.size
+    and @number < board.blocks
+    and @indexes.start == @number * board.indexes_per_block()
+    and @indexes.end == (@number + 1) * board.indexes_per_block()
+    and every index: Size {
+      exact_address(@lane, index) == board.chips[@chip].address_of(index)
+    }
+}
+
+pub spec fn is_listed(blocks: [BadBlock], chip: Int, number: Int) -> Bool {
+  any block in blocks { block.chip == chip and block.number == number }
+}
+
 // Returns each bad block once, in order of chip and number.
 pub fn parse(text: Str, board: Board) -> List<BadBlock> fails Mistake {
+  claim if succeeds {
+    every block in result { block.is_on(board) }
+  }
+
+  // The blocks are those that the lines give: none is lost, and none is made up.
+  claim if succeeds {
+    every chip in 0..board.chips.size {
+      every number: Size {
+        is_listed(result, chip, number)
+          == any line in lines.split(text) { gives(line, board, chip, number) }
+      }
+    }
+  }
+
+  all_lines = lines.split(text)
   var numbers = Map<Int, List<Size>>()
-  for line in lines.split(text) {
+  for done, line in all_lines {
+    invariant every chip in 0..board.chips.size {
+      every number: Size {
+        is_noted(numbers, chip, number)
+          == any earlier in all_lines[..done] { gives(earlier, board, chip, number) }
+      }
+    }
+
     name = line.words[0]
     chip = board.chips.find_where(each => each.name == name)
       else fail line.mistake("the board has no chip named {name}")
@@ -20,24 +57,65 @@ pub fn parse(text: Str, board: Board) -> List<BadBlock> fails Mistake {
   }
 
   var blocks = List<BadBlock>()
-  size = board.block_capacity()
   for place, chip in board.chips {
+    invariant every block in blocks { block.is_on(board) }
+    invariant every each in 0..board.chips.size {
+      every number: Size {
+        is_listed(blocks, each, number) == (each < place and is_noted(numbers, each, number))
+      }
+    }
+
     // A chip that's left out may not have been scanned, so it isn't taken to be flawless.
     listed = numbers.get(place) else {
       hint = "if it has no bad blocks, write \"{chip.name} none\""
       fail Mistake { message: "there's no line for {chip.name}: {hint}" }
     }
 
-    for number in Set.of(listed).keys().sorted() {
-      indexes = Span { start: number * size, end: (number + 1) * size }
-      blocks.push(BadBlock { chip: place, number, lane: chip.lane(), indexes })
-    }
+    blocks.append(blocks_of(board, place, listed))
   }
 
   blocks
 }
 
+spec fn gives(line: Line, board: Board, chip: Int, number: Size) -> Bool {
+  line.words.size > 0
+    and board.chips.find_where(each => each.name == line.words[0]) == chip
+    and has_number(line, number)
+}
+
+spec fn has_number(line: Line, number: Size) -> Bool {
+  line.words is not [_, "none"]
+    and any i in 1..line.words.size { lines.parse_size(line.words[i]) == number }
+}
+
+spec fn is_noted(numbers: Map<Int, List<Size>>, chip: Int, number: Size) -> Bool {
+  numbers.get(chip) is some(listed) and listed.has(number)
+}
+
+fn blocks_of(board: Board, chip: Size, numbers: [Size]) -> List<BadBlock> {
+  claim every block in result {
+    block.is_on(board) and block.chip == chip and numbers.has(block.number)
+  }
+
+  claim every number in numbers { is_listed(result, chip, number) }
+
+  Set.of(numbers).keys().sorted().map(number => BadBlock(board, chip, number))
+}
+
+pub fn BadBlock.new(board: Board, chip: Size, number: Size) -> BadBlock {
+  require chip < board.chips.size, number < board.blocks
+  claim result.chip == chip and result.number == number and result.is_on(board)
+
+  size = board.block_capacity()
+  indexes = Span { start: number * size, end: (number + 1) * size }
+  BadBlock { chip, number, lane: board.chips[chip].lane(), indexes }
+}
+
 fn parse_numbers(line: Line, blocks: Size) -> List<Size> {
+  claim if succeeds {
+    every number: Size { result.has(number) == has_number(line, number) }
+  }
+
   match line.words {
     [_] => fail line.mistake("expected block numbers, or none")
     [_, "none"] => []

@@ -18,18 +18,24 @@ pub type Job {
   pub readonly spans: List<Span>,
 }
   claim @spans.size == @sections.size
+  // Each section is whole, and at its fixed address or else on its alignment.
   claim every i, section in @sections {
-    @spans[i].end - @spans[i].start == section.bytes.size
-      and if section.position is :fixed(address) { @spans[i].start == address } else { true }
+    @spans[i].end - @spans[i].start == section.bytes.size and match section.position {
+      :fixed(address) => @spans[i].start == address
+      :movable(alignment) => @spans[i].start % alignment == 0
+    }
   }
+  claim every block in @bad_blocks { block.is_on(@board) }
+  claim planner.is_safe(@spans, @board.address_count(), @bad_blocks)
 
 pub fn Job.new(
   take board: Board,
   take bad_blocks: List<BadBlock>,
   take sections: List<Section>,
 ) -> Job fails Refused {
+  proved require every block in bad_blocks { block.is_on(board) }
   claim if succeeds {
-    planner.is_safe(result.spans, result.board.capacity(), result.bad_blocks)
+    result.board == board and result.bad_blocks == bad_blocks and result.sections == sections
   }
 
   requests = sections.map(each => Request { size: each.bytes.size, position: each.position })

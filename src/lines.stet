@@ -39,7 +39,7 @@ pub fn Line.name(self, word: Str) -> Text {
   word
 }
 
-fn parse_size(word: Str) -> Size? {
+pub fn parse_size(word: Str) -> Size? {
   if word.strip_prefix("0x") is some(digits) { return Size.of(try digits.parse_digits(16)) }
 
   unit = match try word.bytes.last() {
