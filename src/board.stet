@@ -3,7 +3,7 @@ import ./bank { Bank, least_common_multiple }
 import ./buffers { resize }
 import ./lane { Lane, exact_address }
 import ./page { Page }
-import ./span { Count, Span }
+import ./span { Count, Span, multiples_add_up, multiples_stay_whole }
 import ./wiring { Wiring }
 
 part proofs/board
@@ -121,13 +121,41 @@ pub fn Board.locate(self, address: Size) -> (Size, Size) {
   (member - @chips[member].position + position, index)
 }
 
-// Visits all of a bank in order, in windows of about `size` addresses.
-pub fn Board.each_window<E>(self, bank: Bank, size: Count, visit: fn(Window) fails E) {
+// Returns about `size` of a bank's addresses. `start` is 0, or where the last window's indexes end.
+pub fn Board.window_from(self, bank: Bank, start: Size, size: Count) -> Window {
+  proved require start < @indexes_per_chip() and @is_boundary(bank, start)
+  proved require @indexes_per_chip() % bank.run == 0
+  claim @is_window(result) and result.bank == bank and result.indexes.start == start
+
   step = size.ceil_div(bank.width).round_up(least_common_multiple(bank.run, @page.data_size))
-  for start in 0..@chip_capacity() by step {
-    end = min(start + step, @chip_capacity())
-    addresses = Span { start: bank.start + start * bank.width, end: bank.start + end * bank.width }
-    offsets = Span { start: @page.padded_size(start), end: @page.padded_size(end) }
-    visit(Window { bank, addresses, indexes: Span { start, end }, offsets })
+  end = min(start + step, @chip_capacity())
+  spec unit = least_common_multiple(bank.run, @page.data_size)
+  proof {
+    multiples_stay_whole(unit, bank.run, step / unit)
+    multiples_stay_whole(unit, @page.data_size, step / unit)
+    multiples_add_up(start, step, bank.run)
+    multiples_add_up(start, step, @page.data_size)
+    index_splits(@blocks * @pages_per_block, 0, @page.data_size)
   }
+
+  addresses = Span { start: bank.start + start * bank.width, end: bank.start + end * bank.width }
+  offsets = Span { start: @page.padded_size(start), end: @page.padded_size(end) }
+  Window { bank, addresses, indexes: Span { start, end }, offsets }
+}
+
+// A run and a page both begin at this index.
+pub spec fn Board.is_boundary(self, bank: Bank, index: Int) -> Bool {
+  0 <= index <= @indexes_per_chip() and index % bank.run == 0 and index % @page.data_size == 0
+}
+
+pub spec fn Board.is_window(self, window: Window) -> Bool {
+  bank = window.bank
+  (start, end) = (window.indexes.start, window.indexes.end)
+  start < end
+    and @is_boundary(bank, start)
+    and @is_boundary(bank, end)
+    and window.addresses.start == bank.start + start * bank.width
+    and window.addresses.end == bank.start + end * bank.width
+    and window.offsets.start == start / @page.data_size * @page.size
+    and window.offsets.end == end / @page.data_size * @page.size
 }

@@ -1,27 +1,78 @@
 // Makes the image that a chip is programmed with.
-import ./board { Chip, usual_window_size }
+import ./board { Chip, Window, usual_window_size }
 import ./buffers { resize }
 import ./job { Job }
 import ./span { Count }
 import ./wiring { erased }
 
-// Passes the image to `add` a piece at a time.
+part proofs/image
+
+// The byte that belongs at this offset of a chip's image.
+pub spec fn byte_at(job: Job, chip: Chip, offset: Int) -> u8 {
+  page = job.board.page
+  if page.is_reserved(offset) { return erased }
+  chip.wiring.to_chip(job.byte_at(chip.address_of(page.index_at(offset))))
+}
+
+// These are the bytes of the chip's image from offset `start` on.
+spec fn is_part(job: Job, chip: Chip, start: Int, bytes: [u8]) -> Bool {
+  every at in 0..bytes.size { bytes[at] == byte_at(job, chip, start + at) }
+}
+
+pub spec fn is_image(job: Job, chip: Chip, bytes: [u8]) -> Bool {
+  bytes.size == job.board.offsets_per_chip() and is_part(job, chip, 0, bytes)
+}
+
+// Passes the image to `add` a piece at a time, in order, each with its offset.
 pub fn render<E>(
   job: Job,
   chip: Chip,
   window_size: Count = usual_window_size,
-  add: fn([u8]) fails E,
+  add: fn(Int, [u8]) fails E,
 ) {
-  var scratch = List<u8>(), share = List<u8>(), pages = List<u8>()
-  job.board.each_window(chip.bank, window_size, window => {
-    resize(edit pages, window.offsets.size())
-    if job.is_blank(window.addresses) {
-      pages.fill(erased)
-    } else {
-      job.with_contents(window.addresses, edit scratch, bytes => chip.take_share(bytes, edit share))
-      job.board.page.spread(share, edit pages)
-    }
+  proved require job.board.chips.has(chip)
 
-    add(pages)
+  var buffers = Buffers {}, start: Size = 0, offset = 0
+  while start < job.board.chip_capacity() {
+    invariant job.board.is_boundary(chip.bank, start)
+    invariant offset == start / job.board.page.data_size * job.board.page.size
+
+    window = job.board.window_from(chip.bank, start, window_size)
+    buffers.render(job, chip, window)
+    add(offset, buffers.pages)
+    offset = window.offsets.end
+    start = window.indexes.end
+  }
+}
+
+// Joins the pieces that `render` makes, so that a claim and the tests can speak of all of them.
+pub fn whole(job: Job, chip: Chip, window_size: Count) -> List<u8> {
+  proved require job.board.chips.has(chip)
+  claim is_image(job, chip, result)
+
+  var bytes = List<u8>()
+  render(job, chip, window_size, (offset, piece) => {
+    invariant bytes.size == offset and is_part(job, chip, 0, bytes)
+
+    bytes.extend(piece)
   })
+
+  bytes
+}
+
+type Buffers { scratch: List<u8> = [], share: List<u8> = [], pages: List<u8> = [] }
+
+fn Buffers.render(edit self, job: Job, chip: Chip, window: Window) {
+  proved require job.board.is_window(window) and window.bank == chip.bank
+  claim @pages.size == window.offsets.size() and is_part(job, chip, window.offsets.start, @pages)
+
+  resize(edit @pages, window.offsets.size())
+  if job.is_blank(window.addresses) {
+    @pages.fill(erased)
+    proof blank_window_is_erased(job, chip, window)
+  } else {
+    job.with_contents(window.addresses, edit @scratch, bytes => chip.take_share(bytes, edit @share))
+    job.board.page.spread(@share, edit @pages)
+    proof laid_out_share_is_part(job, chip, window, @share, @pages)
+  }
 }

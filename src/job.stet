@@ -66,8 +66,24 @@ fn explain(refusal: Refusal, board: Board, sections: [Section]) -> Text {
   }
 }
 
+// What the board should read at an address: a section's byte, or else an erased one.
+pub spec fn Job.byte_at(self, address: Int) -> u8 {
+  i = @spans.find_where(span => span.start <= address < span.end) else return erased
+  @sections[i].bytes[address - @spans[i].start]
+}
+
 pub fn Job.is_blank(self, addresses: Span) -> Bool {
+  claim if result {
+    every address in addresses.start..addresses.end { @byte_at(address) == erased }
+  }
+
   not @spans.any(span => span.overlaps(addresses))
+}
+
+// These are the bytes that the board should read at these addresses.
+pub spec fn Job.are_contents(self, addresses: Span, bytes: [u8]) -> Bool {
+  bytes.size == addresses.size()
+    and every at in 0..bytes.size { bytes[at] == @byte_at(addresses.start + at) }
 }
 
 // Shows `look` what the board should read at these addresses, which is an erased byte wherever
@@ -75,20 +91,37 @@ pub fn Job.is_blank(self, addresses: Span) -> Bool {
 pub fn Job.with_contents(self, addresses: Span, edit scratch: List<u8>, look: fn([u8])) {
   if @spans.find_where(span => span.covers(addresses)) is some(i) {
     look(@part(i, addresses))
-    return
+  } else {
+    @assemble(addresses, edit scratch)
+    look(scratch)
   }
+}
+
+fn Job.assemble(self, addresses: Span, edit scratch: List<u8>) {
+  claim @are_contents(addresses, scratch)
 
   scratch.clear()
   scratch.grow_to(addresses.size(), erased)
   for i, span in @spans {
+    invariant scratch.size == addresses.size()
+    invariant every at in 0..scratch.size {
+      address = addresses.start + at
+      scratch[at]
+        == if @spans[..i].any(done => done.start <= address < done.end) {
+          @byte_at(address)
+        } else {
+          erased
+        }
+    }
+
     overlap = span.overlap(addresses) else continue
     scratch[overlap.start - addresses.start..][..overlap.size()].copy_from(@part(i, overlap))
   }
-
-  look(scratch)
 }
 
 fn Job.part(self, section: Size, addresses: Span) -> [u8] {
+  claim @are_contents(addresses, result)
+
   @sections[section].bytes[addresses.start - @spans[section].start..][..addresses.size()]
 }
 

@@ -32,14 +32,7 @@ fn any_job(model: Model) -> Job {
 fn any_window_size() -> Int { sim.one_of([1, 100, 700, 1 << 20]) }
 
 fn images_of(job: Job) -> List<List<u8>> {
-  var images = List<List<u8>>()
-  for chip in job.board.chips {
-    var bytes = List<u8>()
-    image.render(job, chip, any_window_size(), piece => bytes.extend(piece))
-    images.push(bytes)
-  }
-
-  images
+  job.board.chips.map(chip => image.whole(job, chip, any_window_size()))
 }
 
 test "the board reads back every section, and all else stays erased" (_run: u32) {

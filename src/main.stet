@@ -87,7 +87,7 @@ fn save_images(job: Job, folder: Path) {
   file_trees.save_tree_with(folder, options, (edit tree) => {
     tree.add_file("plan.txt", add => add(job.plan_text()))
     for chip in job.board.chips {
-      tree.add_file(chip.file_name(), add => image.render(job, chip, add))
+      tree.add_file(chip.file_name(), add => image.render(job, chip, (_, piece) => add(piece)))
     }
   }) catch e {
     fail NotSaved { message: "{folder.display()}: {e.reason}" }

@@ -18,7 +18,11 @@ pub fn recombine<E>(
   for first, leader in board.chips {
     if leader.position > 0 { continue }
     bank = leader.bank
-    board.each_window(bank, window_size, window => {
+    var start: Size = 0
+    while start < board.chip_capacity() {
+      invariant board.is_boundary(bank, start)
+
+      window = board.window_from(bank, start, window_size)
       resize(edit pages, window.offsets.size())
       resize(edit shares, window.addresses.size())
       resize(edit stripes, window.addresses.size())
@@ -32,7 +36,8 @@ pub fn recombine<E>(
 
       bank.join(shares, edit stripes)
       visit(window, stripes)
-    })
+      start = window.indexes.end
+    }
   }
 }
 

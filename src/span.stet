@@ -7,6 +7,13 @@ pub proof fn multiples_stay_whole(size: Int, unit: Int, times: Int) {
   index_splits(times * (size / unit), 0, unit)
 }
 
+pub proof fn multiples_add_up(a: Int, b: Int, unit: Int) {
+  require a >= 0, b >= 0, unit > 0, a % unit == 0, b % unit == 0
+  claim (a + b) % unit == 0
+
+  index_splits(a / unit + b / unit, 0, unit)
+}
+
 // The numbers from `start` up to, but not including, `end`.
 pub data Span { start: Size, end: Size } where start <= end
 

@@ -37,3 +37,39 @@ pub proof fn byte_has_an_address(board: Board, chip: Int, index: Int) {
   quotient_bound(address, capacity, chip - position)
   quotient_bound(address, capacity, chip - position + its_bank.width)
 }
+
+// A window's bytes are dealt out as if it were the start of its bank.
+pub proof fn window_has_addresses(board: Board, window: Window, chip: Chip, index: Int) {
+  require board.is_window(window), chip.bank == window.bank, 0 <= index < window.indexes.size()
+
+  spec place = chip.bank.place_of(chip.position, index)
+  claim 0 <= place < window.addresses.size()
+  claim chip.address_of(window.indexes.start + index) == window.addresses.start + place
+
+  bank.byte_has_a_place(chip.bank, chip.position, index)
+  bank.places_repeat(chip.bank, window.indexes.start, chip.position, index)
+  bank.places_are_in_order(
+    chip.bank,
+    window.indexes.end,
+    chip.position,
+    window.indexes.start + index,
+  )
+}
+
+// A window's bytes are laid out as if it were the start of its chip.
+pub proof fn window_has_indexes(board: Board, window: Window, offset: Int) {
+  require board.is_window(window), 0 <= offset < window.offsets.size()
+
+  spec whole = window.offsets.start + offset
+  claim board.page.is_reserved(whole) == board.page.is_reserved(offset)
+  claim if not board.page.is_reserved(offset) {
+    0 <= board.page.index_at(offset) < window.indexes.size()
+      and board.page.index_at(whole) == window.indexes.start + board.page.index_at(offset)
+  }
+
+  page.offsets_repeat(board.page, window.indexes.start / board.page.data_size, offset)
+  if not board.page.is_reserved(offset) {
+    page.offset_has_an_index(board.page, offset)
+    page.offsets_are_in_order(board.page, window.indexes.end / board.page.data_size, whole)
+  }
+}

@@ -31,6 +31,33 @@ pub proof fn offset_has_an_index(page: Page, offset: Int) {
   )
 }
 
+// After some whole pages, the pattern starts again.
+pub proof fn offsets_repeat(page: Page, pages: Int, offset: Int) {
+  require pages >= 0, offset >= 0
+  claim page.is_reserved(pages * page.size + offset) == page.is_reserved(offset)
+  claim page.index_at(pages * page.size + offset) == pages * page.data_size + page.index_at(offset)
+
+  index_splits(pages + offset / page.size, offset % page.size, page.size)
+}
+
+pub proof fn indexes_repeat(page: Page, pages: Int, index: Int) {
+  require pages >= 0, index >= 0
+  claim page.offset_at(pages * page.data_size + index) == pages * page.size + page.offset_at(index)
+
+  index_splits(pages + index / page.data_size, index % page.data_size, page.data_size)
+}
+
+// An unreserved byte is in the first few pages by its offset just if it is by its index.
+pub proof fn offsets_are_in_order(page: Page, pages: Int, offset: Int) {
+  require pages >= 0, offset >= 0, not page.is_reserved(offset)
+  claim page.index_at(offset) >= 0
+  claim (offset < pages * page.size) == (page.index_at(offset) < pages * page.data_size)
+
+  offset_has_an_index(page, offset)
+  quotient_bound(offset, page.size, pages)
+  quotient_bound(page.index_at(offset), page.data_size, pages)
+}
+
 spec fn size_of(spans: [Span]) -> Int { spans.sum(span => span.size()) }
 
 // The spans before number `n` have all the unreserved bytes that come before it.

@@ -1,0 +1,38 @@
+part of image
+
+proof fn blank_window_is_erased(job: Job, chip: Chip, window: Window) {
+  require job.board.is_window(window), window.bank == chip.bank
+  require every address in window.addresses.start..window.addresses.end {
+    job.byte_at(address) == erased
+  }
+
+  claim every at in 0..window.offsets.size() {
+    byte_at(job, chip, window.offsets.start + at) == erased
+  } by {
+    wiring.wiring_loses_nothing(chip.wiring, erased)
+    board.window_has_indexes(job.board, window, at)
+    if not job.board.page.is_reserved(at) {
+      board.window_has_addresses(job.board, window, chip, job.board.page.index_at(at))
+    }
+  }
+}
+
+proof fn laid_out_share_is_part(job: Job, chip: Chip, window: Window, share: [u8], pages: [u8]) {
+  require job.board.is_window(window), window.bank == chip.bank
+  require pages.size == window.offsets.size()
+  require every index in 0..share.size {
+    share[index] == chip.wiring.to_chip(
+      job.byte_at(window.addresses.start + chip.bank.place_of(chip.position, index))
+    )
+  }
+
+  require every at in 0..pages.size { job.board.page.is_laid_out(share, at, pages[at]) }
+  claim every at in 0..pages.size {
+    pages[at] == byte_at(job, chip, window.offsets.start + at)
+  } by {
+    board.window_has_indexes(job.board, window, at)
+    if not job.board.page.is_reserved(at) {
+      board.window_has_addresses(job.board, window, chip, job.board.page.index_at(at))
+    }
+  }
+}
