@@ -23,6 +23,12 @@ pub spec fn is_listed(blocks: [BadBlock], chip: Int, number: Int) -> Bool {
   any block in blocks { block.chip == chip and block.number == number }
 }
 
+pub spec fn have_index(blocks: [BadBlock], chip: Int, index: Int) -> Bool {
+  any block in blocks {
+    block.chip == chip and block.indexes.start <= index < block.indexes.end
+  }
+}
+
 // Returns each bad block once, in order of chip and number.
 pub fn parse(text: Str, board: Board) -> List<BadBlock> fails Mistake {
   claim if succeeds {

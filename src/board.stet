@@ -109,6 +109,13 @@ pub spec fn Board.index_at(self, address: Int) -> Int {
   chip.bank.index_at(address - chip.bank.start)
 }
 
+// What the board's processor reads at an address, if its chips hold these images.
+pub spec fn Board.read(self, images: [List<u8>], address: Int) -> u8? {
+  chip = try @chips.get(@chip_at(address))
+  image = try images.get(@chip_at(address))
+  chip.wiring.to_bus(try image.get(@page.offset_at(@index_at(address))))
+}
+
 // Returns the chip that holds an address, as its place in `chips`, and the index of its byte there.
 pub fn Board.locate(self, address: Size) -> (Size, Size) {
   claim address < @address_count()

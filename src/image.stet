@@ -2,6 +2,7 @@
 import ./board { Chip, Window, usual_window_size }
 import ./buffers { resize }
 import ./job { Job }
+import ./page
 import ./span { Count }
 import ./wiring { erased }
 
@@ -21,6 +22,32 @@ spec fn is_part(job: Job, chip: Chip, start: Int, bytes: [u8]) -> Bool {
 
 pub spec fn is_image(job: Job, chip: Chip, bytes: [u8]) -> Bool {
   bytes.size == job.board.offsets_per_chip() and is_part(job, chip, 0, bytes)
+}
+
+pub spec fn are_images(job: Job, images: [List<u8>]) -> Bool {
+  images.size == job.board.chips.size
+    and every i, chip in job.board.chips { is_image(job, chip, images[i]) }
+}
+
+// Reading the images through the board's wiring gives back every byte of every section.
+pub proof fn images_read_back_as_firmware(job: Job, images: [List<u8>], section: Size, at: Size) {
+  require are_images(job, images)
+  require section < job.sections.size, at < job.sections[section].bytes.size
+
+  spec address = job.spans[section].start + at
+  claim job.board.read(images, address) == job.sections[section].bytes[at]
+
+  job.section_has_its_bytes(section, at)
+  images_read_back(job, images, address)
+}
+
+// An image has nothing in a bad block or in a reserved byte.
+pub proof fn unusable_bytes_are_erased(job: Job, images: [List<u8>], chip: Size, offset: Size) {
+  require are_images(job, images), chip < images.size, offset < images[chip].size
+  claim job.is_usable(chip, offset) or images[chip][offset] == erased
+
+  wiring.wiring_loses_nothing(job.board.chips[chip].wiring, erased)
+  if not job.board.page.is_reserved(offset) { job.bad_blocks_are_blank(chip, offset) }
 }
 
 // Passes the image to `add` a piece at a time, in order, each with its offset.

@@ -6,6 +6,8 @@ import ./planner { Position, Refusal, Request }
 import ./span { Span }
 import ./wiring { erased }
 
+part proofs/job
+
 pub data Section { name: Text, position: Position, bytes: List<u8> } where bytes.size > 0
 
 pub data Refused { message: Text }
@@ -70,6 +72,14 @@ fn explain(refusal: Refusal, board: Board, sections: [Section]) -> Text {
 pub spec fn Job.byte_at(self, address: Int) -> u8 {
   i = @spans.find_where(span => span.start <= address < span.end) else return erased
   @sections[i].bytes[address - @spans[i].start]
+}
+
+// Whether the byte at this offset of a chip's image is neither reserved nor in a bad block.
+pub spec fn Job.is_usable(self, chip: Int, offset: Int) -> Bool {
+  0 <= chip < @board.chips.size
+    and 0 <= offset < @board.offsets_per_chip()
+    and not @board.page.is_reserved(offset)
+    and not bad_blocks.is_listed(@bad_blocks, chip, offset / @board.offsets_per_block())
 }
 
 pub fn Job.is_blank(self, addresses: Span) -> Bool {

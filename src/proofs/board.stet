@@ -38,6 +38,26 @@ pub proof fn byte_has_an_address(board: Board, chip: Int, index: Int) {
   quotient_bound(address, capacity, chip - position + its_bank.width)
 }
 
+// An unreserved byte is in the same block, and on the chip, by its offset as by its index.
+pub proof fn blocks_agree(board: Board, offset: Int) {
+  require offset >= 0, not board.page.is_reserved(offset)
+
+  spec index = board.page.index_at(offset)
+  claim index >= 0 and index / board.indexes_per_block() == offset / board.offsets_per_block()
+  claim (index < board.indexes_per_chip()) == (offset < board.offsets_per_chip())
+
+  block = offset / board.offsets_per_block()
+  page.offsets_are_in_order(board.page, block * board.pages_per_block, offset)
+  page.offsets_are_in_order(board.page, (block + 1) * board.pages_per_block, offset)
+  page.offsets_are_in_order(board.page, board.blocks * board.pages_per_block, offset)
+  division_is_unique(
+    index,
+    board.indexes_per_block(),
+    block,
+    index - block * board.indexes_per_block(),
+  )
+}
+
 // A window's bytes are dealt out as if it were the start of its bank.
 pub proof fn window_has_addresses(board: Board, window: Window, chip: Chip, index: Int) {
   require board.is_window(window), chip.bank == window.bank, 0 <= index < window.indexes.size()

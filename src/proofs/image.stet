@@ -1,5 +1,19 @@
 part of image
 
+proof fn images_read_back(job: Job, images: [List<u8>], address: Int) {
+  require are_images(job, images), 0 <= address < job.board.address_count()
+  claim job.board.read(images, address) == job.byte_at(address)
+
+  index = job.board.index_at(address)
+  board.address_has_a_byte(job.board, address)
+  page.index_has_an_offset(job.board.page, index)
+  board.blocks_agree(job.board, job.board.page.offset_at(index))
+  wiring.wiring_loses_nothing(
+    job.board.chips[job.board.chip_at(address)].wiring,
+    job.byte_at(address),
+  )
+}
+
 proof fn blank_window_is_erased(job: Job, chip: Chip, window: Window) {
   require job.board.is_window(window), window.bank == chip.bank
   require every address in window.addresses.start..window.addresses.end {
