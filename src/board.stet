@@ -150,6 +150,36 @@ pub fn Board.window_from(self, bank: Bank, start: Size, size: Count) -> Window {
   Window { bank, addresses, indexes: Span { start, end }, offsets }
 }
 
+// Goes through the whole board likewise. `address` is 0, or where the last window's addresses end.
+pub fn Board.window_at(self, address: Size, size: Count) -> Window {
+  proved require address < @address_count() and @is_window_edge(address)
+  claim @is_window(result) and @has_bank(result.bank)
+  claim result.addresses.start == address and @is_window_edge(result.addresses.end)
+
+  member = address / @chip_capacity()
+  proof @member_has_its_bank(member)
+  bank = @chips[member].bank
+  window = @window_from(bank, (address - bank.start) / bank.width, size)
+  proof @window_ends_at_an_edge(window)
+  window
+}
+
+// Returns the place in `chips` of the first one in a bank.
+pub fn Board.first_chip_of(self, bank: Bank) -> Size { bank.start / @chip_capacity() }
+
+pub spec fn Board.has_bank(self, bank: Bank) -> Bool {
+  @chips.get(bank.start / @indexes_per_chip()) is some(chip)
+    and chip.bank == bank
+    and chip.position == 0
+}
+
+pub spec fn Board.is_window_edge(self, address: Int) -> Bool {
+  if address == 0 or address == @address_count() { return true }
+  chip = @chips.get(address / @indexes_per_chip()) else return false
+  place = address - chip.bank.start
+  address > 0 and place % chip.bank.width == 0 and @is_boundary(chip.bank, place / chip.bank.width)
+}
+
 // A run and a page both begin at this index.
 pub spec fn Board.is_boundary(self, bank: Bank, index: Int) -> Bool {
   0 <= index <= @indexes_per_chip() and index % bank.run == 0 and index % @page.data_size == 0

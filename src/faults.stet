@@ -27,14 +27,21 @@ pub fn find<E>(
   fetch: fn(Size, Size, edit [u8]) fails E,
 ) -> Findings {
   var findings = Findings { first_faults: [], by_chip: List.filled(job.board.chips.size, Tally {}) }
-  var scratch = List<u8>()
-  readback.recombine(job.board, job.bad_blocks, window_size, fetch, (window, seen) => {
+  var recombiner = readback.Recombiner(), scratch = List<u8>(), address: Size = 0
+  while address < job.board.capacity() {
+    invariant job.board.is_window_edge(address)
+
+    window = job.board.window_at(address, window_size)
+    recombiner.read(job.board, job.bad_blocks, window, fetch)
+    seen = recombiner.stripes
     job.with_contents(window.addresses, edit scratch, expected => {
       if expected == seen { return }
       findings.list_faults(job.board, window, expected, seen, limit)
       findings.tally_faults(job.board, window, expected, seen)
     })
-  })
+
+    address = window.addresses.end
+  }
 
   findings
 }

@@ -106,11 +106,10 @@ fn save_joined(board: Board, folder: Path, out: Path) {
   readbacks = inputs.open_readbacks(folder, board)
   save_new_with(
     out,
-    add => readback.recombine(
+    add => readback.join(
       board,
-      [],
       (chip, offset, edit bytes) => readbacks.fetch(chip, offset, edit bytes),
-      (_, bytes) => add(bytes),
+      add,
     ),
   ) catch io.Error(e) {
     fail NotSaved { message: "{out.display()}: {e.reason}" }

@@ -1,48 +1,173 @@
 // Recombines what was read from the chips into what the board would see.
-import ./bad_blocks { BadBlock }
+import ./bad_blocks { BadBlock, have_index }
 import ./board { Board, Window, usual_window_size }
 import ./buffers { resize }
+import ./page
 import ./span { Count, Span }
 import ./wiring { erased }
 
-// Passes `visit` the bytes at all of the board's addresses, in order and a piece at a time.
-// `fetch(chip, offset, edit bytes)` gets part of a readback. The `ignored` blocks count as erased.
-pub fn recombine<E>(
-  board: Board,
-  ignored: [BadBlock],
-  window_size: Count = usual_window_size,
-  fetch: fn(Size, Size, edit [u8]) fails E,
-  visit: fn(Window, [u8]) fails E,
-) {
-  var pages = List<u8>(), shares = List<u8>(), stripes = List<u8>()
-  for first, leader in board.chips {
-    if leader.position > 0 { continue }
-    bank = leader.bank
-    var start: Size = 0
-    while start < board.chip_capacity() {
-      invariant board.is_boundary(bank, start)
+part proofs/readback
 
-      window = board.window_from(bank, start, window_size)
-      resize(edit pages, window.offsets.size())
-      resize(edit shares, window.addresses.size())
-      resize(edit stripes, window.addresses.size())
-      for chip in first..first + bank.width {
-        edit share = shares[(chip - first) * window.indexes.size()..][..window.indexes.size()]
-        fetch(chip, window.offsets.start, edit pages)
-        board.page.gather(pages, edit share)
-        erase_blocks(edit share, chip, window.indexes, ignored)
-        board.chips[chip].wiring.all_to_bus(edit share)
-      }
-
-      bank.join(shares, edit stripes)
-      visit(window, stripes)
-      start = window.indexes.end
-    }
+// Every fetch so far gave the bytes that these readbacks have there.
+pub spec fn came_from(readbacks: [List<u8>]) -> Bool {
+  every fetch_part(chip, offset, bytes, _) returned _ {
+    chip < readbacks.size and appears_at(readbacks[chip], bytes, offset)
   }
 }
 
+// What the board reads at an address, if the `ignored` blocks count as erased.
+pub spec fn byte_at(board: Board, ignored: [BadBlock], readbacks: [List<u8>], address: Int) -> u8? {
+  is_ignored = have_index(ignored, board.chip_at(address), board.index_at(address))
+  if is_ignored { erased } else { board.read(readbacks, address) }
+}
+
+// These are the bytes that the board reads from address `start` on.
+pub spec fn are_read(
+  board: Board,
+  ignored: [BadBlock],
+  readbacks: [List<u8>],
+  start: Int,
+  bytes: [u8],
+) -> Bool {
+  every at, byte in bytes { byte_at(board, ignored, readbacks, start + at) == byte }
+}
+
+// Passes `add` the bytes at all of the board's addresses, in order and a piece at a time.
+pub fn join<E>(
+  board: Board,
+  window_size: Count = usual_window_size,
+  fetch: fn(Size, Size, edit [u8]) fails E,
+  add: fn([u8]) fails E,
+) {
+  claim before add_piece(address, bytes, _) {
+    every readbacks: List<List<u8>> {
+      if came_from(readbacks) {
+        every at, byte in bytes { board.read(readbacks, address + at) == byte }
+      }
+    }
+  }
+
+  // Each piece begins where the last one ended, and they reach the end of the board.
+  claim before add_piece(address, _, _) { has_added_up_to(address) }
+  claim if succeeds { has_added_up_to(board.address_count()) }
+
+  var recombiner = Recombiner(), address: Size = 0
+  while address < board.capacity() {
+    invariant board.is_window_edge(address) and has_added_up_to(address)
+
+    window = board.window_at(address, window_size)
+    recombiner.read(board, [], window, fetch)
+    address = add_piece(address, recombiner.stripes, add)
+  }
+}
+
+spec fn has_added_up_to(address: Int) -> Bool {
+  (address == 0 and add_piece never called) or (last add_piece returned end and end == address)
+}
+
+// Returns the next address. Every piece goes through here, as every fetch does through
+// `fetch_part`.
+fn add_piece<E>(address: Size, bytes: [u8], add: fn([u8]) fails E) -> Size {
+  add(bytes)
+  address + bytes.size
+}
+
+// Holds buffers that are used again for each window.
+pub type Recombiner { pages: List<u8>, shares: List<u8>, pub readonly stripes: List<u8> }
+
+pub fn Recombiner.new() -> Recombiner { Recombiner { pages: [], shares: [], stripes: [] } }
+
+// Sets `stripes` to the bytes at a window's addresses. `fetch(chip, offset, edit bytes)` gets part
+// of a readback. The `ignored` blocks count as erased.
+pub fn Recombiner.read<E>(
+  edit self,
+  board: Board,
+  ignored: [BadBlock],
+  window: Window,
+  fetch: fn(Size, Size, edit [u8]) fails E,
+) {
+  proved require board.is_window(window) and board.has_bank(window.bank)
+  claim if succeeds { @stripes.size == window.addresses.size() }
+  claim every readbacks: List<List<u8>> {
+    if succeeds and came_from(readbacks) {
+      are_read(board, ignored, readbacks, window.addresses.start, @stripes)
+    }
+  }
+
+  first = board.first_chip_of(window.bank)
+  share_size = window.indexes.size()
+  resize(edit @pages, window.offsets.size())
+  resize(edit @shares, window.addresses.size())
+  resize(edit @stripes, window.addresses.size())
+  for position in 0..window.bank.width {
+    invariant every readbacks: List<List<u8>> {
+      if came_from(readbacks) {
+        has_shares(board, ignored, readbacks, window, @shares, position)
+      }
+    }
+
+    edit share = @shares[position * share_size..][..share_size]
+    read_share(board, ignored, first + position, window, edit @pages, edit share, fetch)
+  }
+
+  window.bank.join(@shares, edit @stripes)
+  proof joined_shares_are_read(board, ignored, window, @shares, @stripes)
+}
+
+// Sets `share` to what the board reads from one chip in a window.
+fn read_share<E>(
+  board: Board,
+  ignored: [BadBlock],
+  chip: Size,
+  window: Window,
+  edit pages: [u8],
+  edit share: [u8],
+  fetch: fn(Size, Size, edit [u8]) fails E,
+) {
+  proved require board.is_window(window) and share.size == window.indexes.size()
+  claim every readbacks: List<List<u8>> {
+    if succeeds and came_from(readbacks) {
+      every i, byte in share {
+        chip_byte(board, ignored, readbacks, chip, window.indexes.start + i) == byte
+      }
+    }
+  }
+
+  fetch_part(chip, window.offsets.start, edit pages, fetch)
+  board.page.gather(pages, edit share)
+  erase_blocks(edit share, chip, window.indexes, ignored)
+  board.chips[chip].wiring.all_to_bus(edit share)
+
+  proof wiring.wiring_loses_nothing(board.chips[chip].wiring, erased)
+  prove every i in 0..share.size {
+    board.page.offset_at(window.indexes.start + i) == window.offsets.start + board.page.offset_at(i)
+  } by {
+    page.indexes_repeat(board.page, window.indexes.start / board.page.data_size, i)
+  }
+}
+
+// Every fetch goes through here, since a claim can't name the calls of a parameter.
+fn fetch_part<E>(
+  chip: Size,
+  offset: Size,
+  edit bytes: [u8],
+  fetch: fn(Size, Size, edit [u8]) fails E,
+) {
+  fetch(chip, offset, edit bytes)
+}
+
 fn erase_blocks(edit share: [u8], chip: Size, indexes: Span, blocks: [BadBlock]) {
-  for block in blocks {
+  require share.size == indexes.size()
+  claim every i in 0..share.size {
+    share[i] == if have_index(blocks, chip, indexes.start + i) { erased } else { (old share)[i] }
+  }
+
+  for done, block in blocks {
+    invariant every i in 0..share.size {
+      share[i]
+        == if have_index(blocks[..done], chip, indexes.start + i) { erased } else { (old share)[i] }
+    }
+
     if block.chip == chip and block.indexes.overlap(indexes) is some(part) {
       share[part.start - indexes.start..][..part.size()].fill(erased)
     }

@@ -93,3 +93,56 @@ pub proof fn window_has_indexes(board: Board, window: Window, offset: Int) {
     page.offsets_are_in_order(board.page, window.indexes.end / board.page.data_size, whole)
   }
 }
+
+// Each of a window's addresses belongs to one of its indexes, in a chip of its bank.
+pub proof fn Board.window_has_bytes(self, window: Window, at: Int) {
+  require @is_window(window), 0 <= at < window.addresses.size(), @has_bank(window.bank)
+
+  spec first = window.bank.start / @indexes_per_chip()
+
+  spec position = window.bank.position_at(at)
+  spec index = window.bank.index_at(at)
+  claim 0 <= position < window.bank.width and 0 <= index < window.indexes.size()
+  claim @chip_at(window.addresses.start + at) == first + position
+  claim @index_at(window.addresses.start + at) == window.indexes.start + index
+
+  bank.place_has_a_byte(window.bank, at)
+  bank.places_repeat(window.bank, window.indexes.start, position, index)
+  bank.places_are_in_order(window.bank, window.indexes.end, position, window.indexes.start + index)
+  prove is_in_its_bank(@chips, first, @indexes_per_chip())
+  byte_has_an_address(self, first + position, window.indexes.start + index)
+}
+
+proof fn Board.member_has_its_bank(self, member: Int) {
+  require 0 <= member < @chips.size
+
+  spec its_bank = @chips[member].bank
+  spec capacity = @indexes_per_chip()
+  claim @has_bank(its_bank) and capacity % its_bank.run == 0
+  claim its_bank.start <= member * capacity
+  claim (member + 1) * capacity <= its_bank.start + capacity * its_bank.width
+
+  prove is_in_its_bank(@chips, member, capacity)
+  index_splits(member - @chips[member].position, 0, capacity)
+}
+
+proof fn Board.window_ends_at_an_edge(self, window: Window) {
+  require @is_window(window), @has_bank(window.bank)
+  claim @is_window_edge(window.addresses.end) and window.addresses.end <= @address_count()
+
+  capacity = @indexes_per_chip()
+  first = window.bank.start / capacity
+  next = first + window.bank.width
+  prove is_in_its_bank(@chips, first, capacity)
+  if window.indexes.end < capacity {
+    quotient_bound(window.addresses.end, capacity, first)
+    quotient_bound(window.addresses.end, capacity, next)
+    prove @chips[window.addresses.end / capacity].bank == window.bank
+    index_splits(window.indexes.end, 0, window.bank.width)
+  } else if next < @chips.size {
+    index_splits(next, 0, capacity)
+    prove is_in_its_bank(@chips, next, capacity)
+    prove @chips[next - 1].position == window.bank.width - 1
+    prove @chips[next].position == 0
+  }
+}
