@@ -75,13 +75,16 @@ pub fn Chip.lane(self) -> Lane {
   @bank.lane(@position)
 }
 
-// Sets `share` to the bytes that the chip has to hold for the board to read these whole stripes.
-pub fn Chip.take_share(self, stripes: [u8], edit share: List<u8>) {
-  claim share.size * @bank.width == stripes.size
-  claim every index in 0..share.size {
+pub spec fn Chip.is_share(self, stripes: [u8], share: [u8]) -> Bool {
+  share.size * @bank.width == stripes.size and every index in 0..share.size {
     stripes.get(@bank.place_of(@position, index)) is some(byte)
       and share[index] == @wiring.to_chip(byte)
   }
+}
+
+// Sets `share` to the bytes that the chip has to hold for the board to read these whole stripes.
+pub fn Chip.take_share(self, stripes: [u8], edit share: List<u8>) {
+  claim @is_share(stripes, share)
 
   resize(edit share, stripes.size / @bank.width)
   @bank.split(stripes, @position, edit share)
@@ -154,7 +157,8 @@ pub fn Board.window_from(self, bank: Bank, start: Size, size: Count) -> Window {
 pub fn Board.window_at(self, address: Size, size: Count) -> Window {
   proved require address < @address_count() and @is_window_edge(address)
   claim @is_window(result) and @has_bank(result.bank)
-  claim result.addresses.start == address and @is_window_edge(result.addresses.end)
+  claim result.addresses.start == address and result.addresses.end <= @address_count()
+  claim @is_window_edge(result.addresses.end)
 
   member = address / @chip_capacity()
   proof @member_has_its_bank(member)

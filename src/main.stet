@@ -95,6 +95,14 @@ fn save_images(job: Job, folder: Path) {
 }
 
 fn verify(job: Job, folder: Path, limit: Size) -> Exit {
+  // It passes just if every chip holds its image, apart from bad blocks and reserved bytes.
+  claim every contents: List<List<u8>> {
+    if succeeds and readback.came_from(contents) {
+      (result is :success)
+        == every chip in 0..job.board.chips.size { not faults.has_fault(job, contents, chip) }
+    }
+  }
+
   readbacks = inputs.open_readbacks(folder, job.board)
   findings =
     faults.find(job, limit, (chip, at, edit bytes) => readbacks.fetch(chip, at, edit bytes))

@@ -1,19 +1,19 @@
 part of board
 
 // Each address on the board belongs to a byte of a chip.
-pub proof fn address_has_a_byte(board: Board, address: Int) {
-  require 0 <= address < board.address_count()
+pub proof fn Board.address_has_a_byte(self, address: Int) {
+  require 0 <= address < @address_count()
 
-  spec chip = board.chip_at(address)
-  spec index = board.index_at(address)
-  claim 0 <= chip < board.chips.size and 0 <= index < board.indexes_per_chip()
-  claim board.chips[chip].address_of(index) == address
+  spec chip = @chip_at(address)
+  spec index = @index_at(address)
+  claim 0 <= chip < @chips.size and 0 <= index < @indexes_per_chip()
+  claim @chips[chip].address_of(index) == address
 
-  capacity = board.indexes_per_chip()
+  capacity = @indexes_per_chip()
   member = address / capacity
-  quotient_bound(address, capacity, board.chips.size)
-  prove is_in_its_bank(board.chips, member, capacity)
-  its_bank = board.chips[member].bank
+  quotient_bound(address, capacity, @chips.size)
+  prove is_in_its_bank(@chips, member, capacity)
+  its_bank = @chips[member].bank
   place = address - its_bank.start
   prove 0 <= place < capacity * its_bank.width
   bank.place_has_a_byte(its_bank, place)
@@ -21,17 +21,17 @@ pub proof fn address_has_a_byte(board: Board, address: Int) {
 }
 
 // Each byte of a chip has an address of its own.
-pub proof fn byte_has_an_address(board: Board, chip: Int, index: Int) {
-  require 0 <= chip < board.chips.size, 0 <= index < board.indexes_per_chip()
+pub proof fn Board.byte_has_an_address(self, chip: Int, index: Int) {
+  require 0 <= chip < @chips.size, 0 <= index < @indexes_per_chip()
 
-  spec address = board.chips[chip].address_of(index)
-  claim 0 <= address < board.address_count()
-  claim board.chip_at(address) == chip and board.index_at(address) == index
+  spec address = @chips[chip].address_of(index)
+  claim 0 <= address < @address_count()
+  claim @chip_at(address) == chip and @index_at(address) == index
 
-  capacity = board.indexes_per_chip()
-  prove is_in_its_bank(board.chips, chip, capacity)
-  its_bank = board.chips[chip].bank
-  position = board.chips[chip].position
+  capacity = @indexes_per_chip()
+  prove is_in_its_bank(@chips, chip, capacity)
+  its_bank = @chips[chip].bank
+  position = @chips[chip].position
   bank.byte_has_a_place(its_bank, position, index)
   bank.places_are_in_order(its_bank, capacity, position, index)
   quotient_bound(address, capacity, chip - position)
@@ -39,28 +39,23 @@ pub proof fn byte_has_an_address(board: Board, chip: Int, index: Int) {
 }
 
 // An unreserved byte is in the same block, and on the chip, by its offset as by its index.
-pub proof fn blocks_agree(board: Board, offset: Int) {
-  require offset >= 0, not board.page.is_reserved(offset)
+pub proof fn Board.blocks_agree(self, offset: Int) {
+  require offset >= 0, not @page.is_reserved(offset)
 
-  spec index = board.page.index_at(offset)
-  claim index >= 0 and index / board.indexes_per_block() == offset / board.offsets_per_block()
-  claim (index < board.indexes_per_chip()) == (offset < board.offsets_per_chip())
+  spec index = @page.index_at(offset)
+  claim index >= 0 and index / @indexes_per_block() == offset / @offsets_per_block()
+  claim (index < @indexes_per_chip()) == (offset < @offsets_per_chip())
 
-  block = offset / board.offsets_per_block()
-  page.offsets_are_in_order(board.page, block * board.pages_per_block, offset)
-  page.offsets_are_in_order(board.page, (block + 1) * board.pages_per_block, offset)
-  page.offsets_are_in_order(board.page, board.blocks * board.pages_per_block, offset)
-  division_is_unique(
-    index,
-    board.indexes_per_block(),
-    block,
-    index - block * board.indexes_per_block(),
-  )
+  block = offset / @offsets_per_block()
+  page.offsets_are_in_order(@page, block * @pages_per_block, offset)
+  page.offsets_are_in_order(@page, (block + 1) * @pages_per_block, offset)
+  page.offsets_are_in_order(@page, @blocks * @pages_per_block, offset)
+  division_is_unique(index, @indexes_per_block(), block, index - block * @indexes_per_block())
 }
 
 // A window's bytes are dealt out as if it were the start of its bank.
-pub proof fn window_has_addresses(board: Board, window: Window, chip: Chip, index: Int) {
-  require board.is_window(window), chip.bank == window.bank, 0 <= index < window.indexes.size()
+pub proof fn Board.window_has_addresses(self, window: Window, chip: Chip, index: Int) {
+  require @is_window(window), chip.bank == window.bank, 0 <= index < window.indexes.size()
 
   spec place = chip.bank.place_of(chip.position, index)
   claim 0 <= place < window.addresses.size()
@@ -77,20 +72,20 @@ pub proof fn window_has_addresses(board: Board, window: Window, chip: Chip, inde
 }
 
 // A window's bytes are laid out as if it were the start of its chip.
-pub proof fn window_has_indexes(board: Board, window: Window, offset: Int) {
-  require board.is_window(window), 0 <= offset < window.offsets.size()
+pub proof fn Board.window_has_indexes(self, window: Window, offset: Int) {
+  require @is_window(window), 0 <= offset < window.offsets.size()
 
   spec whole = window.offsets.start + offset
-  claim board.page.is_reserved(whole) == board.page.is_reserved(offset)
-  claim if not board.page.is_reserved(offset) {
-    0 <= board.page.index_at(offset) < window.indexes.size()
-      and board.page.index_at(whole) == window.indexes.start + board.page.index_at(offset)
+  claim @page.is_reserved(whole) == @page.is_reserved(offset)
+  claim if not @page.is_reserved(offset) {
+    0 <= @page.index_at(offset) < window.indexes.size()
+      and @page.index_at(whole) == window.indexes.start + @page.index_at(offset)
   }
 
-  page.offsets_repeat(board.page, window.indexes.start / board.page.data_size, offset)
-  if not board.page.is_reserved(offset) {
-    page.offset_has_an_index(board.page, offset)
-    page.offsets_are_in_order(board.page, window.indexes.end / board.page.data_size, whole)
+  page.offsets_repeat(@page, window.indexes.start / @page.data_size, offset)
+  if not @page.is_reserved(offset) {
+    page.offset_has_an_index(@page, offset)
+    page.offsets_are_in_order(@page, window.indexes.end / @page.data_size, whole)
   }
 }
 
@@ -105,12 +100,16 @@ pub proof fn Board.window_has_bytes(self, window: Window, at: Int) {
   claim 0 <= position < window.bank.width and 0 <= index < window.indexes.size()
   claim @chip_at(window.addresses.start + at) == first + position
   claim @index_at(window.addresses.start + at) == window.indexes.start + index
+  claim window.bank.place_of(position, index) == at
+  claim @chips.get(first + position) is some(chip)
+    and chip.bank == window.bank
+    and chip.position == position
 
   bank.place_has_a_byte(window.bank, at)
   bank.places_repeat(window.bank, window.indexes.start, position, index)
   bank.places_are_in_order(window.bank, window.indexes.end, position, window.indexes.start + index)
   prove is_in_its_bank(@chips, first, @indexes_per_chip())
-  byte_has_an_address(self, first + position, window.indexes.start + index)
+  @byte_has_an_address(first + position, window.indexes.start + index)
 }
 
 proof fn Board.member_has_its_bank(self, member: Int) {

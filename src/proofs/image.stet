@@ -5,9 +5,9 @@ proof fn images_read_back(job: Job, images: [List<u8>], address: Int) {
   claim job.board.read(images, address) == job.byte_at(address)
 
   index = job.board.index_at(address)
-  board.address_has_a_byte(job.board, address)
+  job.board.address_has_a_byte(address)
   page.index_has_an_offset(job.board.page, index)
-  board.blocks_agree(job.board, job.board.page.offset_at(index))
+  job.board.blocks_agree(job.board.page.offset_at(index))
   wiring.wiring_loses_nothing(
     job.board.chips[job.board.chip_at(address)].wiring,
     job.byte_at(address),
@@ -24,9 +24,9 @@ proof fn blank_window_is_erased(job: Job, chip: Chip, window: Window) {
     byte_at(job, chip, window.offsets.start + at) == erased
   } by {
     wiring.wiring_loses_nothing(chip.wiring, erased)
-    board.window_has_indexes(job.board, window, at)
+    job.board.window_has_indexes(window, at)
     if not job.board.page.is_reserved(at) {
-      board.window_has_addresses(job.board, window, chip, job.board.page.index_at(at))
+      job.board.window_has_addresses(window, chip, job.board.page.index_at(at))
     }
   }
 }
@@ -44,9 +44,9 @@ proof fn laid_out_share_is_part(job: Job, chip: Chip, window: Window, share: [u8
   claim every at in 0..pages.size {
     pages[at] == byte_at(job, chip, window.offsets.start + at)
   } by {
-    board.window_has_indexes(job.board, window, at)
+    job.board.window_has_indexes(window, at)
     if not job.board.page.is_reserved(at) {
-      board.window_has_addresses(job.board, window, chip, job.board.page.index_at(at))
+      job.board.window_has_addresses(window, chip, job.board.page.index_at(at))
     }
   }
 }
