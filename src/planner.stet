@@ -2,7 +2,7 @@
 import ./bad_blocks { BadBlock }
 import ./lane { exact_address }
 import ./packing { Item }
-import ./span { Count, Span, is_within, without }
+import ./span { Count, Span, are_in_order, is_within, without }
 
 pub type Position = fixed(address: Size) | movable(alignment: Count)
 pub data Request { size: Count, position: Position }
@@ -87,13 +87,14 @@ fn place_fixed(requests: [Request], capacity: Size, bad: [BadBlock]) -> List<Spa
 // Returns the room for movable sections, in order. It leaves out the other chips' bytes that lie
 // among a bad block's, since there can be millions of such crumbs.
 fn find_gaps(taken: [Span], capacity: Size, bad: [BadBlock]) -> List<Span> {
-  claim every gap in result { is_free(gap, taken, capacity, bad) }
+  claim are_in_order(result) and every gap in result { is_free(gap, taken, capacity, bad) }
 
   var gaps: List<Span> = [Span { start: 0, end: capacity }]
   for block in bad { gaps = without(gaps, block.lane.extent(block.indexes)) }
 
   for done, span in taken {
-    invariant every gap in gaps { is_free(gap, taken[..done], capacity, bad) }
+    invariant are_in_order(gaps)
+      and every gap in gaps { is_free(gap, taken[..done], capacity, bad) }
 
     gaps = without(gaps, span)
   }
@@ -103,6 +104,8 @@ fn find_gaps(taken: [Span], capacity: Size, bad: [BadBlock]) -> List<Span> {
 
 // Returns each movable section's address in some arrangement that has room for them all.
 fn search(requests: [Request], gaps: [Span]) -> List<Int> fails Refusal {
+  proved require are_in_order(gaps)
+
   var sections = List<Size>(), items = List<Item>()
   for section, request in requests {
     :movable(alignment) = request.position else continue
