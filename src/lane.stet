@@ -31,6 +31,8 @@ pub fn Lane.meets(self, indexes: Span, addresses: Span) -> Bool {
 // Returns the addresses from that of the first index to that of the last.
 pub fn Lane.extent(self, indexes: Span) -> Span {
   require indexes.size() > 0
+  claim result.start == exact_address(self, indexes.start)
+  claim result.end == exact_address(self, indexes.end - 1) + 1
   claim every index in indexes.start..indexes.end {
     result.start <= exact_address(self, index) < result.end
   }

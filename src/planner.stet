@@ -4,6 +4,8 @@ import ./lane { exact_address }
 import ./packing { Item }
 import ./span { Count, Span, are_in_order, is_within, without }
 
+part proofs/planner
+
 pub type Position = fixed(address: Size) | movable(alignment: Count)
 pub data Request { size: Count, position: Position }
 
@@ -34,8 +36,24 @@ pub fn plan(requests: [Request], capacity: Size, bad: [BadBlock]) -> List<Span> 
     not can_be_fixed(requests, capacity, bad)
   }
 
+  // A lack of room is blamed only when no plan is possible.
+  claim if fails :no_room(_) | :no_arrangement {
+    every spans: List<Span> { not is_possible(spans, requests, capacity, bad) }
+  }
+
+  claim if fails :too_many_to_search {
+    requests.count(request => request.position is :movable(_)) > packing.max_items
+  }
+
   fixed = place_fixed(requests, capacity, bad)
   gaps = find_gaps(fixed, capacity, bad)
+  prove every spans: List<Span> {
+    if is_possible(spans, requests, capacity, bad) {
+      is_arrangement(starts_of(spans), requests, gaps)
+    }
+  } by {
+    plan_is_an_arrangement(spans, requests, fixed, gaps, capacity, bad)
+  }
 
   // Large sections are the hardest to fit, so they choose first, unless that leaves one out.
   largest_first = requests.map(request => -request.size)
@@ -43,13 +61,17 @@ pub fn plan(requests: [Request], capacity: Size, bad: [BadBlock]) -> List<Span> 
 
   // In a packing's own order, each section lands no higher than it does in that packing. So the
   // next one's place there is still free.
-  place_movable(requests, search(requests, gaps), fixed, gaps) else panic("a packing's order fits")
+  placed = place_movable(requests, search(requests, gaps), fixed, gaps)
+  prove placed is not none  // So the panic can't happen.
+  placed else panic("a packing's order fits")
 }
 
 fn place_fixed(requests: [Request], capacity: Size, bad: [BadBlock]) -> List<Span> fails Refusal {
   claim succeeds == can_be_fixed(requests, capacity, bad)
   claim if succeeds {
-    keeps_fixed_addresses(result, requests) and is_safe(result, capacity, bad)
+    keeps_fixed_addresses(result, requests)
+      and is_safe(result, capacity, bad)
+      and every i, request in requests { request.position is :fixed(_) or result[i] == unplaced }
   }
 
   var spans = List<Span>()
@@ -88,13 +110,21 @@ fn place_fixed(requests: [Request], capacity: Size, bad: [BadBlock]) -> List<Spa
 // among a bad block's, since there can be millions of such crumbs.
 fn find_gaps(taken: [Span], capacity: Size, bad: [BadBlock]) -> List<Span> {
   claim are_in_order(result) and every gap in result { is_free(gap, taken, capacity, bad) }
+  claim has_all_room(result, taken, capacity, bad)
 
   var gaps: List<Span> = [Span { start: 0, end: capacity }]
-  for block in bad { gaps = without(gaps, block.lane.extent(block.indexes)) }
+  for done, block in bad {
+    invariant are_in_order(gaps)
+      and every gap in gaps { is_usable(gap.start, gap.end, capacity, bad[..done]) }
+    invariant has_all_room(gaps, [], capacity, bad[..done])
+
+    gaps = without(gaps, block.lane.extent(block.indexes))
+  }
 
   for done, span in taken {
     invariant are_in_order(gaps)
       and every gap in gaps { is_free(gap, taken[..done], capacity, bad) }
+    invariant has_all_room(gaps, taken[..done], capacity, bad)
 
     gaps = without(gaps, span)
   }
@@ -105,17 +135,41 @@ fn find_gaps(taken: [Span], capacity: Size, bad: [BadBlock]) -> List<Span> {
 // Returns each movable section's address in some arrangement that has room for them all.
 fn search(requests: [Request], gaps: [Span]) -> List<Int> fails Refusal {
   proved require are_in_order(gaps)
+  claim if succeeds {
+    is_arrangement(result, requests, gaps)
+  } else if fails :too_many_to_search {
+    requests.count(request => request.position is :movable(_)) > packing.max_items
+  } else {
+    (fails :no_room(_) | :no_arrangement)
+      and every addresses: List<Int> { not is_arrangement(addresses, requests, gaps) }
+  }
 
   var sections = List<Size>(), items = List<Item>()
   for section, request in requests {
+    invariant are_movables(sections, items, requests[..section])
+    invariant items.size == requests[..section].count(each => each.position is :movable(_))
+
     :movable(alignment) = request.position else continue
     sections.push(section)
     items.push(Item { size: request.size, alignment })
   }
 
+  prove every addresses: List<Int> {
+    if is_arrangement(addresses, requests, gaps) {
+      packing.is_packing(addresses_of(sections, addresses), items, gaps)
+    }
+  } by {
+    arrangement_is_a_packing(addresses, requests, sections, items, gaps)
+  }
+
   var addresses = List.filled(requests.size, 0)
   match packing.search(items, gaps) {
-    :packed(starts) => for item, start in starts { addresses[sections[item]] = start }
+    :packed(starts) => for item, start in starts {
+      invariant addresses.size == requests.size
+        and every done in 0..item { addresses[sections[done]] == starts[done] }
+
+      addresses[sections[item]] = start
+    }
     :fits_nowhere(item) => fail :no_room(sections[item])
     :impossible => fail :no_arrangement
     :too_many_items => fail :too_many_to_search
@@ -127,7 +181,8 @@ fn search(requests: [Request], gaps: [Span]) -> List<Int> fails Refusal {
 // Gives each movable section the lowest place that's left, in order of rank.
 fn place_movable(requests: [Request], ranks: [Int], fixed: [Span], room: [Span]) -> List<Span>? {
   proved require keeps_fixed_addresses(fixed, requests) and are_apart(fixed)
-  proved require every gap in room { is_clear_of(gap, fixed) }
+  proved require are_in_order(room) and every gap in room { is_clear_of(gap, fixed) }
+  claim if is_arrangement(ranks, requests, room) { result is not none }
   claim if result is some(spans) {
     spans.size == requests.size and are_apart(spans) and every i, span in spans {
       satisfies(span, requests[i]) and (span == fixed[i] or is_within(span, room))
@@ -144,21 +199,49 @@ fn place_movable(requests: [Request], ranks: [Int], fixed: [Span], room: [Span])
       if request.position is :fixed(_) or order[..done].has(i) { satisfies(spans[i], request) }
     }
 
+    invariant are_in_order(gaps)
+    invariant if is_arrangement(ranks, requests, room) {
+      every later in done..order.size {
+        is_room_for(requests[order[later]], ranks[order[later]], gaps)
+      }
+    }
+
     :movable(alignment) = requests[section].position else continue
     span = try first_fit(gaps, Item { size: requests[section].size, alignment })
     spans[section] = span
+    spec before = gaps
     gaps = without(gaps, span)
+    prove every later in done + 1..order.size {
+      if is_arrangement(ranks, requests, room) {
+        is_room_for(requests[order[later]], ranks[order[later]], gaps)
+      }
+    } by {
+      next = order[later]
+      prove next != section and ranks[section] <= ranks[next]
+      if requests[next].position is :movable(_) {
+        piece = Span { start: ranks[next], end: ranks[next] + requests[next].size }
+        prove span.end <= piece.start and is_within(piece, before)
+        prove is_within(piece, gaps)
+      }
+    }
   }
 
   spans
 }
 
 fn first_fit(gaps: [Span], item: Item) -> Span? {
+  proved require are_in_order(gaps)
+  claim every start: Int {
+    if item.fits_at(start, gaps) { result is some(span) and span.start <= start }
+  }
+
   claim if result is some(span) {
     span.size() == item.size and span.start % item.alignment == 0 and is_within(span, gaps)
   }
 
-  for gap in gaps {
+  for done, gap in gaps {
+    invariant every start: Int { not item.fits_at(start, gaps[..done]) }
+
     if item.fit_in(gap) is some(span) { return span }
   }
 
@@ -184,6 +267,21 @@ spec fn is_usable(start: Int, end: Int, capacity: Int, bad: [BadBlock]) -> Bool 
 
 pub spec fn is_safe(spans: [Span], capacity: Int, bad: [BadBlock]) -> Bool {
   are_apart(spans) and every span in spans { is_usable(span.start, span.end, capacity, bad) }
+}
+
+// A safe plan that also keeps each movable section from among a bad block's bytes.
+spec fn is_possible(spans: [Span], requests: [Request], capacity: Int, bad: [BadBlock]) -> Bool {
+  spans.size == requests.size and is_safe(spans, capacity, bad) and every i, request in requests {
+    satisfies(spans[i], request) and (request.position is :fixed(_) or is_outside(spans[i], bad))
+  }
+}
+
+// The span ends by each bad block's first address, or begins after its last.
+spec fn is_outside(span: Span, bad: [BadBlock]) -> Bool {
+  every block in bad {
+    span.end <= exact_address(block.lane, block.indexes.start)
+      or exact_address(block.lane, block.indexes.end - 1) < span.start
+  }
 }
 
 spec fn is_free(gap: Span, taken: [Span], capacity: Int, bad: [BadBlock]) -> Bool {
