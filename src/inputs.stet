@@ -57,6 +57,13 @@ pub fn open_readbacks(folder: Path, board: Board) -> Readbacks {
 }
 
 pub fn Readbacks.fetch(self, chip: Size, offset: Size, edit bytes: [u8]) fails Invalid {
+  claim never uses files except [files.read]
+  claim every contents: List<u8> {
+    if succeeds and io.holds(@files[chip].name, contents) {
+      bytes.is_empty() or appears_at(contents, bytes, offset)
+    }
+  }
+
   file = @files[chip]
   size = file.read_at(offset, edit bytes) catch e { fail Invalid { message: e.unquoted() } }
   if size < bytes.size { fail Invalid { message: file.error(:changed).unquoted() } }

@@ -40,12 +40,20 @@ pub fn Job.new(
     result.board == board and result.bad_blocks == bad_blocks and result.sections == sections
   }
 
-  requests = sections.map(each => Request { size: each.bytes.size, position: each.position })
-  spans = planner.plan(requests, board.capacity(), bad_blocks) catch refusal {
+  // It's only refused for one of the planner's reasons.
+  claim if fails {
+    planner.plan(requests_for(sections), board.capacity(), bad_blocks) fails _
+  }
+
+  spans = planner.plan(requests_for(sections), board.capacity(), bad_blocks) catch refusal {
     fail Refused { message: explain(refusal, board, sections) }
   }
 
   Job { board, bad_blocks, sections, spans }
+}
+
+fn requests_for(sections: [Section]) -> List<Request> {
+  sections.map(each => Request { size: each.bytes.size, position: each.position })
 }
 
 fn explain(refusal: Refusal, board: Board, sections: [Section]) -> Text {

@@ -12,6 +12,9 @@ import ./inputs { Invalid }
 import ./job { Job, Refused }
 import ./readback
 
+// Only these two write files. They're tested through crashes and races.
+claim never uses files except [files.read, save_images, save_new_with]
+
 // Divides firmware among a board's memory chips.
 data Options { command: Command }
 
