@@ -64,7 +64,6 @@ pub fn parse(text: Str, board: Board) -> List<BadBlock> fails Mistake {
 
   var blocks = List<BadBlock>()
   for place, chip in board.chips {
-    invariant every block in blocks { block.is_on(board) }
     invariant every each in 0..board.chips.size {
       every number: Size {
         is_listed(blocks, each, number) == (each < place and is_noted(numbers, each, number))

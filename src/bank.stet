@@ -1,7 +1,9 @@
 // A bank is a group of chips that take turns to hold a range of addresses.
 import ./lane { Lane }
 import ./shuffle { Shuffle, vector_size }
-import ./span { Count, multiples_stay_whole }
+import ./span { Count }
+
+part proofs/bank
 
 // Runs this long are quicker to copy than to shuffle.
 const long_run = 64
@@ -46,7 +48,6 @@ pub fn Bank.split(self, stripes: [u8], position: Size, edit share: [u8]) {
     prove every index in 0..share.size {
       position * @run + shuffle.source_of(index) == @place_of(position, index)
     } by {
-      multiples_stay_whole(tile, @run, index / tile)
       places_repeat(self, index / tile * tile, position, index % tile)
     }
 
@@ -66,18 +67,7 @@ pub fn Bank.join(self, shares: [u8], edit stripes: [u8]) {
     stripes.copy_from(shares)
   } else if @run >= long_run {
     for n in 0..stripes.size / @run {
-      invariant every place in 0..n * @run {
-        shares.get(@position_at(place) * share_size + @index_at(place)) == stripes[place]
-      }
-
       at = n * @run
-      prove every place in at..at + @run {
-        @position_at(place) == @position_at(at) and @index_at(place) == @index_at(at) + place - at
-      } by {
-        index_splits(n, 0, @run)
-        index_splits(n, place - at, @run)
-      }
-
       stripes[at..][..@run].copy_from(shares[@place_in_shares(at, share_size)..][..@run])
     }
   } else {
@@ -87,7 +77,6 @@ pub fn Bank.join(self, shares: [u8], edit stripes: [u8]) {
     prove every place in 0..stripes.size {
       shuffle.source_of(place) == @position_at(place) * share_size + @index_at(place)
     } by {
-      multiples_stay_whole(tile, @run, place / (tile * @width))
       bytes_repeat(self, place / (tile * @width) * tile, place % (tile * @width))
     }
 
@@ -120,54 +109,4 @@ pub fn least_common_multiple(a: Count, b: Count) -> Count {
   claim result % a == 0 and result % b == 0
 
   a / a.gcd(b) * b
-}
-
-// Each place in a bank belongs to a byte of a chip.
-pub proof fn place_has_a_byte(bank: Bank, place: Int) {
-  require place >= 0
-  claim 0 <= bank.position_at(place) < bank.width and bank.index_at(place) >= 0
-  claim bank.place_of(bank.position_at(place), bank.index_at(place)) == place
-
-  index_splits(place / bank.run / bank.width, place % bank.run, bank.run)
-}
-
-// Each byte of a chip has a place of its own.
-pub proof fn byte_has_a_place(bank: Bank, position: Int, index: Int) {
-  require 0 <= position < bank.width, index >= 0
-
-  spec place = bank.place_of(position, index)
-  claim place >= 0 and bank.position_at(place) == position and bank.index_at(place) == index
-
-  index_splits(index / bank.run, position, bank.width)
-  index_splits(index / bank.run * bank.width + position, index % bank.run, bank.run)
-}
-
-// After `skipped` bytes of each chip, in whole runs, the pattern starts again.
-pub proof fn places_repeat(bank: Bank, skipped: Int, position: Int, index: Int) {
-  require skipped >= 0, skipped % bank.run == 0, index >= 0
-  claim bank.place_of(position, skipped + index)
-    == skipped * bank.width + bank.place_of(position, index)
-
-  division_is_unique(
-    skipped + index,
-    bank.run,
-    skipped / bank.run + index / bank.run,
-    index % bank.run,
-  )
-}
-
-pub proof fn bytes_repeat(bank: Bank, skipped: Int, place: Int) {
-  require skipped >= 0, skipped % bank.run == 0, place >= 0
-  claim bank.position_at(skipped * bank.width + place) == bank.position_at(place)
-  claim bank.index_at(skipped * bank.width + place) == skipped + bank.index_at(place)
-
-  place_has_a_byte(bank, place)
-  places_repeat(bank, skipped, bank.position_at(place), bank.index_at(place))
-  byte_has_a_place(bank, bank.position_at(place), skipped + bank.index_at(place))
-}
-
-// Whole runs of all the chips fill whole stripes.
-pub proof fn places_are_in_order(bank: Bank, size: Int, position: Int, index: Int) {
-  require size >= 0, size % bank.run == 0, 0 <= position < bank.width, index >= 0
-  claim (index < size) == (bank.place_of(position, index) < size * bank.width)
 }

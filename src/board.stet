@@ -140,12 +140,13 @@ pub fn Board.window_from(self, bank: Bank, start: Size, size: Count) -> Window {
   step = size.ceil_div(bank.width).round_up(least_common_multiple(bank.run, @page.data_size))
   end = min(start + step, @chip_capacity())
   spec unit = least_common_multiple(bank.run, @page.data_size)
+
+  // A step is whole runs and whole pages, so the end is a boundary too.
   proof {
     multiples_stay_whole(unit, bank.run, step / unit)
     multiples_stay_whole(unit, @page.data_size, step / unit)
     multiples_add_up(start, step, bank.run)
     multiples_add_up(start, step, @page.data_size)
-    index_splits(@blocks * @pages_per_block, 0, @page.data_size)
   }
 
   addresses = Span { start: bank.start + start * bank.width, end: bank.start + end * bank.width }

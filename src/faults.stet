@@ -80,8 +80,10 @@ pub fn find<E>(
   while address < job.board.capacity() {
     invariant job.board.is_window_edge(address)
       and address == memory.size <= job.board.address_count()
+
+    // The findings are right for all that has been read so far.
     invariant are_listed(findings.first_faults, job, memory, limit)
-    invariant are_tallied(findings.by_chip, job, memory)
+      and are_tallied(findings.by_chip, job, memory)
     invariant every readbacks: List<List<u8>> {
       if came_from(readbacks) {
         readback.are_read(job.board, job.bad_blocks, readbacks, 0, memory)
@@ -153,19 +155,6 @@ fn list_faults(
     or every at in 0..seen.size { expected[at] == seen[at] or has_address(faults, start + at) }
 
   for at in 0..expected.size {
-    invariant (old faults).is_prefix_of(faults)
-    invariant every i in (old faults).size..faults.size {
-      done = faults[i].address - start
-      0 <= done < at
-        and expected[done] != seen[done]
-        and faults[i].describes(board, expected[done], seen[done])
-    }
-
-    invariant if (old faults).size == limit { faults.size == limit }
-    invariant every done in 0..at {
-      expected[done] == seen[done] or has_address(faults, start + done)
-    }
-
     if expected[at] == seen[at] { continue }
     if faults.size == limit { return }
 
@@ -214,9 +203,6 @@ fn Tally.add_blocks(edit self, indexes: Span, block_size: Count, written: [u8], 
 
   var start: Size = 0
   while start < written.size {
-    invariant start <= written.size
-    invariant (@bytes > 0) == (old @bytes > 0 or written[..start] != found[..start])
-
     block = (indexes.start + start) / block_size
     end = min((block + 1) * block_size, indexes.end) - indexes.start
     @add(block, written[start..end], found[start..end])
@@ -238,9 +224,6 @@ fn Tally.add(edit self, block: Size, written: [u8], found: [u8]) {
   }
 
   for start in 0..written.size by batch_size {
-    invariant (@bytes > 0)
-      == (old @bytes > 0 or any at in 0..min(start, written.size) { written[at] != found[at] })
-
     end = min(start + batch_size, written.size)
     @count_batch(written[start..end], found[start..end])
   }

@@ -121,17 +121,6 @@ fn Job.assemble(self, addresses: Span, edit scratch: List<u8>) {
   scratch.clear()
   scratch.grow_to(addresses.size(), erased)
   for i, span in @spans {
-    invariant scratch.size == addresses.size()
-    invariant every at in 0..scratch.size {
-      address = addresses.start + at
-      scratch[at]
-        == if @spans[..i].any(done => done.start <= address < done.end) {
-          @byte_at(address)
-        } else {
-          erased
-        }
-    }
-
     overlap = span.overlap(addresses) else continue
     scratch[overlap.start - addresses.start..][..overlap.size()].copy_from(@part(i, overlap))
   }

@@ -79,6 +79,7 @@ fn find_ends(items: [Item], homes: [List<Span>], gaps: ProofOnly<List<Span>>) ->
   var ends = List.filled(sets, nowhere), last_items = List.filled(sets, u8(0))
   ends[0] = 0
   for set in 0..sets {
+    // Only larger sets are written, so this one's end is final by now.
     invariant are_reachable(ends, last_items, items, gaps) and are_lowest(ends, set, items, gaps)
 
     if ends[set] == nowhere { continue }
@@ -105,7 +106,6 @@ fn Ends.trace_back(self, items: [Item], gaps: ProofOnly<List<Span>>) -> List<Int
   claim is_packing(result, items, gaps)
 
   var left = (1 << items.size) - 1, starts = List.filled(items.size, 0)
-  proof full_set_has_all(items.size)
   while left != 0 {
     invariant 0 <= left < 1 << items.size and @lowest[left] != nowhere and starts.size == items.size
     invariant every j, item in items {
@@ -123,8 +123,6 @@ fn Ends.trace_back(self, items: [Item], gaps: ProofOnly<List<Span>>) -> List<Int
     }
 
     i = Int(@last_items[left])
-    prove is_reachable(@lowest, left, i, items, gaps)
-    proof removing_a_bit(left, i, items.size)
     starts[i] = @lowest[left] - items[i].size
     left ^= 1 << i
   }
@@ -151,10 +149,6 @@ pub fn Item.fit_in(self, gap: Span) -> Span? {
   }
 
   start = gap.start.round_up(@alignment)
-  prove every other in gap.start..start { other % @alignment != 0 } by {
-    division_is_unique(other, @alignment, start / @alignment - 1, other - start + @alignment)
-  }
-
   if start + @size <= gap.end { Span { start, end: start + @size } } else { none }
 }
 
@@ -171,10 +165,6 @@ fn Item.fit_from(self, address: Size, homes: [Span]) -> Span? {
   }
 
   for i in homes.partition_point(home => home.end <= address)..homes.size {
-    invariant every start: Int {
-      if address <= start { not @fits_at(start, homes[..i]) }
-    }
-
     rest = Span { start: max(homes[i].start, address), end: homes[i].end }
     if @fit_in(rest) is some(span) { return span }
   }

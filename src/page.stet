@@ -61,16 +61,13 @@ pub fn Page.with_reserved(size: Count, reserved: [Span]) -> Page? {
   claim (result is none) == (unreserved_below(reserved, size) == 0)
 
   var data: List<Span> = [Span { start: 0, end: size }]
-  for done, hole in reserved {
-    invariant are_the_rest(data, reserved[..done], size)
-
+  for hole in reserved {
     spec before = data
     data = without(data, hole)
     prove every at in 0..size {
       if is_in(before, at) and not hole.has(at) { is_in(data, at) }
     } by {
       prove is_within(Span { start: at, end: at + 1 }, before)
-      prove is_within(Span { start: at, end: at + 1 }, data)
     }
   }
 
@@ -87,8 +84,6 @@ pub fn Page.offset_of(self, index: Size) -> Size {
 
   var rest = index % @data_size
   for done, span in @data {
-    invariant 0 <= rest == index % @data_size - size_of(@data[..done])
-
     proof if rest < span.size() { span_has_indexes(self, done, span.start + rest) }
     if rest < span.size() { return @padded_size(index) + span.start + rest }
     rest -= span.size()
@@ -103,14 +98,7 @@ pub fn Page.spread(self, data: [u8], edit pages: [u8]) {
   claim every offset in 0..pages.size { @is_laid_out(data, offset, pages[offset]) }
 
   for n in 0..pages.size / @size {
-    invariant every offset in 0..n * @size { @is_laid_out(data, offset, pages[offset]) }
-
     @spread_one(data[n * @data_size..][..@data_size], edit pages[n * @size..][..@size])
-    prove every offset in n * @size..(n + 1) * @size {
-      @is_laid_out(data, offset, pages[offset])
-    } by {
-      index_splits(n, offset - n * @size, @size)
-    }
   }
 }
 
@@ -132,7 +120,6 @@ fn Page.spread_one(self, data: [u8], edit page: [u8]) {
   page.fill(erased)
   var from: Size = 0
   for done, span in @data {
-    invariant from == size_of(@data[..done])
     invariant every at in 0..page.size {
       if is_in(@data[..done], at) {
         data.get(unreserved_below(@reserved, at)) == page[at]
@@ -158,14 +145,7 @@ pub fn Page.gather(self, pages: [u8], edit data: [u8]) {
   claim every index in 0..data.size { pages.get(@offset_at(index)) == data[index] }
 
   for n in 0..data.size / @data_size {
-    invariant every index in 0..n * @data_size { pages.get(@offset_at(index)) == data[index] }
-
     @gather_one(pages[n * @size..][..@size], edit data[n * @data_size..][..@data_size])
-    prove every index in n * @data_size..(n + 1) * @data_size {
-      pages.get(@offset_at(index)) == data[index]
-    } by {
-      index_splits(n, index - n * @data_size, @data_size)
-    }
   }
 }
 

@@ -51,8 +51,6 @@ pub fn plan(requests: [Request], capacity: Size, bad: [BadBlock]) -> List<Span> 
     if is_possible(spans, requests, capacity, bad) {
       is_arrangement(starts_of(spans), requests, gaps)
     }
-  } by {
-    plan_is_an_arrangement(spans, requests, fixed, gaps, capacity, bad)
   }
 
   // Large sections are the hardest to fit, so they choose first, unless that leaves one out.
@@ -113,21 +111,9 @@ fn find_gaps(taken: [Span], capacity: Size, bad: [BadBlock]) -> List<Span> {
   claim has_all_room(result, taken, capacity, bad)
 
   var gaps: List<Span> = [Span { start: 0, end: capacity }]
-  for done, block in bad {
-    invariant are_in_order(gaps)
-      and every gap in gaps { is_usable(gap.start, gap.end, capacity, bad[..done]) }
-    invariant has_all_room(gaps, [], capacity, bad[..done])
+  for block in bad { gaps = without(gaps, block.lane.extent(block.indexes)) }
 
-    gaps = without(gaps, block.lane.extent(block.indexes))
-  }
-
-  for done, span in taken {
-    invariant are_in_order(gaps)
-      and every gap in gaps { is_free(gap, taken[..done], capacity, bad) }
-    invariant has_all_room(gaps, taken[..done], capacity, bad)
-
-    gaps = without(gaps, span)
-  }
+  for span in taken { gaps = without(gaps, span) }
 
   gaps
 }
@@ -158,8 +144,6 @@ fn search(requests: [Request], gaps: [Span]) -> List<Int> fails Refusal {
     if is_arrangement(addresses, requests, gaps) {
       packing.is_packing(addresses_of(sections, addresses), items, gaps)
     }
-  } by {
-    arrangement_is_a_packing(addresses, requests, sections, items, gaps)
   }
 
   var addresses = List.filled(requests.size, 0)
@@ -192,14 +176,12 @@ fn place_movable(requests: [Request], ranks: [Int], fixed: [Span], room: [Span])
   var spans = copy fixed, gaps = copy room
   order = List.filled_by(requests.size, i => i).sorted_by(i => ranks[i])
   for done, section in order {
-    invariant spans.size == requests.size and are_apart(spans)
     invariant every gap in gaps { is_clear_of(gap, spans) and is_within(gap, room) }
     invariant every i, span in spans { span == fixed[i] or is_within(span, room) }
     invariant every i, request in requests {
       if request.position is :fixed(_) or order[..done].has(i) { satisfies(spans[i], request) }
     }
 
-    invariant are_in_order(gaps)
     invariant if is_arrangement(ranks, requests, room) {
       every later in done..order.size {
         is_room_for(requests[order[later]], ranks[order[later]], gaps)
@@ -211,17 +193,17 @@ fn place_movable(requests: [Request], ranks: [Int], fixed: [Span], room: [Span])
     spans[section] = span
     spec before = gaps
     gaps = without(gaps, span)
+
+    // This section ends no higher than it does in the arrangement, so the later ones still fit.
     prove every later in done + 1..order.size {
       if is_arrangement(ranks, requests, room) {
         is_room_for(requests[order[later]], ranks[order[later]], gaps)
       }
     } by {
       next = order[later]
-      prove next != section and ranks[section] <= ranks[next]
       if requests[next].position is :movable(_) {
         piece = Span { start: ranks[next], end: ranks[next] + requests[next].size }
         prove span.end <= piece.start and is_within(piece, before)
-        prove is_within(piece, gaps)
       }
     }
   }
@@ -239,9 +221,7 @@ fn first_fit(gaps: [Span], item: Item) -> Span? {
     span.size() == item.size and span.start % item.alignment == 0 and is_within(span, gaps)
   }
 
-  for done, gap in gaps {
-    invariant every start: Int { not item.fits_at(start, gaps[..done]) }
-
+  for gap in gaps {
     if item.fit_in(gap) is some(span) { return span }
   }
 

@@ -53,8 +53,6 @@ pub fn join<E>(
 
   var recombiner = Recombiner(), address: Size = 0
   while address < board.capacity() {
-    invariant board.is_window_edge(address) and has_added_up_to(address)
-
     window = board.window_at(address, window_size)
     recombiner.read(board, [], window, fetch)
     address = add_piece(address, recombiner.stripes, add)
@@ -162,12 +160,7 @@ fn erase_blocks(edit share: [u8], chip: Size, indexes: Span, blocks: [BadBlock])
     share[i] == if have_index(blocks, chip, indexes.start + i) { erased } else { (old share)[i] }
   }
 
-  for done, block in blocks {
-    invariant every i in 0..share.size {
-      share[i]
-        == if have_index(blocks[..done], chip, indexes.start + i) { erased } else { (old share)[i] }
-    }
-
+  for block in blocks {
     if block.chip == chip and block.indexes.overlap(indexes) is some(part) {
       share[part.start - indexes.start..][..part.size()].fill(erased)
     }

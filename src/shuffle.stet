@@ -80,10 +80,6 @@ fn picks_for(wanted: [Size]) -> List<Pick> {
 
     var mask = [unused; vector_size]
     for k, source in wanted {
-      invariant every j in 0..vector_size {
-        mask[j] == if j < k and from <= wanted[j] < covered { wanted[j] - from } else { unused }
-      }
-
       if from <= source < covered { mask[k] = u8(source - from) }
     }
 
@@ -114,9 +110,6 @@ simd fn Shuffle.apply_vectors(self, input: [u8], edit output: [u8]) -> Size {
   var tile: Size = 0
   while (tile + tiles_at_once) * tile_size <= output.size
       and tile * @stride + last_input + @reach <= input.size {
-    invariant tile * tile_size <= output.size
-    invariant every at in 0..tile * tile_size { input.get(@source_of(at)) == output[at] }
-
     for position in 0..@picks.size {
       invariant every at in 0..(tile + tiles_at_once) * tile_size {
         if at < tile * tile_size or at % tile_size < position * vector_size {

@@ -3,15 +3,11 @@ pub type Count = Size where it > 0
 pub proof fn multiples_stay_whole(size: Int, unit: Int, times: Int) {
   require size >= 0, unit > 0, times >= 0, size % unit == 0
   claim times * size % unit == 0
-
-  index_splits(times * (size / unit), 0, unit)
 }
 
 pub proof fn multiples_add_up(a: Int, b: Int, unit: Int) {
   require a >= 0, b >= 0, unit > 0, a % unit == 0, b % unit == 0
   claim (a + b) % unit == 0
-
-  index_splits(a / unit + b / unit, 0, unit)
 }
 
 // The numbers from `start` up to, but not including, `end`.
@@ -51,13 +47,6 @@ pub fn without(spans: [Span], hole: Span) -> List<Span> {
   for done, span in spans {
     invariant every part in left {
       not part.overlaps(hole) and any earlier in spans[..done] { earlier.covers(part) }
-    }
-
-    invariant if are_in_order(spans) { are_in_order(left) }
-    invariant every piece: Span {
-      if piece.size() > 0 and is_within(piece, spans[..done]) and not piece.overlaps(hole) {
-        is_within(piece, left)
-      }
     }
 
     if not span.overlaps(hole) {

@@ -11,11 +11,8 @@ pub proof fn Board.address_has_a_byte(self, address: Int) {
 
   capacity = @indexes_per_chip()
   member = address / capacity
-  quotient_bound(address, capacity, @chips.size)
-  prove is_in_its_bank(@chips, member, capacity)
   its_bank = @chips[member].bank
   place = address - its_bank.start
-  prove 0 <= place < capacity * its_bank.width
   bank.place_has_a_byte(its_bank, place)
   bank.places_are_in_order(its_bank, capacity, its_bank.position_at(place), index)
 }
@@ -29,7 +26,6 @@ pub proof fn Board.byte_has_an_address(self, chip: Int, index: Int) {
   claim @chip_at(address) == chip and @index_at(address) == index
 
   capacity = @indexes_per_chip()
-  prove is_in_its_bank(@chips, chip, capacity)
   its_bank = @chips[chip].bank
   position = @chips[chip].position
   bank.byte_has_a_place(its_bank, position, index)
@@ -47,10 +43,7 @@ pub proof fn Board.blocks_agree(self, offset: Int) {
   claim (index < @indexes_per_chip()) == (offset < @offsets_per_chip())
 
   block = offset / @offsets_per_block()
-  page.offsets_are_in_order(@page, block * @pages_per_block, offset)
   page.offsets_are_in_order(@page, (block + 1) * @pages_per_block, offset)
-  page.offsets_are_in_order(@page, @blocks * @pages_per_block, offset)
-  division_is_unique(index, @indexes_per_block(), block, index - block * @indexes_per_block())
 }
 
 // A window's bytes are dealt out as if it were the start of its bank.
@@ -61,7 +54,6 @@ pub proof fn Board.window_has_addresses(self, window: Window, chip: Chip, index:
   claim 0 <= place < window.addresses.size()
   claim chip.address_of(window.indexes.start + index) == window.addresses.start + place
 
-  bank.byte_has_a_place(chip.bank, chip.position, index)
   bank.places_repeat(chip.bank, window.indexes.start, chip.position, index)
   bank.places_are_in_order(
     chip.bank,
@@ -83,10 +75,7 @@ pub proof fn Board.window_has_indexes(self, window: Window, offset: Int) {
   }
 
   page.offsets_repeat(@page, window.indexes.start / @page.data_size, offset)
-  if not @page.is_reserved(offset) {
-    page.offset_has_an_index(@page, offset)
-    page.offsets_are_in_order(@page, window.indexes.end / @page.data_size, whole)
-  }
+  if not @page.is_reserved(offset) { page.offset_has_an_index(@page, offset) }
 }
 
 // Each of a window's addresses belongs to one of its indexes, in a chip of its bank.
@@ -120,9 +109,6 @@ proof fn Board.member_has_its_bank(self, member: Int) {
   claim @has_bank(its_bank) and capacity % its_bank.run == 0
   claim its_bank.start <= member * capacity
   claim (member + 1) * capacity <= its_bank.start + capacity * its_bank.width
-
-  prove is_in_its_bank(@chips, member, capacity)
-  index_splits(member - @chips[member].position, 0, capacity)
 }
 
 proof fn Board.window_ends_at_an_edge(self, window: Window) {
@@ -137,11 +123,9 @@ proof fn Board.window_ends_at_an_edge(self, window: Window) {
     quotient_bound(window.addresses.end, capacity, first)
     quotient_bound(window.addresses.end, capacity, next)
     prove @chips[window.addresses.end / capacity].bank == window.bank
-    index_splits(window.indexes.end, 0, window.bank.width)
   } else if next < @chips.size {
     index_splits(next, 0, capacity)
     prove is_in_its_bank(@chips, next, capacity)
     prove @chips[next - 1].position == window.bank.width - 1
-    prove @chips[next].position == 0
   }
 }

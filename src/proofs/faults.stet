@@ -82,8 +82,6 @@ proof fn shares_show_differences(
   } by {
     board.window_has_addresses(window, chip, index)
     board.byte_has_an_address(i, window.indexes.start + index)
-    at = chip.bank.place_of(chip.position, index)
-    prove expected[at] != seen[at] and board.chip_at(window.addresses.start + at) == i
   }
 
   prove every at in 0..seen.size {
@@ -94,9 +92,6 @@ proof fn shares_show_differences(
     board.window_has_bytes(window, at)
     wiring.wiring_loses_nothing(chip.wiring, expected[at])
     wiring.wiring_loses_nothing(chip.wiring, seen[at])
-    index = chip.bank.index_at(at)
-    prove chip.bank.place_of(chip.position, index) == at
-    prove written[index] != found[index]
   }
 }
 

@@ -23,7 +23,6 @@ proof fn blank_window_is_erased(job: Job, chip: Chip, window: Window) {
   claim every at in 0..window.offsets.size() {
     byte_at(job, chip, window.offsets.start + at) == erased
   } by {
-    wiring.wiring_loses_nothing(chip.wiring, erased)
     job.board.window_has_indexes(window, at)
     if not job.board.page.is_reserved(at) {
       job.board.window_has_addresses(window, chip, job.board.page.index_at(at))

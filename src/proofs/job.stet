@@ -17,11 +17,4 @@ pub proof fn Job.bad_blocks_are_blank(self, chip: Int, offset: Int) {
   claim @is_usable(chip, offset) or @byte_at(@board.chips[chip].address_of(index)) == erased
 
   @board.blocks_agree(offset)
-  prove every block in @bad_blocks {
-    (block.indexes.start <= index < block.indexes.end)
-      == (block.number == index / @board.indexes_per_block())
-  } by {
-    quotient_bound(index, @board.indexes_per_block(), block.number)
-    quotient_bound(index, @board.indexes_per_block(), block.number + 1)
-  }
 }

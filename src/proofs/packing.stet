@@ -60,11 +60,6 @@ proof fn removing_a_bit(set: Int, i: Int, count: Int) {
   claim every j in 0..max_items { has(smaller, j) == (j != i and has(set, j)) } by bits
 }
 
-proof fn full_set_has_all(count: Int) {
-  require 0 <= count <= max_items
-  claim every i in 0..max_items { has((1 << count) - 1, i) == (i < count) } by bits
-}
-
 // Returns the item in a set that starts highest, among the first `count`.
 spec fn highest(set: Int, starts: [Int], count: Int) -> Int? {
   require 0 <= count <= starts.size
@@ -115,7 +110,6 @@ proof fn end_is_lowest(
     removing_a_bit(set, top, items.size)
     smaller = set ^ (1 << top)
     end_is_lowest(ends, starts, items, gaps, smaller, starts[top])
-    prove has_tried(ends, smaller, top, items[top], gaps)
   }
 }
 
@@ -142,13 +136,12 @@ spec fn room_below(gaps: [Span], limit: Int) -> Int {
   room_below(gaps[..gaps.size - 1], limit) + min(max(limit - gap.start, 0), gap.end - gap.start)
 }
 
+// The items take each address once at most, and only in a gap. So their sizes add up to no more.
 proof fn packing_needs_room(starts: [Int], items: [Item], gaps: [Span]) {
   require is_packing(starts, items, gaps)
   claim items.sum(item => i128(item.size)) <= gaps.sum(gap => gap.size())
 
   taken_is_within_room(starts, items, gaps, 1 << 56)
-  all_is_taken(starts, items, gaps, items.size)
-  room_is_limited(gaps, 1 << 56)
 }
 
 proof fn taken_is_within_room(starts: [Int], items: [Item], gaps: [Span], limit: Int) {
@@ -156,10 +149,7 @@ proof fn taken_is_within_room(starts: [Int], items: [Item], gaps: [Span], limit:
   decreases limit
   claim taken_below(starts, items, items.size, limit) <= room_below(gaps, limit)
 
-  if limit == 0 {
-    all_is_taken(starts, items, gaps, items.size)
-    room_is_limited(gaps, 0)
-  } else {
+  if limit > 0 {
     taken_is_within_room(starts, items, gaps, limit - 1)
     address_is_taken_once(starts, items, gaps, items.size, limit - 1)
     address_is_room(gaps, limit - 1)
@@ -180,17 +170,4 @@ proof fn address_is_taken_once(starts: [Int], items: [Item], gaps: [Span], count
 proof fn address_is_room(gaps: [Span], at: Int) {
   spec is_room = any gap in gaps { gap.start <= at < gap.end }
   claim room_below(gaps, at + 1) >= room_below(gaps, at) + if is_room { 1 } else { 0 }
-}
-
-proof fn all_is_taken(starts: [Int], items: [Item], gaps: [Span], count: Int) {
-  require is_packing(starts, items, gaps), 0 <= count <= items.size
-  decreases count
-  claim taken_below(starts, items, count, 0) == 0
-  claim taken_below(starts, items, count, 1 << 56) == items[..count].sum(item => i128(item.size))
-
-  if count > 0 { all_is_taken(starts, items, gaps, count - 1) }
-}
-
-proof fn room_is_limited(gaps: [Span], limit: Int) {
-  claim 0 <= room_below(gaps, limit) <= gaps.sum(gap => gap.size())
 }

@@ -7,12 +7,6 @@ pub proof fn index_has_an_offset(page: Page, index: Int) {
   spec offset = page.offset_at(index)
   claim offset >= 0 and not page.is_reserved(offset) and page.index_at(offset) == index
   claim offset / page.size == index / page.data_size
-
-  index_splits(
-    index / page.data_size,
-    nth_unreserved(page.reserved, index % page.data_size, page.size),
-    page.size,
-  )
 }
 
 // Each unreserved byte has an index of its own.
@@ -22,13 +16,6 @@ pub proof fn offset_has_an_index(page: Page, offset: Int) {
   spec index = page.index_at(offset)
   claim index >= 0 and page.offset_at(index) == offset
   claim index / page.data_size == offset / page.size
-
-  nth_undoes_count(page.reserved, offset % page.size, page.size)
-  index_splits(
-    offset / page.size,
-    unreserved_below(page.reserved, offset % page.size),
-    page.data_size,
-  )
 }
 
 // After some whole pages, the pattern starts again.
@@ -36,8 +23,6 @@ pub proof fn offsets_repeat(page: Page, pages: Int, offset: Int) {
   require pages >= 0, offset >= 0
   claim page.is_reserved(pages * page.size + offset) == page.is_reserved(offset)
   claim page.index_at(pages * page.size + offset) == pages * page.data_size + page.index_at(offset)
-
-  index_splits(pages + offset / page.size, offset % page.size, page.size)
 }
 
 pub proof fn indexes_repeat(page: Page, pages: Int, index: Int) {
@@ -52,10 +37,6 @@ pub proof fn offsets_are_in_order(page: Page, pages: Int, offset: Int) {
   require pages >= 0, offset >= 0, not page.is_reserved(offset)
   claim page.index_at(offset) >= 0
   claim (offset < pages * page.size) == (page.index_at(offset) < pages * page.data_size)
-
-  offset_has_an_index(page, offset)
-  quotient_bound(offset, page.size, pages)
-  quotient_bound(page.index_at(offset), page.data_size, pages)
 }
 
 spec fn size_of(spans: [Span]) -> Int { spans.sum(span => span.size()) }
@@ -68,9 +49,7 @@ proof fn spans_add_up(data: [Span], reserved: [Span], size: Int, n: Int) {
   spec end = if n < data.size { data[n].start } else { size }
   claim size_of(data[..n]) == unreserved_below(reserved, end)
 
-  if n == 0 {
-    reserved_run(reserved, 0, end)
-  } else {
+  if n > 0 {
     spans_add_up(data, reserved, size, n - 1)
     unreserved_run(reserved, data[n - 1].start, data[n - 1].end)
     reserved_run(reserved, data[n - 1].end, end)
@@ -85,7 +64,6 @@ proof fn span_has_indexes(page: Page, n: Int, at: Int) {
   claim nth_unreserved(page.reserved, index, page.size) == at
 
   spans_add_up(page.data, page.reserved, page.size, n)
-  unreserved_run(page.reserved, page.data[n].start, at)
   nth_undoes_count(page.reserved, at, page.size)
 }
 

@@ -48,34 +48,3 @@ spec fn starts_of(spans: [Span]) -> [Int] { spans.map(span => Int(span.start)) }
 spec fn addresses_of(sections: [Size], addresses: [Int]) -> [Int] {
   sections.map(section => addresses.get(section) else 0)
 }
-
-proof fn plan_is_an_arrangement(
-  spans: [Span],
-  requests: [Request],
-  fixed: [Span],
-  gaps: [Span],
-  capacity: Int,
-  bad: [BadBlock],
-) {
-  require is_possible(spans, requests, capacity, bad), has_all_room(gaps, fixed, capacity, bad)
-  require keeps_fixed_addresses(fixed, requests)
-  require every i, request in requests { request.position is :fixed(_) or fixed[i] == unplaced }
-  claim is_arrangement(starts_of(spans), requests, gaps)
-
-  prove every i, request in requests {
-    request.position is :fixed(_) or is_clear_of(spans[i], fixed)
-  }
-
-  prove every i, request in requests { request.position is :fixed(_) or is_within(spans[i], gaps) }
-}
-
-proof fn arrangement_is_a_packing(
-  addresses: [Int],
-  requests: [Request],
-  sections: [Size],
-  items: [Item],
-  gaps: [Span],
-) {
-  require is_arrangement(addresses, requests, gaps), are_movables(sections, items, requests)
-  claim packing.is_packing(addresses_of(sections, addresses), items, gaps)
-}

@@ -54,9 +54,6 @@ proof fn joined_shares_are_read(
       byte_at(board, ignored, readbacks, window.addresses.start + at) == byte
     } by {
       board.window_has_bytes(window, at)
-      address = window.addresses.start + at
-      prove chip_byte(board, ignored, readbacks, board.chip_at(address), board.index_at(address))
-        == byte
     }
   }
 }
