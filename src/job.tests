@@ -5,6 +5,7 @@ import ./faults { Fault }
 import ./helpers { noise }
 import ./image
 import ./model { Model, any_model }
+import ./readback
 
 fn make_job(model: Model, take sections: List<Section>) -> Job {
   board = board_file.parse(model.board_text)
@@ -49,6 +50,20 @@ test "the board reads back every section, and all else stays erased" (_run: u32)
   }
 
   expect images == List.filled(model.chips.size, List.filled(model.image_size, u8(0xff)))
+}
+
+test "join reads any readbacks as the board would, bad blocks and all" (_run: u32) {
+  model = any_model()
+  readbacks = List.filled_by(model.chips.size, chip => noise(model.image_size, u32(chip)))
+  var memory = List<u8>()
+  readback.join(
+    board_file.parse(model.board_text),
+    any_window_size(),
+    (chip, offset, edit bytes) => bytes.copy_from(readbacks[chip][offset..offset + bytes.size]),
+    piece => memory.extend(piece),
+  )
+
+  expect memory == List.filled_by(model.cells.size, address => model.read(readbacks, address))
 }
 
 test "a fixed section is refused exactly when one of its addresses is unusable" (_run: u32) {
