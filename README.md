@@ -54,18 +54,31 @@ The first bank starts at address 0, and each of the others where the one before 
 **The bad blocks** need a line for every chip, such as `U2 1 9` or `U1 none`.
 
 ## What's proved
-- In every plan, each section is whole, on the board, on its alignment and clear of the others, and none of its bytes is in a bad block. Reading the board and the bad blocks from their files is only tested.
-- A fixed section is at its address. A refusal blames a fixed address only if some fixed section runs off the board, has a byte in a bad block or overlaps another.
-- A byte that's prepared for a chip's wiring reads back unchanged through that wiring, and the vector code moves bits just as the plain code does.
-- Laying out a page leaves its reserved bytes erased.
+These hold for every board, firmware and list of bad blocks, once they've been read from their files.
+
+- **The plan.** Each section is whole, on the board, clear of the others, and at its fixed address or else on its alignment. None of its bytes is in a bad block.
+- **Refusals.** The planner blames a fixed address only if some fixed section runs off the board, has a byte in a bad block or overlaps another. It blames a lack of room only if no arrangement fits, given that a movable section stays outside a bad block's whole range (NOTES.md). It declines to search only above its limit of movable sections.
+- **The images.** Reading them through the board's wiring gives back every byte of every section. Every other byte is 0xff, including all of each bad block and every reserved byte. This covers the vector code.
+- **verify** passes if and only if each readback equals its image, outside bad blocks and reserved bytes. It finds faults on exactly the chips that have them. Each fault that it lists is real, with the right chip, offset, address and two byte values, and none is left out unless the list is at its limit.
+- **join** puts out what the board would read at each address, from the first to the last.
+- **Bad blocks.** Those that are read are exactly those that the lines give, each at the addresses that its chip and number have on the board.
+
+The main claims are on `Job`, `planner.plan`, `image.whole` and the two lemmas above `image.render`, `faults.find`, `verify`, `readback.join` and `bad_blocks.parse`. Most lemmas are in src/proofs.
+
+### Where the proofs stop
+- They're about runs that finish. Overflows and indexes are checked at run time where they aren't proved, and stop the program, as running out of memory does.
+- Those about split and join end at the bytes that are handed over to be saved.
+- Those about verify and join suppose that the readbacks don't change while they're read.
+- They take a formula for which chip and offset an address has. That it's the layout described above is only tested.
 
 ## What's only tested
-- That whole images read back as the firmware, with every other byte erased. This covers the shuffles that split and join bytes, and the code that puts the proved parts together. It's compared with a plain model on generated boards.
-- That verify finds every fault and puts it in the right place, by the same model.
-- That a job of up to 22 movable sections is refused for lack of room only if no arrangement fits (NOTES.md has the details).
-- That split saves all of its images or none, through kills, power cuts, disk errors and a rival run.
-
-Overflows and indexes are checked at run time where they aren't proved.
+- Reading the board and the sections from their files, cutting a line into words and numbers, and opening the right readback for each chip.
+- The layout, against a separate model on generated boards.
+- verify's counts of bytes and pins, its list of blocks, and that the faults it lists are the lowest, by the same model.
+- That movable sections go largest first to the lowest address, and that the search's limit is 22.
+- The exit codes and all that's printed, including the pins that are named for a fault, and the refusal of a section that's larger than the board.
+- That split saves each image under its chip's name, and that split and join save all or nothing through kills, power cuts and disk errors. Neither replaces a file that a rival makes, at any point in the run.
+- That the processor's real vector instructions do what the code says. The scripts in test/ run the built program on 70 shapes of bank, and on a board of real size.
 
 ## Speed
 For 900 MiB of firmware on 1 GiB of NAND, in two to eight chips, split took 1.3 to 4 s and verify about 1 s. Copying 1 GiB on the same disk took 1.3 s. The firmware is held in memory, and the images are streamed.
