@@ -257,3 +257,24 @@ test "verify traces a fault to the chip's own pin" with scenarios {
       == CommandResult { exit_code: 1, stdout: "(3 faults not listed)\n{summary}" }
   })
 }
+
+test "verify doesn't pass a mix of two faulty boards' readbacks" with scenarios {
+  with_job(() => {
+    expect run_command(split_command).exit_code == 0
+    flip_bits("out/U2.bin", 0, 0x01)
+    operation = each(1..=60)
+    (verified, rival) = sim.pause_at_file_operation(
+      operation,
+      1m,
+      () => run_command("verify board fw bad out"),
+      _ => {
+        // The next board's readbacks arrive, and its fault is on the other chip.
+        flip_bits("out/U1.bin", 0, 0x01)
+        flip_bits("out/U2.bin", 0, 0x01)
+      },
+    )
+
+    if operation == 60 { expect rival is none }  // So no operation was left out.
+    expect verified.exit_code is 1 | 2
+  })
+}
