@@ -1,6 +1,8 @@
 // These run the real main on a simulated machine.
 import sim
-import server/scenarios { CommandResult, read_file, read_file_bytes, run_command, write_file }
+import server/scenarios {
+  CommandResult, read_file, read_file_bytes, remove_file, run_command, write_file,
+}
 
 // A chip has 4 blocks of 2 pages, and a page has 2 bytes of data with a reserved one between them.
 const board_text = """
@@ -276,5 +278,47 @@ test "verify doesn't pass a mix of two faulty boards' readbacks" with scenarios 
 
     if operation == 60 { expect rival is none }  // So no operation was left out.
     expect verified.exit_code is 1 | 2
+  })
+}
+
+// Returns what a command printed and what it saved, and clears the way to run it again.
+fn answer_to(command: Str) -> (CommandResult, List<u8>?) {
+  answer = (run_command(command), read_file_bytes("flat"))
+  if answer.1 is not none { remove_file("flat") }
+  answer
+}
+
+type Change = overwritten | replaced | cut_short | removed
+
+fn change_readback(file: Str, change: Change) {
+  inverted = (read_file_bytes(file) else panic("split wrote the file")).map(byte => ~byte)
+  if change is :replaced | :removed { remove_file(file) }
+  match change {
+    :overwritten | :replaced => write_file(file, inverted)
+    :cut_short => write_file(file, inverted[..5])
+    :removed => {}
+  }
+}
+
+test "an answer is about the readbacks as they were at one moment" with scenarios {
+  command = each("verify board fw bad out", "join board out --out flat")
+  (change, operation) = (each(Change.all), each(1..=30))
+  with_job(() => {
+    expect run_command(split_command).exit_code == 0
+    before = answer_to(command)
+    (during, rival) = sim.pause_at_file_operation(
+      operation,
+      1m,
+      () => answer_to(command),
+      _ => for file in ["out/U1.bin", "out/U2.bin"] { change_readback(file, change) },
+    )
+
+    if operation == 30 { expect rival is none }  // So no operation was left out.
+    (printed, saved) = during
+    is_refused = rival is not none
+      and printed == CommandResult { exit_code: 2, stderr: printed.stderr }
+      and printed.stderr.starts_with("chipsplit: out/U")
+      and saved is none
+    expect during == before or during == answer_to(command) or is_refused
   })
 }
