@@ -22,5 +22,6 @@
 - Names of chips and sections are made of letters, digits, `_` and `-`, and are unique. Two chips' names can't differ only in case.
 - A chip's bad blocks may be repeated, in any order and on several lines, which add up.
 - Neither split nor join replaces a file, even one that another program makes while they run. On a disk that has neither an exclusive rename nor hard links, join can only look just before it renames.
+- If a readback is written to, replaced or removed while verify or join runs, the command exits with 2, and gives no report or file. It goes by the file's size, time and identity, so it can miss a write within one tick of the disk's clock (2 s on FAT).
 - A split that's killed may leave a hidden `.partial-tree-of-…` folder beside its output, and a join a hidden `.….saving~` file. The next run with that output removes it.
 - A bank's smallest run of whole pages and whole interleaves has to fit in memory. If it doesn't, the program stops with exit code 102.

@@ -68,7 +68,7 @@ The main claims are on `Job`, `planner.plan`, `image.whole` and the two lemmas a
 ### Where the proofs stop
 - They're about runs that finish. Overflows and indexes are checked at run time where they aren't proved, and stop the program, as running out of memory does.
 - Those about split and join end at the bytes that are handed over to be saved.
-- Those about verify and join suppose that the readbacks don't change while they're read.
+- Those about verify and join suppose that the readbacks don't change while they're read. Both commands stop if one does, which is only tested.
 - They take a formula for which chip and offset an address has. That it's the layout described above is only tested.
 
 ## What's only tested

@@ -38,36 +38,49 @@ fn load_section(firmware: Path, entry: Entry, capacity: Size) -> Section {
 }
 
 // A file for each of a board's chips, in order.
-pub type Readbacks { files: List<io.File> }
+pub type Readbacks { chips: List<Readback> }
+
+type Readback { path: Path, file: io.File, when_opened: io.Stat }
 
 pub fn open_readbacks(folder: Path, board: Board) -> Readbacks {
-  files = board.chips.map(chip => {
+  chips = board.chips.map(chip => {
     path: Path = "{folder}/{chip.file_name()}"
     file = io.open(path)
-    size = file.size()
-    if size != board.image_size() {
-      message = "expected the whole chip's {board.image_size()} bytes, but found {size}"
+    stat = file.stat()
+    if stat.size != board.image_size() {
+      message = "expected the whole chip's {board.image_size()} bytes, but found {stat.size}"
       fail invalid(path, Mistake { message })
     }
 
-    file
+    Readback { path, file, when_opened: stat }
   })
 
-  Readbacks { files }
+  Readbacks { chips }
 }
 
 pub fn Readbacks.fetch(self, chip: Size, offset: Size, edit bytes: [u8]) fails Invalid {
   claim never uses files except [files.read]
   claim every contents: List<u8> {
-    if succeeds and io.holds(@files[chip].name, contents) {
+    if succeeds and io.holds(@chips[chip].file.name, contents) {
       bytes.is_empty() or appears_at(contents, bytes, offset)
     }
   }
 
-  file = @files[chip]
+  file = @chips[chip].file
   size = file.read_at(offset, edit bytes) catch e { fail Invalid { message: e.unquoted() } }
-  if size < bytes.size { fail Invalid { message: file.error(:changed).unquoted() } }
+  if size < bytes.size { fail changed(file) }
 }
+
+// Call this after the last fetch, and before giving an answer. If any readback has been written to
+// or replaced, the fetches may have mixed two boards.
+pub fn Readbacks.check_unchanged(self) fails Invalid {
+  for chip in @chips {
+    now = io.stat(chip.path) catch e { fail Invalid { message: e.unquoted() } }
+    if now != chip.when_opened { fail changed(chip.file) }
+  }
+}
+
+fn changed(file: io.File) -> Invalid { Invalid { message: file.error(:changed).unquoted() } }
 
 fn parse_file<T: Owned>(path: Path, parse: fn(Str) -> T fails Mistake) -> T {
   text = io.read_text(path)

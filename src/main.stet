@@ -109,20 +109,17 @@ fn verify(job: Job, folder: Path, limit: Size) -> Exit {
   readbacks = inputs.open_readbacks(folder, job.board)
   findings =
     faults.find(job, limit, (chip, at, edit bytes) => readbacks.fetch(chip, at, edit bytes))
+  readbacks.check_unchanged()
   print_lines(fault_report.text(findings, job))
   if findings.count() == 0 { :success } else { :faults_found }
 }
 
 fn save_joined(board: Board, folder: Path, out: Path) {
   readbacks = inputs.open_readbacks(folder, board)
-  save_new_with(
-    out,
-    add => readback.join(
-      board,
-      (chip, offset, edit bytes) => readbacks.fetch(chip, offset, edit bytes),
-      add,
-    ),
-  ) catch io.Error(e) {
+  save_new_with(out, add => {
+    readback.join(board, (chip, at, edit bytes) => readbacks.fetch(chip, at, edit bytes), add)
+    readbacks.check_unchanged()
+  }) catch io.Error(e) {
     fail NotSaved { message: "{out.display()}: {e.reason}" }
   }
 }
