@@ -322,3 +322,11 @@ test "an answer is about the readbacks as they were at one moment" with scenario
     expect during == before or during == answer_to(command) or is_refused
   })
 }
+
+test "a comment that ends in a lone CR doesn't hide a bad block" with scenarios {
+  with_job(() => {
+    write_file("bad", "U1 none\nU2 1  # first scan\rU2 0\n")
+    expect run_command("plan board fw bad")
+      == failure(3, "refused: fixed section boot lands in bad block 0 of U2")
+  })
+}
