@@ -29,7 +29,7 @@ Divides firmware among a board's memory chips, before they're soldered on. It pl
 The exit code is 0 for success, 1 if verify finds faults, 2 for a wrong or unreadable input, 3 if the job is refused, and 4 if the output can't be saved.
 
 ## The inputs
-These are lines of words, and `#` begins a comment. A number is written as 2048, 0x800 or 2K (K, M and G are powers of 1,024). Blocks, pages, offsets and pins count from 0.
+These are lines of words in UTF-8, which end with LF, CR LF or CR, and `#` begins a comment. A number is written as 2048, 0x800 or 2K (K, M and G are powers of 1,024). Blocks, pages, offsets and pins count from 0.
 
 **The board** has chips that are all alike, with eight data pins each.
 

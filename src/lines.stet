@@ -8,10 +8,11 @@ pub data Mistake { line: Int? = none, message: Text }
 
 const name_bytes = ascii_set_where(c => c.is_letter() or c.is_digit() or c is '_' | '-')
 
-// Returns the lines that have any words.
+// Returns the lines that have any words. A line ends with LF, CR LF or CR, as it does in an editor.
 pub fn split(text: Str) -> List<Line> {
+  all_lines = text.trim_prefix("\u{feff}").lines().flat_map(line => line.split('\r').list())
   var lines = List<Line>()
-  for index, line in text.trim_prefix("\u{feff}").lines() {
+  for index, line in all_lines {
     words = line.cut('#').0.words().list()
     if not words.is_empty() { lines.push(Line { number: index + 1, words }) }
   }
