@@ -330,3 +330,12 @@ test "a comment that ends in a lone CR doesn't hide a bad block" with scenarios 
       == failure(3, "refused: fixed section boot lands in bad block 0 of U2")
   })
 }
+
+test "a # in a file's name doesn't make a fixed section movable" with scenarios {
+  with_job(() => {
+    write_file("fw/boot.bin#2", "new")
+    write_file("fw/sections.txt", "boot boot.bin#2 at 0x10\n")
+    message = "a file's name can't have a #, and a comment after one needs a space before it"
+    expect run_command("plan board fw bad") == failure(2, "fw/sections.txt:1: {message}")
+  })
+}
