@@ -11,6 +11,23 @@ test "a mistyped address doesn't make a section movable" {
   expect parse(line) fails Mistake { line: some(1), .. }
 }
 
+test "whatever is in a file's name, the section is read as written or refused" {
+  odd = Char(u8(each(0x21..0x7f)))
+  file = each("{odd}f", "f{odd}", "f{odd}2")
+  (words, position) = each(
+    ("", Position.movable(1)),
+    (" align 4", Position.movable(4)),
+    (" at 16", Position.fixed(16)),
+  )
+
+  line = "s {file}{words}{each("", " # note")}"
+  if odd == '#' {
+    expect parse(line) fails Mistake { line: some(1), .. }
+  } else {
+    expect parse(line) == [Entry { line: 1, name: "s", file, position }]
+  }
+}
+
 expect parse("a f align 0") fails Mistake { line: some(1), .. }
 expect parse("a f\na g") fails Mistake { line: some(2), .. }
 expect parse("# nothing") fails Mistake { line: none, .. }
