@@ -18,7 +18,7 @@
 - If that leaves one out, every arrangement is searched, for up to 22 movable sections. With more, the job is refused, and the message says that the search wasn't made.
 - A movable section stays out of the whole range from a bad block's first address to its last, even where another chip's good bytes lie within it. A fixed section may use those bytes.
 - An empty section, and a firmware with no sections, are input errors.
-- A section's file has to be inside the firmware's folder, and its name can't have a space or a `#`. Two sections may share a file.
+- A section's file has to be inside the firmware's folder, and its name can't have a space or a `#`. A `#` that touches the name is an input error, and not a comment. Two sections may share a file.
 - Names of chips and sections are made of letters, digits, `_` and `-`, and are unique. Two chips' names can't differ only in case.
 - A chip's bad blocks may be repeated, in any order and on several lines, which add up.
 - Neither split nor join replaces a file, even one that another program makes while they run. On a disk that has neither an exclusive rename nor hard links, join can only look just before it renames.

@@ -1,7 +1,11 @@
 // What the input files have in common: lines of words, with comments that begin with #.
 import ./span { Count }
 
-pub data Line { number: Int, words: List<Str> }
+pub data Line {
+  number: Int,
+  words: List<Str>,
+  touches_comment: Bool,  // There's no space between the last word and a #.
+}
 
 // Something wrong in an input file. One that's about the whole file has no line number.
 pub data Mistake { line: Int? = none, message: Text }
@@ -13,8 +17,12 @@ pub fn split(text: Str) -> List<Line> {
   all_lines = text.trim_prefix("\u{feff}").lines().flat_map(line => line.split('\r').list())
   var lines = List<Line>()
   for index, line in all_lines {
-    words = line.cut('#').0.words().list()
-    if not words.is_empty() { lines.push(Line { number: index + 1, words }) }
+    (content, comment) = line.cut('#')
+    words = content.words().list()
+    touches_comment = comment is not none and content.trim_end() == content
+    if not words.is_empty() {
+      lines.push(Line { number: index + 1, words, touches_comment })
+    }
   }
 
   lines

@@ -18,6 +18,10 @@ pub fn parse(text: Str) -> List<Entry> fails Mistake {
 
 fn parse_entry(line: Line) -> Entry {
   position: Position = match line.words {
+    // "a b#2 at 0" would otherwise be another file, and movable.
+    [_, _] if line.touches_comment => fail line.mistake(
+      "a file's name can't have a #, and a comment after one needs a space before it"
+    )
     [_, _] => :movable(1)
     [_, _, "align", alignment] => :movable(line.count(alignment))
     [_, _, "at", address] => :fixed(line.size(address))
