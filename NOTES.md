@@ -4,6 +4,11 @@
 - **Do reserved bytes have addresses?** The spec doesn't say. Here they don't, as with a NAND chip's spare area: a section flows around them. Otherwise no section could be longer than a page.
 - **Does the board skip a bad block as it reads?** Here it doesn't. A bad block keeps its addresses, and a section is one unbroken run of good ones. So the chip programmer has to leave bad blocks out without shifting what follows them.
 - **Are there chips wider than 8 bits, or of several sizes on one board?** Here every chip has eight data pins, and a board's chips are all alike.
+- **May a movable section lie among a bad block's bytes, on the other chips?** Here it can't, so a job can be told that there's no room though a fixed address there would work. That room is a few bytes with a small interleave, but a whole interleave with a large one. The planner could use the large pieces, at the cost of changing some plans.
+- **Is it enough to search up to 22 movable sections?** With more, a job that fits is refused if largest first fails, as when a large section takes the only address that suits an aligned one. The message says what to do. The planner could try a few other orders first.
+- **Should verify check its inputs against plan.txt?** Here it plans again. If a bad block has been added to the list since split, sections may move, and sound chips are then reported as faulty. It could refuse instead, if it were given the plan.
+- **Should split fill an empty folder, and not replace it?** Here it's replaced, so that the images appear all at once. A shared folder thus loses its group and its access list, and `--out` can't be `.` or a link. Filling it would let a crash leave some of the images.
+- **Do real boards have huge interleaves, or ones that don't line up with their pages?** Here those take memory in proportion (see the last rule below). verify took 6 GiB for eight 256 MiB chips with an interleave of `256M`, against 13 MiB with 1. Chips that simply follow each other can each be given a bank, which avoids that.
 
 ## Rules that must always hold
 1. Reading the images through the board's wiring gives back the firmware exactly.
@@ -24,4 +29,5 @@
 - Neither split nor join replaces a file, even one that another program makes while they run. On a disk that has neither an exclusive rename nor hard links, join can only look just before it renames.
 - If a readback is written to, replaced or removed while verify or join runs, the command exits with 2, and gives no report or file. It goes by the file's size, time and identity, so it can miss a write within one tick of the disk's clock (2 s on FAT).
 - A split that's killed may leave a hidden `.partial-tree-of-…` folder beside its output, and a join a hidden `.….saving~` file. The next run with that output removes it.
-- A bank's smallest run of whole pages and whole interleaves has to fit in memory. If it doesn't, the program stops with exit code 102.
+- A section's file or a readback may be a link, but not one that leads out of its folder.
+- A bank's smallest run of whole pages and whole interleaves has to fit in memory, about three times over for verify. If it doesn't, the program stops with exit code 102, or the system kills it.

@@ -15,7 +15,7 @@ Divides firmware among a board's memory chips, before they're soldered on. It pl
     0x00080000-0x0008001c  placed  kernel  29 bytes
     63 of 3,932,160 usable bytes are taken, with 2 bad blocks
 
-**split** also saves that as plan.txt in a new or empty folder, with an image such as U1.bin for each chip. An image covers its whole chip, and is 0xff wherever there's no firmware. Set the chip programmer to leave bad blocks out *without shifting* the blocks after them.
+**split** also saves that as plan.txt in a new folder, with an image such as U1.bin for each chip. The folder may take the place of an empty one. An image covers its whole chip, and is 0xff wherever there's no firmware. Set the chip programmer to leave bad blocks out *without shifting* the blocks after them.
 
 **verify** takes the same three inputs, and a folder of readbacks with the images' names and sizes. It checks every byte, blank ones too, apart from bad blocks and reserved bytes. It lists the first 20 faults, or `--limit N`, and sums up each chip:
 
@@ -26,7 +26,7 @@ Divides firmware among a board's memory chips, before they're soldered on. It pl
 
 **join** saves all that the board's processor would read from those chips, from address 0, in a new file.
 
-The exit code is 0 for success, 1 if verify finds faults, 2 for a wrong or unreadable input, 3 if the job is refused, and 4 if the output can't be saved.
+The exit code is 0 for success, 1 if verify finds faults, 2 for a wrong or unreadable input, 3 if the job is refused, and 4 if the output can't be saved. It's 101 if the report can't be printed, though split has saved its images by then.
 
 ## The inputs
 These are lines of words in UTF-8, which end with LF, CR LF or CR, and `#` begins a comment. A number is written as 2048, 0x800 or 2K (K, M and G are powers of 1,024). Blocks, pages, offsets and pins count from 0.
@@ -72,7 +72,7 @@ The main claims are on `Job`, `planner.plan`, `image.whole` and the two lemmas a
 - They take a formula for which chip and offset an address has. That it's the layout described above is only tested.
 
 ## What's only tested
-- Reading the board and the sections from their files, cutting a line into words and numbers, and opening the right readback for each chip.
+- Reading the board and the sections from their files, cutting any input into lines, words and numbers, and reading the right readback for each chip.
 - The layout, against a separate model on generated boards.
 - verify's counts of bytes and pins, its list of blocks, and that the faults it lists are the lowest, by the same model.
 - That movable sections go largest first to the lowest address, and that the search's limit is 22.
