@@ -15,7 +15,9 @@ Divides firmware among a board's memory chips, before they're soldered on. It pl
     0x00080000-0x0008001c  placed  kernel  29 bytes
     63 of 3,932,160 usable bytes are taken, with 2 bad blocks
 
-**split** also saves that as plan.txt in a new folder, with an image such as U1.bin for each chip. The folder may take the place of an empty one. An image covers its whole chip, and is 0xff wherever there's no firmware. Set the chip programmer to leave bad blocks out *without shifting* the blocks after them.
+**split** also saves that as plan.txt in a new folder, with an image such as U1.bin for each chip. An image covers its whole chip, and is 0xff wherever there's no firmware. Set the chip programmer to leave bad blocks out *without shifting* the blocks after them.
+
+**Careful:** if `--out` is an empty folder, split replaces it, so the folder loses its group and its access list. To share the images, name a new folder inside the shared one.
 
 **verify** takes the same three inputs, and a folder of readbacks with the images' names and sizes. It checks every byte, blank ones too, apart from bad blocks and reserved bytes. It lists the first 20 faults, or `--limit N`, and sums up each chip:
 
