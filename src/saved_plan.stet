@@ -1,0 +1,44 @@
+// Compares the plan that split saved with the one that the inputs give now.
+import ./lines
+
+// A section line from each plan, with one space between its words. It's none if that plan has run
+// out of them.
+pub data Difference { saved: Text?, current: Text? }
+
+pub fn first_difference(saved: Str, current: Str) -> Difference? {
+  claim (result is none) == have_same_sections(saved, current)
+
+  saved_lines = section_lines(saved)
+  current_lines = section_lines(current)
+  for i in 0..max(saved_lines.size, current_lines.size) {
+    if saved_lines.get(i) != current_lines.get(i) {
+      return Difference {
+        saved: saved_lines.get(i)?.join(" "),
+        current: current_lines.get(i)?.join(" "),
+      }
+    }
+  }
+
+  none
+}
+
+// The plans have as many section lines, in the same order, and word for word.
+pub spec fn have_same_sections(a: Str, b: Str) -> Bool { section_words(a) == section_words(b) }
+
+spec fn section_words(plan: Str) -> [List<Str>] {
+  lines.split(plan)
+    .filter(line => line.words.first() is some(word) and word.starts_with("0x"))
+    .map(line => line.words)
+}
+
+fn section_lines(plan: Str) -> List<List<Str>> {
+  lines.split(plan).filter(line => line.words[0].starts_with("0x")).map(line => line.words)
+}
+
+pub fn Difference.message(self) -> Text {
+  "the inputs give a different plan: it has {shown(@saved)} where they give {shown(@current)}"
+}
+
+fn shown(line: Text?) -> Text {
+  if line is some(words) { "\"{words}\"" } else { "no section" }
+}
