@@ -6,7 +6,7 @@ Divides firmware among a board's memory chips, before they're soldered on. It pl
     cd example
     ../tmp/chipsplit plan board.txt firmware bad-blocks.txt
     ../tmp/chipsplit split board.txt firmware bad-blocks.txt --out ../tmp/images
-    ../tmp/chipsplit verify board.txt firmware bad-blocks.txt ../tmp/images
+    ../tmp/chipsplit verify board.txt firmware bad-blocks.txt ../tmp/images --plan ../tmp/images/plan.txt
     ../tmp/chipsplit join board.txt ../tmp/images --out ../tmp/memory.bin
 
 **plan** prints where the sections would go:
@@ -25,6 +25,10 @@ Divides firmware among a board's memory chips, before they're soldered on. It pl
     U1: ok
     U2: 1 wrong byte in block 2
       D0: 1 read high, 0 read low
+
+verify plans again, so a bad block that's been added to the list since split can move a section, and get sound chips blamed. To prevent that, give it split's plan.txt with `--plan FILE`. The lines of FILE whose first word begins with `0x` have to be those that **plan** would print now, in order and word for word. Other lines don't count, so a new bad block that moves nothing is no obstacle. If they differ, verify opens no readback, shows the first difference and exits with 2. Split the job again, or go back to the inputs that it was split with.
+
+`--plan` compares only where the sections are, so it can't notice changed wiring, or new contents of the same size.
 
 **join** saves all that the board's processor would read from those chips, from address 0, in a new file.
 

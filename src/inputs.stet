@@ -5,6 +5,7 @@ import ./board { Board }
 import ./board_file
 import ./job { Job, Refused, Section }
 import ./lines { Mistake }
+import ./saved_plan
 import ./section_list { Entry }
 
 // An input that can't be used. The message names the file.
@@ -35,6 +36,13 @@ fn load_section(firmware: Path, entry: Entry, capacity: Size) -> Section {
   // An empty file is far likelier to be a failed build than a section that anyone wants.
   if bytes.is_empty() { fail invalid(path, Mistake { message: "the file is empty" }) }
   Section { name: entry.name, position: entry.position, bytes }
+}
+
+// Fails unless the saved plan has the sections where this job puts them.
+pub fn check_plan(path: Path, job: Job) {
+  if saved_plan.first_difference(io.read_text(path), job.plan_text()) is some(difference) {
+    fail invalid(path, Mistake { message: difference.message() })
+  }
 }
 
 // A file for each of a board's chips, in order.

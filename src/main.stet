@@ -36,6 +36,7 @@ data Split {
 
 data Verify {
   limit: Size = 20,  // how many faults to list one by one
+  plan: cli.File?,   // the plan.txt that split saved, which the inputs must still give
 }
 
 data Join {
@@ -43,7 +44,7 @@ data Join {
 }
 
 Split is cli.Cli { out as "-o --out FOLDER" }
-Verify is cli.Cli { limit as "--limit N" }
+Verify is cli.Cli { limit as "--limit N", plan as "--plan FILE" }
 Join is cli.Cli { out as "-o --out FILE" }
 
 table Exit     | code: u8 {
@@ -69,6 +70,7 @@ fn run(command: Command) -> Exit {
     }
     :verify(board, firmware, bad_blocks, readbacks, options) => {
       job = inputs.load_job(board.path(), firmware.path(), bad_blocks.path())
+      if options.plan is some(file) { inputs.check_plan(file.path(), job) }
       return verify(job, readbacks.path(), options.limit)
     }
     :join(board, readbacks, options) => {

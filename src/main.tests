@@ -339,3 +339,129 @@ test "a # in a file's name doesn't make a fixed section movable" with scenarios 
     expect run_command("plan board fw bad") == failure(2, "fw/sections.txt:1: {message}")
   })
 }
+
+// Splits a job into "out". Each block of its two chips has 8 addresses.
+fn with_saved_plan(scene: fn()) {
+  board = """
+    page-size 5
+    pages-per-block 1
+    blocks 4
+    reserve 1 at 4
+    bank
+    chip U1
+    chip U2 wires 1 2 3 4 5 6 7 0
+    """
+
+  plan = """
+    0x00000000-0x00000003  fixed   boot    4 bytes
+    0x00000008-0x0000000d  placed  kernel  6 bytes
+    10 of 32 usable bytes are taken, with 0 bad blocks
+
+    """
+
+  files: List<(Str, [u8])> = [
+    ("board", board),
+    ("bad", "U1 none\nU2 none\n"),
+    ("fw/sections.txt", "boot boot.bin at 0\nkernel kernel.bin align 8\n"),
+    ("fw/boot.bin", "BOOT"),
+    ("fw/kernel.bin", "kernel"),
+  ]
+
+  scenarios.run(main, autostart: false, files: files, () => {
+    expect run_command(split_command) == CommandResult { stdout: plan }
+    scene()
+  })
+}
+
+const verify_with_plan = "verify board fw bad out --plan out/plan.txt"
+const boot_line = "0x00000000-0x00000003 fixed boot 4 bytes"
+const kernel_line = "0x00000008-0x0000000d placed kernel 6 bytes"
+
+fn different_plan(details: Str) -> CommandResult {
+  failure(2, "out/plan.txt: the inputs give a different plan: {details}")
+}
+
+test "verify accepts the saved plan, even with a new bad block that moves nothing" with scenarios {
+  with_saved_plan(() => {
+    write_file("bad", "U1 none\nU2 {each("none", "3")}\n")
+    expect run_command(verify_with_plan) == CommandResult { stdout: "U1: ok\nU2: ok\n" }
+  })
+}
+
+test "a section that has moved, gone or been added stops verify before any readback"
+    with scenarios {
+  (file, text, details) = each(
+    (
+      "bad",
+      "U1 none\nU2 1\n",
+      "it has \"{kernel_line}\" where they give \"0x00000010-0x00000015 placed kernel 6 bytes\"",
+    ),
+    (
+      "fw/sections.txt",
+      "boot boot.bin at 0\n",
+      "it has \"{kernel_line}\" where they give no section",
+    ),
+    (
+      "fw/sections.txt",
+      "boot boot.bin at 0\nkernel kernel.bin align 8\nspare boot.bin at 16\n",
+      "it has no section where they give \"0x00000010-0x00000013 fixed spare 4 bytes\"",
+    ),
+  )
+
+  with_saved_plan(() => {
+    write_file(file, text)
+    expect run_command("verify board fw bad {each("out", "nowhere")} --plan out/plan.txt")
+      == different_plan(details)
+  })
+}
+
+test "a plan with no section lines differs" with scenarios {
+  with_saved_plan(() => {
+    write_file("out/plan.txt", each("", "# {boot_line}\n10 of 32 usable bytes are taken\n"))
+    expect run_command(verify_with_plan)
+      == different_plan("it has no section where they give \"{boot_line}\"")
+  })
+}
+
+test "with a plan that matches, verify reports faults as it does without one" with scenarios {
+  listed = "U2 block 1 page 0 byte 2 (offset 0x00000007): wrote 0xda, read 0xd8 (D1), "
+    + "kernel+0x5 at address 0x0000000d\n"
+
+  summary = "U1: ok\nU2: 1 wrong byte in block 1\n  D1: 0 read high, 1 read low\n"
+  with_saved_plan(() => {
+    write_file("fw/kernel.bin", "kernem")
+    write_file("copied.txt", "# board 17\r\n{boot_line}\r\n\r\n{kernel_line} # checked\r\n")
+    command = each("verify board fw bad out", "verify board fw bad out --plan copied.txt")
+    expect run_command(command) == CommandResult { exit_code: 1, stdout: listed + summary }
+    expect run_command("{command} --limit 0")
+      == CommandResult { exit_code: 1, stdout: "(1 fault not listed)\n{summary}" }
+  })
+}
+
+test "a plan that can't be read is an input error" with scenarios {
+  (file, reason) = each(
+    ("missing.txt", "no such file or folder"),
+    ("out", "it's a folder"),
+    ("out/U1.bin", "it isn't UTF-8 text"),
+  )
+
+  with_saved_plan(() => {
+    expect run_command("verify board fw bad out --plan {file}") == failure(2, "{file}: {reason}")
+  })
+}
+
+test "a job is refused whatever the plan is" with scenarios {
+  file = each("out/plan.txt", "board", "missing.txt", "out", "out/U1.bin")
+  with_saved_plan(() => {
+    write_file("bad", "U1 none\nU2 0\n")
+    expect run_command("verify board fw bad out --plan {file}")
+      == failure(3, "refused: fixed section boot lands in bad block 0 of U2")
+  })
+}
+
+test "without --plan, verify ignores a plan.txt among the readbacks" with scenarios {
+  with_saved_plan(() => {
+    write_file("out/plan.txt", boot_line)
+    expect run_command("verify board fw bad out") == CommandResult { stdout: "U1: ok\nU2: ok\n" }
+  })
+}
