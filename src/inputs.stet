@@ -40,8 +40,17 @@ fn load_section(firmware: Path, entry: Entry, capacity: Size) -> Section {
 
 // Fails unless the saved plan has the sections where this job puts them.
 pub fn check_plan(path: Path, job: Job) {
+  claim succeeds == has_read_plan_of(job, path)
+
   if saved_plan.first_difference(io.read_text(path), job.plan_text()) is some(difference) {
     fail invalid(path, Mistake { message: difference.message() })
+  }
+}
+
+// The file has been read, and its section lines were those of this job's plan.
+pub spec fn has_read_plan_of(job: Job, path: Path) -> Bool {
+  any io.read_text(from, _) returned text {
+    from == path and saved_plan.have_same_sections(text, job.plan_text())
   }
 }
 

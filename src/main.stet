@@ -58,6 +58,18 @@ table Exit     | code: u8 {
 type NotSaved { message: Text }
 
 fn run(command: Command) -> Exit {
+  // Given a plan, it only verifies a job that has the same sections.
+  claim before verify(job, _, _) {
+    if command is :verify(_, _, _, _, options) and options.plan is some(file) {
+      inputs.has_read_plan_of(job, file.path())
+    }
+  }
+
+  // If it stops short of that, it doesn't pass, open a readback or print a report.
+  claim if command is :verify(_, _, _, _, _) {
+    verify called or (fails and inputs.open_readbacks never called and Console.print never called)
+  }
+
   match command {
     :plan(board, firmware, bad_blocks) => {
       job = inputs.load_job(board.path(), firmware.path(), bad_blocks.path())
