@@ -83,6 +83,7 @@ The main claims are on `Job`, `planner.plan`, `image.whole` and the two lemmas a
 - The layout, against a separate model on generated boards.
 - verify's counts of bytes and pins, its list of blocks, and that the faults it lists are the lowest, by the same model.
 - That movable sections go largest first to the lowest address, and that the search's limit is 22.
+- That `--plan` accepts split's plan with the inputs that made it, and refuses it once a section has moved, on generated jobs.
 - The exit codes and all that's printed, including the pins that are named for a fault, and the refusal of a section that's larger than the board.
 - That split saves each image under its chip's name, and that split and join save all or nothing through kills, power cuts and disk errors. Neither replaces a file that a rival makes, at any point in the run.
 - That the processor's real vector instructions do what the code says. The scripts in test/ run the built program on 70 shapes of bank, and on a board of real size.

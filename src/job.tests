@@ -6,6 +6,7 @@ import ./helpers { noise }
 import ./image
 import ./model { Model, any_model }
 import ./readback
+import ./saved_plan
 
 fn make_job(model: Model, take sections: List<Section>) -> Job {
   board = board_file.parse(model.board_text)
@@ -114,4 +115,43 @@ test "every damaged byte that matters is found, and nothing else is" (_run: u32)
       expect tally.read_low[pin] == own.count(fault => fault.found & mask < fault.written & mask)
     }
   }
+}
+
+// Returns the job after one change to its inputs, which may or may not move a section.
+fn any_change_to(job: Job, model: Model) -> Job {
+  var changed_model = copy model, sections = copy job.sections
+  if sections.is_empty() { return any_job(model) }
+
+  i = Sim.below(sections.size)
+  match Sim.below(7) {
+    0 => changed_model.bad_blocks_text.add("U0 {Sim.below(job.board.blocks)}\n")
+    1 => sections.reverse()
+    2 => sections.truncate(i)
+    3 => sections[i].name = sim.one_of(["0x10", "bytes", "-"])
+    4 => sections[i].bytes = noise(sections[i].bytes.size + Sim.below(2), 99)
+    5 => sections[i].position = :movable(1 + Sim.below(8))
+    else => sections[i].position = :fixed(job.spans[i].start + Sim.below(2))
+  }
+
+  make_job(changed_model, sections) catch Refused(_) { any_job(model) }
+}
+
+fn places_in(job: Job) -> Map<Text, (Span, Bool)> {
+  var places = Map<Text, (Span, Bool)>()
+  for i, section in job.sections {
+    places[section.name] = (job.spans[i], section.position is :fixed(_))
+  }
+
+  places
+}
+
+test "a job's plan is accepted by just the jobs with the same sections in place" (_run: u32) {
+  model = any_model()
+  job = any_job(model)
+  saved = job.plan_text()
+  expect saved_plan.first_difference(saved, make_job(model, job.sections).plan_text()) is none
+
+  later = any_change_to(job, model)
+  is_accepted = saved_plan.first_difference(saved, later.plan_text()) is none
+  expect is_accepted == (places_in(later) == places_in(job))
 }

@@ -47,6 +47,14 @@ expect_exit 0 join board images --out memory
 head -c 1048576 memory | cmp - firmware/boot.bin
 tail -c +$((0x200000 + 1)) memory | head -c $root_size | cmp - firmware/root.bin
 expect_exit 0 verify board firmware bad images
+expect_exit 0 verify board firmware bad images --plan images/plan.txt
+
+# A bad block that's found after split moves root, which is no fault of the chips.
+{ cat bad; echo 'U2 30'; } > grown
+expect_exit 2 verify board firmware grown images --plan images/plan.txt
+expect_printed 'images/plan.txt: the inputs give a different plan'
+expect_printed '0x00200000-0x0c0bc200 placed root'
+expect_printed '0x00f80000-0x0ce3c200 placed root'
 
 printf G | dd of=images/U2.bin bs=1 seek=$((65 * 2112 + 9)) conv=notrunc 2> /dev/null
 expect_exit 1 verify board firmware bad images
@@ -63,6 +71,13 @@ echo 'U3 1' >> bad
 expect_exit 3 split board firmware bad --out refused
 expect_printed 'fixed section boot lands in bad block 1 of U3'
 [ ! -e refused ]
+
+# The refusal comes first, even if the plan can't be opened or would never arrive.
+mkfifo pipe
+ln -s loop loop
+for plan in missing/plan.txt board/plan.txt loop pipe; do
+  expect_exit 3 verify board firmware bad images --plan $plan
+done
 
 # Largest first leaves one of these 22 sections out, so this is the longest search that's made.
 printf 'page-size 1\npages-per-block 1\nblocks 44\nbank\nchip U1\n' > board
