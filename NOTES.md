@@ -26,6 +26,7 @@ None.
 - A chip's bad blocks may be repeated, in any order and on several lines, which add up.
 - verify plans again from its inputs. Without `--plan` it reads no plan.txt, so it can blame sound chips if the inputs have changed since split.
 - With `--plan FILE`, the lines of FILE whose first word begins with `0x` have to be the section lines that plan would print: as many, in the same order, and word for word. If they aren't, or FILE can't be read, verify opens no readback, prints no report and exits with 2. A refused job exits with 3 before FILE is read.
+- An empty path or `-` is a wrong command line, for `--plan` as for any other input. That exits with 2 before any job is planned or refused.
 - split replaces an empty folder and doesn't fill it, so that the images appear all at once. The folder loses its group and its access list, and `--out` can't be `.` or a link.
 - Neither split nor join replaces a file, even one that another program makes while they run. On a disk that has neither an exclusive rename nor hard links, join can only look just before it renames.
 - If a readback is written to, replaced or removed while verify or join runs, the command exits with 2, and gives no report or file. It goes by the file's size, time and identity, so it can miss a write within one tick of the disk's clock (2 s on FAT).
