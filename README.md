@@ -66,7 +66,7 @@ These hold for every board, firmware and list of bad blocks, once they've been r
 - **Refusals.** The planner blames a fixed address only if some fixed section runs off the board, has a byte in a bad block or overlaps another. It blames a lack of room only if no arrangement fits, given that a movable section stays outside a bad block's whole range (NOTES.md). It declines to search only above its limit of movable sections.
 - **The images.** Reading them through the board's wiring gives back every byte of every section. Every other byte is 0xff, including all of each bad block and every reserved byte. This covers the vector code.
 - **verify** passes if and only if each readback equals its image, outside bad blocks and reserved bytes. It finds faults on exactly the chips that have them. Each fault that it lists is real, with the right chip, offset, address and two byte values, and none is left out unless the list is at its limit.
-- **verify --plan** accepts a file if and only if it's been read, and its section lines are word for word those of the job's plan. Otherwise it doesn't pass, open a readback or print a report. That those lines say where the sections are is only tested.
+- **verify --plan** doesn't pass, open a readback or print a report unless the file's section lines are word for word those of the job's plan. The comparison finds no difference when they are. It's only tested that verify then goes on as usual, and that those lines say where the sections are.
 - **join** puts out what the board would read at each address, from the first to the last.
 - **Bad blocks.** Those that are read are exactly those that the lines give, each at the addresses that its chip and number have on the board.
 
