@@ -7,16 +7,20 @@ None.
 1. Reading the images through the board's wiring gives back the firmware exactly.
 2. No firmware lands in a bad block or in a reserved byte.
 3. A section with a fixed address is never moved. If that address is unusable, the job is refused.
-4. Every section is placed whole, and never on top of another.
+4. All of every section is placed, and never on top of another.
 5. A job that's refused or interrupted leaves no partial or mixed set of images.
 6. A readback that differs from its image, outside bad blocks and reserved bytes, never passes, and the fault is blamed on the right chip, byte and pin.
 7. Given a plan whose sections aren't where the inputs put them, verify neither passes nor blames any chip.
 8. The plan that split saves is always accepted with the inputs that made it.
+9. Reading a partition through the wiring from its start, leaving out the skipped addresses, gives exactly the section's file and then only 0xff.
+10. No byte of a partition's section lies outside it, and no other section's byte lies inside it.
 
 ## Other rules
 - Every chip has eight data pins, and a board's chips are all alike.
 - Reserved bytes have no addresses, as with a NAND chip's spare area, so a section flows around them.
-- The board doesn't skip a bad block as it reads. The block keeps its addresses, and a section is one unbroken run of good ones.
+- A bad block keeps its addresses. A fixed or movable section is one unbroken run of usable ones, and only a partition's section skips.
+- A refusal gives one reason. The planner checks the partitions before the other sections, in the order listed: each for the board's end, then for overlaps, and then for its good bytes. So a fixed section in a partition's bad block is reported as an overlap.
+- A file that's larger than the whole board is refused as it's read, before any of those checks. If it's for a partition that's on the board, the message gives the good bytes.
 - Movable sections are placed largest first, with ties in the order listed, each at the lowest address that suits it. The same inputs always give the same plan, which verify relies on.
 - If that leaves one out, every arrangement is searched, for up to 22 movable sections. With more, the job is refused even if it would fit, and the message says that the search wasn't made.
 - A movable section stays out of the whole range from a bad block's first address to its last, even where another chip's good bytes lie within it. A fixed section may use those bytes, so a job can be told that there's no room though a fixed address there would work.
@@ -24,12 +28,13 @@ None.
 - A section's file has to be inside the firmware's folder, and its name can't have a space or a `#`. A `#` that touches the name is an input error, and not a comment. Two sections may share a file.
 - Names of chips and sections are made of letters, digits, `_` and `-`, and are unique. Two chips' names can't differ only in case.
 - A chip's bad blocks may be repeated, in any order and on several lines, which add up.
+- extract plans again from its inputs, and has no `--plan`. It needs the bad blocks and the files' sizes that split had, or it reads other addresses without noticing. It checks NAME, whose case matters, before it opens a readback or looks at FILE.
 - verify plans again from its inputs. Without `--plan` it reads no plan.txt, so it can blame sound chips if the inputs have changed since split.
 - With `--plan FILE`, the lines of FILE whose first word begins with `0x` have to be the section lines that plan would print: as many, in the same order, and word for word. If they aren't, or FILE can't be read, verify opens no readback, prints no report and exits with 2. A refused job exits with 3 before FILE is read.
 - An empty path or `-` is a wrong command line, for `--plan` as for any other input. That exits with 2 before any job is planned or refused.
 - split replaces an empty folder and doesn't fill it, so that the images appear all at once. The folder loses its group and its access list, and `--out` can't be `.` or a link.
-- Neither split nor join replaces a file, even one that another program makes while they run. On a disk that has neither an exclusive rename nor hard links, join can only look just before it renames.
-- If a readback is written to, replaced or removed while verify or join runs, the command exits with 2, and gives no report or file. It goes by the file's size, time and identity, so it can miss a write within one tick of the disk's clock (2 s on FAT).
-- A split that's killed may leave a hidden `.partial-tree-of-…` folder beside its output, and a join a hidden `.….saving~` file. The next run with that output removes it.
+- No command replaces a file, even one that another program makes while it runs. On a disk that has neither an exclusive rename nor hard links, join and extract can only look just before they rename.
+- If a readback is written to, replaced or removed while verify, join or extract runs, the command exits with 2, and gives no report or file. It goes by the file's size, time and identity, so it can miss a write within one tick of the disk's clock (2 s on FAT).
+- A split that's killed may leave a hidden `.partial-tree-of-…` folder beside its output, and a join or an extract a hidden `.….saving~` file. The next run with that output removes it.
 - A section's file or a readback may be a link, but not one that leads out of its folder.
 - A bank's smallest run of whole pages and whole interleaves has to fit in memory, about three times over for verify. If it doesn't, the program stops with exit code 102, or the system kills it. That run is large if the interleave is huge, or doesn't line up with the pages: verify takes 6 GiB for eight 256 MiB chips with an interleave of `256M`. Chips that simply follow each other can each be given a bank, which avoids that.
