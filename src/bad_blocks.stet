@@ -1,17 +1,19 @@
 // Reads the list of each chip's bad blocks. README.md gives the format.
+import ./bank { Bank }
 import ./board { Board }
 import ./lane { Lane, exact_address }
 import ./lines { Line, Mistake }
 import ./span { Span }
 
 // `chip` is a place in the board's list, and `indexes` are the block's bytes in that chip's lane.
-pub data BadBlock { chip: Size, number: Size, lane: Lane, indexes: Span }
+pub data BadBlock { chip: Size, number: Size, bank: Bank, lane: Lane, indexes: Span }
   where indexes.start < indexes.end
 
-// The block's lane and indexes are those that its chip and number have on this board.
+// The block's bank, lane and indexes are those that its chip and number have on this board.
 pub spec fn BadBlock.is_on(self, board: Board) -> Bool {
   @chip < board.chips.size
     and @number < board.blocks
+    and @bank == board.chips[@chip].bank
     and @indexes.start == @number * board.indexes_per_block()
     and @indexes.end == (@number + 1) * board.indexes_per_block()
     and every index: Size {
@@ -113,7 +115,7 @@ pub fn BadBlock.new(board: Board, chip: Size, number: Size) -> BadBlock {
 
   size = board.block_capacity()
   indexes = Span { start: number * size, end: (number + 1) * size }
-  BadBlock { chip, number, lane: board.chips[chip].lane(), indexes }
+  BadBlock { chip, number, bank: board.chips[chip].bank, lane: board.chips[chip].lane(), indexes }
 }
 
 fn parse_numbers(line: Line, blocks: Size) -> List<Size> {

@@ -1,7 +1,7 @@
 // A bank is a group of chips that take turns to hold a range of addresses.
 import ./lane { Lane }
 import ./shuffle { Shuffle, vector_size }
-import ./span { Count }
+import ./span { Count, Span }
 
 part proofs/bank
 
@@ -29,6 +29,26 @@ pub fn Bank.lane(self, position: Size) -> Lane {
 }
 
 fn Bank.stripe_size(self) -> Count { @width * @run }
+
+// Returns the addresses that these indexes have on all of the chips. The whole stripes among them
+// make one span, however many there are.
+pub fn Bank.addresses_of(self, indexes: Span) -> List<Span> {
+  start = min(indexes.start.round_up(@run), indexes.end)
+  end = max(indexes.end / @run * @run, start)
+  var spans = @part_of_stripe(Span { start: indexes.start, end: start })
+  spans.push(Span { start: @start + start * @width, end: @start + end * @width })
+  spans + @part_of_stripe(Span { start: end, end: indexes.end })
+}
+
+// Returns each chip's addresses for some indexes of one run.
+fn Bank.part_of_stripe(self, indexes: Span) -> List<Span> {
+  if indexes.size() == 0 { return [] }
+
+  List.filled_by(@width, position => {
+    start = @lane(position).address_of(indexes.start)
+    Span { start, end: start + indexes.size() }
+  })
+}
 
 // Takes one chip's share out of some whole stripes.
 pub fn Bank.split(self, stripes: [u8], position: Size, edit share: [u8]) {

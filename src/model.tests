@@ -1,7 +1,8 @@
 // A slow and obvious model of a board, written from README.md. It uses none of the program's code.
 import sim
 
-pub data ModelChip { pins: List<Int>, bad_blocks: List<Int> }
+// A bank goes by the number of its first chip.
+pub data ModelChip { bank: Int, pins: List<Int>, bad_blocks: List<Int> }
 pub data Cell { chip: Int, offset: Int }
 
 pub data Model {
@@ -41,7 +42,7 @@ fn Model.add_bank(edit self, offsets: [Int]) {
   @board_text.add("bank interleave {run}\n")
 
   first = @chips.size
-  for _ in 0..1 + Sim.below(4) { @add_chip() }
+  for _ in 0..1 + Sim.below(4) { @add_chip(first) }
   for turn in offsets.chunks(run) {
     for chip in first..@chips.size {
       for offset in turn { @cells.push(Cell { chip, offset }) }
@@ -49,7 +50,7 @@ fn Model.add_bank(edit self, offsets: [Int]) {
   }
 }
 
-fn Model.add_chip(edit self) {
+fn Model.add_chip(edit self, bank: Int) {
   var pins = List<Int>(), bad_blocks = List<Int>()
   for pin in 0..8 { pins.insert(Sim.below(pin + 1), pin) }
   for block in 0..@image_size / @block_size {
@@ -60,12 +61,22 @@ fn Model.add_chip(edit self) {
   @board_text.add("chip {name} wires {pins.map(pin => "{pin}").join(" ")}\n")
   if bad_blocks.is_empty() { @bad_blocks_text.add("{name} none\n") }
   for block in bad_blocks { @bad_blocks_text.add("{name} {block}\n") }
-  @chips.push(ModelChip { pins, bad_blocks })
+  @chips.push(ModelChip { bank, pins, bad_blocks })
 }
 
 pub fn Model.is_usable(self, address: Int) -> Bool {
   cell = @cells.get(address) else return false
   not @chips[cell.chip].bad_blocks.has(cell.offset / @block_size)
+}
+
+// The addresses of a partition whose block number isn't bad on any chip of their bank.
+pub fn Model.good_addresses(self, start: Int, size: Int) -> List<Int> {
+  List.filled_by(size, at => start + at).filter(address => {
+    cell = @cells[address]
+    not @chips.any(chip => {
+      chip.bank == @chips[cell.chip].bank and chip.bad_blocks.has(cell.offset / @block_size)
+    })
+  })
 }
 
 // Reads an address as the board's processor would, a wire at a time.

@@ -1,4 +1,5 @@
 import sim
+import ./bank { Bank }
 import ./lane { Lane }
 
 fn fixed_at(size: Count, address: Size) -> Request { Request { size, position: :fixed(address) } }
@@ -11,6 +12,7 @@ fn movable(size: Count, alignment: Count = 1) -> Request {
 const bad_block = BadBlock {
   chip: 1,
   number: 1,
+  bank: Bank { start: 0, width: 2, run: 4 },
   lane: Lane { first: 4, run: 4, period: 8 },
   indexes: Span { start: 8, end: 16 },
 }
@@ -104,7 +106,7 @@ fn any_flawed_bank(capacity: Size) -> FlawedBank {
     number = Sim.below(capacity / width / block_size)
     indexes = Span { start: number * block_size, end: (number + 1) * block_size }
     lane = Lane { first: chip * run, run, period: width * run }
-    bank.bad.push(BadBlock { chip, number, lane, indexes })
+    bank.bad.push(BadBlock { chip, number, bank: Bank { start: 0, width, run }, lane, indexes })
 
     own = List.filled_by(capacity, at => at).filter(at => at / run % width == chip)
     for at in own[indexes.start..indexes.end] { bank.is_bad[at] = true }
