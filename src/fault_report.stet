@@ -31,8 +31,12 @@ fn describe_fault(fault: Fault, job: Job) -> Text {
 }
 
 fn describe_address(address: Size, job: Job) -> Text {
-  i = job.spans.find_where(span => span.has(address)) else return "blank address {hex(address)}"
-  "{job.sections[i].name}+0x{(address - job.spans[i].start).hex(1)} at address {hex(address)}"
+  if job.spans.find_where(span => span.has(address)) is some(i)
+      and job.pieces[i].first_where(each => each.span.has(address)) is some(piece) {
+    "{job.sections[i].name}+0x{piece.offset_of(address).hex(1)} at address {hex(address)}"
+  } else {
+    "blank address {hex(address)}"
+  }
 }
 
 fn summarize(tally: Tally) -> Text {

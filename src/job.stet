@@ -2,6 +2,7 @@
 import ./bad_blocks { BadBlock }
 import ./board { Board }
 import ./packing
+import ./piece { Piece }
 import ./planner { Position, Refusal, Request }
 import ./span { Span }
 import ./wiring { erased }
@@ -12,12 +13,13 @@ pub data Section { name: Text, position: Position, bytes: List<u8> } where bytes
 
 pub data Refused { message: Text }
 
-// Section i has the addresses `spans[i]`.
+// Section i has the addresses `spans[i]` to itself, and its bytes are in `pieces[i]`, in order.
 pub type Job {
   pub readonly board: Board,
   pub readonly bad_blocks: List<BadBlock>,
   pub readonly sections: List<Section>,
   pub readonly spans: List<Span>,
+  pub readonly pieces: List<List<Piece>>,
 }
   claim @spans.size == @sections.size
   // Each section is whole, and at its fixed address or else on its alignment.
@@ -49,7 +51,8 @@ pub fn Job.new(
     fail Refused { message: explain(refusal, board, sections) }
   }
 
-  Job { board, bad_blocks, sections, spans }
+  pieces = List.filled_by(sections.size, i => piece.fill([spans[i]], sections[i].bytes.size))
+  Job { board, bad_blocks, sections, spans, pieces }
 }
 
 fn requests_for(sections: [Section]) -> List<Request> {
@@ -79,7 +82,9 @@ fn explain(refusal: Refusal, board: Board, sections: [Section]) -> Text {
 // What the board should read at an address: a section's byte, or else an erased one.
 pub spec fn Job.byte_at(self, address: Int) -> u8 {
   i = @spans.find_where(span => span.start <= address < span.end) else return erased
-  @sections[i].bytes[address - @spans[i].start]
+  piece =
+    @pieces[i].first_where(each => each.span.start <= address < each.span.end) else return erased
+  @sections[i].bytes[piece.offset + address - piece.span.start]
 }
 
 // Whether the byte at this offset of a chip's image is neither reserved nor in a bad block.
@@ -95,7 +100,13 @@ pub fn Job.is_blank(self, addresses: Span) -> Bool {
     every address in addresses.start..addresses.end { @byte_at(address) == erased }
   }
 
-  not @spans.any(span => span.overlaps(addresses))
+  for i, span in @spans {
+    if span.overlaps(addresses) and @pieces[i].any(piece => piece.span.overlaps(addresses)) {
+      return false
+    }
+  }
+
+  true
 }
 
 // These are the bytes that the board should read at these addresses.
@@ -105,10 +116,11 @@ pub spec fn Job.are_contents(self, addresses: Span, bytes: [u8]) -> Bool {
 }
 
 // Shows `look` what the board should read at these addresses, which is an erased byte wherever
-// there's no section. That's only copied, to `scratch`, if it isn't all in one section.
+// there's no section. That's only copied, to `scratch`, if it isn't all in one piece.
 pub fn Job.with_contents(self, addresses: Span, edit scratch: List<u8>, look: fn([u8])) {
-  if @spans.find_where(span => span.covers(addresses)) is some(i) {
-    look(@part(i, addresses))
+  if @spans.find_where(span => span.covers(addresses)) is some(i)
+      and @pieces[i].first_where(each => each.span.covers(addresses)) is some(piece) {
+    look(@part(i, piece, addresses))
   } else {
     @assemble(addresses, edit scratch)
     look(scratch)
@@ -121,15 +133,19 @@ fn Job.assemble(self, addresses: Span, edit scratch: List<u8>) {
   scratch.clear()
   scratch.grow_to(addresses.size(), erased)
   for i, span in @spans {
-    overlap = span.overlap(addresses) else continue
-    scratch[overlap.start - addresses.start..][..overlap.size()].copy_from(@part(i, overlap))
+    if not span.overlaps(addresses) { continue }
+    for piece in @pieces[i] {
+      overlap = piece.span.overlap(addresses) else continue
+      bytes = @part(i, piece, overlap)
+      scratch[overlap.start - addresses.start..][..bytes.size].copy_from(bytes)
+    }
   }
 }
 
-fn Job.part(self, section: Size, addresses: Span) -> [u8] {
+fn Job.part(self, section: Size, piece: Piece, addresses: Span) -> [u8] {
   claim @are_contents(addresses, result)
 
-  @sections[section].bytes[addresses.start - @spans[section].start..][..addresses.size()]
+  @sections[section].bytes[piece.offset_of(addresses.start)..][..addresses.size()]
 }
 
 // Lists the sections in order of address.
@@ -137,13 +153,15 @@ pub fn Job.plan_text(self) -> Text {
   width = @sections.map(section => section.name.size).max() else 0
   var text = ""
   for i in List.filled_by(@spans.size, i => i).sorted_by(i => @spans[i].start) {
-    span = @spans[i]
     kind = if @sections[i].position is :fixed(_) { "fixed " } else { "placed" }
-    text.add("{hex(span.start)}-{hex(span.end - 1)}  {kind}  ")
-    text.add("{@sections[i].name.pad_end(width)}  {span.size().with_noun("byte", "bytes")}\n")
+    for piece in @pieces[i] {
+      span = piece.span
+      text.add("{hex(span.start)}-{hex(span.end - 1)}  {kind}  ")
+      text.add("{@sections[i].name.pad_end(width)}  {span.size().with_noun("byte", "bytes")}\n")
+    }
   }
 
-  used = @spans.sum(span => span.size())
+  used = @sections.sum(section => section.bytes.size)
   usable = @board.capacity() - @bad_blocks.size * @board.block_capacity()
   bad = @bad_blocks.size.with_noun("bad block", "bad blocks")
   text + "{used.with_commas()} of {usable.with_commas()} usable bytes are taken, with {bad}\n"
