@@ -1,10 +1,11 @@
 // Loads the files that describe a job, and opens the chips' readbacks.
 import io
-import ./bad_blocks
+import ./bad_blocks { BadBlock }
 import ./board { Board }
 import ./board_file
-import ./job { Job, Refused, Section }
+import ./job { Job, Refused, Section, explain_shortage }
 import ./lines { Mistake }
+import ./partition { count_good }
 import ./saved_plan
 import ./section_list { Entry }
 
@@ -17,25 +18,37 @@ pub fn load_job(board_path: Path, firmware: Path, bad_blocks_path: Path) -> Job 
   board = load_board(board_path)
   bad = parse_file(bad_blocks_path, text => bad_blocks.parse(text, board))
   entries = parse_file(list_in(firmware), text => section_list.parse(text))
-  sections = entries.map(entry => load_section(firmware, entry, board.capacity()))
+  sections = entries.map(entry => load_section(firmware, entry, board.capacity(), bad))
   Job(board, bad, sections)
 }
 
 fn list_in(firmware: Path) -> Path { "{firmware}/sections.txt" }
 
-fn load_section(firmware: Path, entry: Entry, capacity: Size) -> Section {
+fn load_section(firmware: Path, entry: Entry, capacity: Size, bad: [BadBlock]) -> Section {
   path = firmware.resolve_inside(entry.file) catch _ {
     message = "{entry.file} isn't inside the firmware's folder"
     fail invalid(list_in(firmware), Mistake { line: entry.line, message })
   }
 
   bytes = io.read(path, max_bytes: capacity) catch io.Error { reason: :too_large, .. } {
-    fail Refused { message: "section {entry.name} is larger than the whole board" }
+    fail Refused { message: explain_too_large(path, entry, capacity, bad) }
   }
 
   // An empty file is far likelier to be a failed build than a section that anyone wants.
   if bytes.is_empty() { fail invalid(path, Mistake { message: "the file is empty" }) }
   Section { name: entry.name, position: entry.position, bytes }
+}
+
+fn explain_too_large(path: Path, entry: Entry, capacity: Size, bad: [BadBlock]) -> Text {
+  message = "section {entry.name} is larger than the whole board"
+  if entry.position is :partition(partition)
+      and partition.is_within(capacity)
+      and io.stat(path) is some(stat)
+      and stat.size.checked_add(partition.spare) is some(needed) {
+    return "{message}: {explain_shortage(entry.name, count_good(partition.span(), bad), needed)}"
+  }
+
+  message
 }
 
 // Fails unless the saved plan has the sections where this job puts them.

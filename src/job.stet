@@ -2,6 +2,7 @@
 import ./bad_blocks { BadBlock }
 import ./board { Board }
 import ./packing
+import ./partition { count_good, good_runs }
 import ./piece { Piece }
 import ./planner { Position, Refusal, Request }
 import ./span { Span }
@@ -22,11 +23,14 @@ pub type Job {
   pub readonly pieces: List<List<Piece>>,
 }
   claim @spans.size == @sections.size
-  // Each section is whole, and at its fixed address or else on its alignment.
+  // A partition is where it's listed. Any other section is whole, and at its fixed address or else
+  // on its alignment.
   claim every i, section in @sections {
-    @spans[i].end - @spans[i].start == section.bytes.size and match section.position {
-      :fixed(address) => @spans[i].start == address
-      :movable(alignment) => @spans[i].start % alignment == 0
+    span = @spans[i]
+    match section.position {
+      :fixed(address) => span.size() == section.bytes.size and span.start == address
+      :movable(alignment) => span.size() == section.bytes.size and span.start % alignment == 0
+      :partition(partition) => span.size() == partition.size and span.start == partition.start
     }
   }
   claim every block in @bad_blocks { block.is_on(@board) }
@@ -51,7 +55,7 @@ pub fn Job.new(
     fail Refused { message: explain(refusal, board, sections) }
   }
 
-  pieces = List.filled_by(sections.size, i => piece.fill([spans[i]], sections[i].bytes.size))
+  pieces = List.filled_by(sections.size, i => sections[i].pieces_in(spans[i], bad_blocks))
   Job { board, bad_blocks, sections, spans, pieces }
 }
 
@@ -59,17 +63,25 @@ fn requests_for(sections: [Section]) -> List<Request> {
   sections.map(each => Request { size: each.bytes.size, position: each.position })
 }
 
+fn Section.pieces_in(self, span: Span, bad: [BadBlock]) -> List<Piece> {
+  runs: List<Span> = if @position is :partition(_) { good_runs(span, bad) } else { [span] }
+  piece.fill(runs, @bytes.size)
+}
+
 fn explain(refusal: Refusal, board: Board, sections: [Section]) -> Text {
   match refusal {
     :past_end(i) => {
       last = hex(board.capacity() - 1)
-      "fixed section {sections[i].name} goes past the board's last address, {last}"
+      "{immovable_name(sections[i])} goes past the board's last address, {last}"
     }
     :on_bad_block(i, block) => {
       chip = board.chips[block.chip]
       "fixed section {sections[i].name} lands in bad block {block.number} of {chip.name}"
     }
+    :overlap(i, other) if sections[i].position is :partition(_) =>
+      "{immovable_name(sections[i])} and {immovable_name(sections[other])} overlap"
     :overlap(i, other) => "fixed sections {sections[other].name} and {sections[i].name} overlap"
+    :too_few_good(i, good, needed) => explain_shortage(sections[i].name, good, needed)
     :no_room(i) => "there's no room for section {sections[i].name}"
     :no_arrangement => "there's room for each section, but not for all of them together"
     :too_many_to_search => {
@@ -77,6 +89,15 @@ fn explain(refusal: Refusal, board: Board, sections: [Section]) -> Text {
         + "{packing.max_items} movable ones: give some of them fixed addresses"
     }
   }
+}
+
+fn immovable_name(section: Section) -> Text {
+  kind = if section.position is :partition(_) { "partition" } else { "fixed section" }
+  "{kind} {section.name}"
+}
+
+pub fn explain_shortage(name: Str, good: Int, needed: Int) -> Text {
+  "partition {name} has {good.with_noun("good byte")}, but needs {needed.with_noun("good byte")}"
 }
 
 // What the board should read at an address: a section's byte, or else an erased one.
@@ -148,23 +169,39 @@ fn Job.part(self, section: Size, piece: Piece, addresses: Span) -> [u8] {
   @sections[section].bytes[piece.offset_of(addresses.start)..][..addresses.size()]
 }
 
-// Lists the sections in order of address.
+// Lists the sections' pieces in order of address, and then the partitions.
 pub fn Job.plan_text(self) -> Text {
   width = @sections.map(section => section.name.size).max() else 0
-  var text = ""
+  var text = "", partitions = ""
   for i in List.filled_by(@spans.size, i => i).sorted_by(i => @spans[i].start) {
-    kind = if @sections[i].position is :fixed(_) { "fixed " } else { "placed" }
+    section = @sections[i]
     for piece in @pieces[i] {
       span = piece.span
-      text.add("{hex(span.start)}-{hex(span.end - 1)}  {kind}  ")
-      text.add("{@sections[i].name.pad_end(width)}  {span.size().with_noun("byte", "bytes")}\n")
+      text.add("{hex(span.start)}-{hex(span.end - 1)}  {kind_of(section.position)}  ")
+      text.add("{section.name.pad_end(width)}  {span.size().with_noun("byte", "bytes")}\n")
     }
+
+    if section.position is :partition(_) { partitions.add(@partition_line(section, @spans[i])) }
   }
 
+  text.add(partitions)
   used = @sections.sum(section => section.bytes.size)
   usable = @board.capacity() - @bad_blocks.size * @board.block_capacity()
   bad = @bad_blocks.size.with_noun("bad block", "bad blocks")
   text + "{used.with_commas()} of {usable.with_commas()} usable bytes are taken, with {bad}\n"
+}
+
+table kind_of(position: Position) -> Str {
+  :fixed(_)     => "fixed "
+  :movable(_)   => "placed"
+  :partition(_) => "piece "
+}
+
+fn Job.partition_line(self, section: Section, span: Span) -> Text {
+  good = count_good(span, @bad_blocks)
+  skipped = (span.size() - good).with_noun("byte", "bytes")
+  left = (good - section.bytes.size).with_noun("byte", "bytes")
+  "partition {section.name} at {hex(span.start)}: {skipped} skipped, {left} left\n"
 }
 
 pub fn hex(address: Size) -> Text { "0x{address.hex(8)}" }

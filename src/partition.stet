@@ -3,7 +3,18 @@
 // A bank's chips are erased together. So an address is *skipped* if its block's number is bad on
 // any chip of its bank, and otherwise it's *good*.
 import ./bad_blocks { BadBlock }
-import ./span { Span }
+import ./span { Count, Span }
+
+// The `size` addresses from `start`. At least `spare` good ones have to be left after the section.
+pub data Partition { start: Size, size: Count, spare: Size = 0 }
+
+pub fn Partition.is_within(self, capacity: Size) -> Bool { @start + @size <= capacity }
+
+pub fn Partition.span(self) -> Span { Span { start: @start, end: @start + @size } }
+
+pub fn count_good(span: Span, bad: [BadBlock]) -> Size {
+  good_runs(span, bad).sum(run => run.size())
+}
 
 // Returns each longest run of good addresses in the span, in order.
 pub fn good_runs(span: Span, bad: [BadBlock]) -> List<Span> {

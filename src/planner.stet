@@ -2,11 +2,12 @@
 import ./bad_blocks { BadBlock }
 import ./lane { exact_address }
 import ./packing { Item }
+import ./partition { Partition, count_good }
 import ./span { Count, Span, are_in_order, is_within, without }
 
 part proofs/planner
 
-pub type Position = fixed(address: Size) | movable(alignment: Count)
+pub type Position = fixed(address: Size) | movable(alignment: Count) | partition(Partition)
 pub data Request { size: Count, position: Position }
 
 // A section is named by its place among the requests.
@@ -14,6 +15,7 @@ pub type Refusal =
   | past_end(section: Size)
   | on_bad_block(section: Size, block: BadBlock)
   | overlap(section: Size, other: Size)
+  | too_few_good(section: Size, good: Size, needed: Int)
   | no_room(section: Size)
   | no_arrangement
   | too_many_to_search
@@ -21,7 +23,7 @@ pub type Refusal =
 // Stands for a section that has no address yet. It overlaps nothing.
 const unplaced = Span { start: 0, end: 0 }
 
-// Returns each request's addresses.
+// Returns each request's addresses. A partition's section gets the whole partition.
 pub fn plan(requests: [Request], capacity: Size, bad: [BadBlock]) -> List<Span> fails Refusal {
   claim if succeeds {
     result.size == requests.size and is_safe(result, capacity, bad)
@@ -45,6 +47,7 @@ pub fn plan(requests: [Request], capacity: Size, bad: [BadBlock]) -> List<Span> 
     requests.count(request => request.position is :movable(_)) > packing.max_items
   }
 
+  check_partitions(requests, capacity, bad)
   fixed = place_fixed(requests, capacity, bad)
   gaps = find_gaps(fixed, capacity, bad)
   prove every spans: List<Span> {
@@ -64,6 +67,32 @@ pub fn plan(requests: [Request], capacity: Size, bad: [BadBlock]) -> List<Span> 
   placed else panic("a packing's order fits")
 }
 
+fn check_partitions(requests: [Request], capacity: Size, bad: [BadBlock]) fails Refusal {
+  for section, request in requests {
+    :partition(partition) = request.position else continue
+    if not partition.is_within(capacity) { fail :past_end(section) }
+
+    span = partition.span()
+    for other, rival in requests {
+      if other != section and rival.insists_on_part_of(span) { fail :overlap(section, other) }
+    }
+
+    (good, needed) = (count_good(span, bad), request.size + partition.spare)
+    if good < needed { fail :too_few_good(section, good, needed) }
+  }
+}
+
+fn Request.insists_on_part_of(self, span: Span) -> Bool {
+  (start, size) = match @position {
+    :fixed(address) => (address, @size)
+    :partition(partition) => (partition.start, partition.size)
+    :movable(_) => return false
+  }
+
+  start < span.end and span.start < start + size
+}
+
+// Places the fixed sections and the partitions.
 fn place_fixed(requests: [Request], capacity: Size, bad: [BadBlock]) -> List<Span> fails Refusal {
   claim succeeds == can_be_fixed(requests, capacity, bad)
   claim if succeeds {
@@ -84,7 +113,7 @@ fn place_fixed(requests: [Request], capacity: Size, bad: [BadBlock]) -> List<Spa
     }
 
     :fixed(start) = request.position else {
-      spans.push(unplaced)
+      spans.push(if request.position is :partition(each) { each.span() } else { unplaced })
       continue
     }
 
@@ -228,11 +257,12 @@ fn first_fit(gaps: [Span], item: Item) -> Span? {
   none
 }
 
-// The section is whole, and it's at its fixed address or else on its alignment.
+// The span is the section's partition, or the whole section at its address or on its alignment.
 spec fn satisfies(span: Span, request: Request) -> Bool {
-  span.end - span.start == request.size and match request.position {
-    :fixed(address) => span.start == address
-    :movable(alignment) => span.start % alignment == 0
+  match request.position {
+    :fixed(address) => span.size() == request.size and span.start == address
+    :movable(alignment) => span.size() == request.size and span.start % alignment == 0
+    :partition(partition) => span.size() == partition.size and span.start == partition.start
   }
 }
 

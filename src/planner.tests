@@ -68,6 +68,7 @@ fn can_fit(requests: [Request], capacity: Int, taken: Int) -> Bool {
     is_allowed = match request.position {
       :fixed(address) => start == address
       :movable(alignment) => start % alignment == 0
+      :partition(_) => panic("these tests draw no partitions")
     }
 
     if is_allowed and taken & wanted == 0 and can_fit(requests[1..], capacity, taken | wanted) {

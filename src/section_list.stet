@@ -1,5 +1,6 @@
 // Reads the list of a firmware's sections. README.md gives the format.
 import ./lines { Line, Mistake }
+import ./partition { Partition }
 import ./planner { Position }
 
 pub data Entry { line: Int, name: Text, file: Text, position: Position }
@@ -25,7 +26,17 @@ fn parse_entry(line: Line) -> Entry {
     [_, _] => :movable(1)
     [_, _, "align", alignment] => :movable(line.count(alignment))
     [_, _, "at", address] => :fixed(line.size(address))
-    else => fail line.mistake("expected NAME FILE [at ADDRESS | align BYTES]")
+    [_, _, "partition", size, "at", start] =>
+      :partition(Partition { size: line.count(size), start: line.size(start) })
+    [_, _, "partition", size, "at", start, "spare", spare] => :partition(Partition {
+      size: line.count(size),
+      start: line.size(start),
+      spare: line.size(spare),
+    })
+    else => fail line.mistake(
+      "expected NAME FILE [at ADDRESS | align BYTES], "
+        + "or NAME FILE partition BYTES at ADDRESS [spare BYTES]"
+    )
   }
 
   Entry { line: line.number, name: line.name(line.words[0]), file: line.words[1], position }

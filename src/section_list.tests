@@ -6,6 +6,18 @@ test "a section is fixed, aligned or free, and two may share a file" {
   ]
 }
 
+test "a partition's spare is 0 unless it's given" {
+  (words, spare) = each(("", 0), (" spare 0", 0), (" spare 2K", 2048))
+  expect parse("root r.bin partition 1M at 0x10{words}")[0].position
+    == :partition(Partition { start: 16, size: 1 << 20, spare })
+}
+
+test "a partition that's empty or mistyped is a mistake" {
+  words =
+    each("", "8", "0 at 0", "8 at", "8 at x", "8 at 0 spare", "8 at 0 spare -1", "8 at 0 align 4")
+  expect parse("root r.bin partition {words}") fails Mistake { line: some(1), .. }
+}
+
 test "a mistyped address doesn't make a section movable" {
   line = each("b f at", "b f 0", "b f At 0", "b f at zero", "b f at 0 align 4")
   expect parse(line) fails Mistake { line: some(1), .. }
@@ -18,6 +30,7 @@ test "whatever is in a file's name, the section is read as written or refused" {
     ("", Position.movable(1)),
     (" align 4", Position.movable(4)),
     (" at 16", Position.fixed(16)),
+    (" partition 8 at 16", Position.partition(Partition { start: 16, size: 8 })),
   )
 
   line = "s {file}{words}{each("", " # note")}"
