@@ -5,6 +5,7 @@ import ./faults { Fault }
 import ./helpers { noise }
 import ./image
 import ./model { Model, any_model }
+import ./partition { Partition }
 import ./readback
 import ./saved_plan
 
@@ -13,9 +14,21 @@ fn make_job(model: Model, take sections: List<Section>) -> Job {
   Job(board, bad_blocks.parse(model.bad_blocks_text, board), sections)
 }
 
-// Tries four sections, and keeps those that fit.
+fn any_partition(model: Model) -> Partition {
+  start = Sim.below(model.cells.size)
+  Partition { start, size: 1 + Sim.below(model.cells.size - start), spare: Sim.below(3) }
+}
+
+// Tries up to two partitions and four other sections, and keeps those that fit.
 fn any_job(model: Model) -> Job {
   var sections = List<Section>()
+  for i in 0..Sim.below(3) {
+    partition = any_partition(model)
+    bytes = noise(partition.size - Sim.below(partition.size), u32(4 + i))
+    sections.push(Section { name: "p{i}", position: :partition(partition), bytes })
+    _ = make_job(model, sections) catch Refused(_) { sections.truncate(sections.size - 1) }
+  }
+
   for i in 0..4 {
     position: Position = if Sim.below(3) == 2 {
       :fixed(Sim.below(model.cells.size))
@@ -37,15 +50,24 @@ fn images_of(job: Job) -> List<List<u8>> {
   job.board.chips.map(chip => image.whole(job, chip, any_window_size()))
 }
 
+// Where the model expects each byte of a section.
+fn addresses_of(job: Job, i: Int, model: Model) -> List<Int> {
+  size = job.sections[i].bytes.size
+  match job.sections[i].position {
+    :fixed(address) => List.filled_by(size, at => address + at)
+    :movable(_) => List.filled_by(size, at => job.spans[i].start + at)
+    :partition(partition) => model.good_addresses(partition.start, partition.size)[..size]
+  }
+}
+
 test "the board reads back every section, and all else stays erased" (_run: u32) {
   model = any_model()
   job = any_job(model)
   var images = images_of(job)
   for i, section in job.sections {
-    start = if section.position is :fixed(address) { address } else { job.spans[i].start }
-    for at, byte in section.bytes {
-      expect model.is_usable(start + at) and model.read(images, start + at) == byte
-      cell = model.cells[start + at]
+    for at, address in addresses_of(job, i, model) {
+      expect model.is_usable(address) and model.read(images, address) == section.bytes[at]
+      cell = model.cells[address]
       images[cell.chip][cell.offset] = 0xff
     }
   }
@@ -77,6 +99,30 @@ test "a fixed section is refused exactly when one of its addresses is unusable" 
       expect make_job(model, [section]).spans == [Span { start: address, end: address + size }]
     } else {
       expect make_job(model, [section]) fails Refused { .. }
+    }
+  }
+}
+
+test "a partition is refused exactly when it has too few good addresses" (_run: u32) {
+  model = any_model()
+  partition = any_partition(model)
+  room = model.good_addresses(partition.start, partition.size).size - partition.spare
+  var section = Section { name: "s", position: :partition(partition), bytes: noise(max(room, 1)) }
+  if room > 0 {
+    expect make_job(model, [section]).spans == [partition.span()]
+    section.bytes.push(0)
+  }
+
+  expect make_job(model, [section]) fails Refused { .. }
+}
+
+test "a partition has all of its own section, and none of another" (_run: u32) {
+  model = any_model()
+  job = any_job(model)
+  for owner, section in job.sections {
+    :partition(partition) = section.position else continue
+    for i in 0..job.sections.size {
+      expect addresses_of(job, i, model).all(each => partition.span().has(each) == (i == owner))
     }
   }
 }
@@ -136,10 +182,11 @@ fn any_change_to(job: Job, model: Model) -> Job {
   make_job(changed_model, sections) catch Refused(_) { any_job(model) }
 }
 
-fn places_in(job: Job) -> Map<Text, (Span, Bool)> {
-  var places = Map<Text, (Span, Bool)>()
+fn places_in(job: Job) -> Map<Text, (List<Piece>, Bool, Bool)> {
+  var places = Map<Text, (List<Piece>, Bool, Bool)>()
   for i, section in job.sections {
-    places[section.name] = (job.spans[i], section.position is :fixed(_))
+    position = section.position
+    places[section.name] = (job.pieces[i], position is :fixed(_), position is :movable(_))
   }
 
   places
