@@ -89,6 +89,24 @@ test "join reads any readbacks as the board would, bad blocks and all" (_run: u3
   expect memory == List.filled_by(model.cells.size, address => model.read(readbacks, address))
 }
 
+test "extract reads any readbacks at a section's addresses, in order" (_run: u32) {
+  model = any_model()
+  job = any_job(model)
+  readbacks = List.filled_by(model.chips.size, chip => noise(model.image_size, u32(chip)))
+  for i, pieces in job.pieces {
+    var extracted = List<u8>()
+    readback.extract(
+      job.board,
+      pieces,
+      any_window_size(),
+      (chip, offset, edit bytes) => bytes.copy_from(readbacks[chip][offset..offset + bytes.size]),
+      bytes => extracted.extend(bytes),
+    )
+
+    expect extracted == addresses_of(job, i, model).map(address => model.read(readbacks, address))
+  }
+}
+
 test "a fixed section is refused exactly when one of its addresses is unusable" (_run: u32) {
   model = any_model()
   for _ in 0..8 {

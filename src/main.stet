@@ -8,7 +8,7 @@ import ./board { Board }
 import ./fault_report
 import ./faults
 import ./image
-import ./inputs { Invalid }
+import ./inputs { Invalid, Readbacks }
 import ./job { Job, Refused }
 import ./readback
 
@@ -29,6 +29,15 @@ type Command =
   | verify(board: cli.File, firmware: cli.File, bad_blocks: cli.File, readbacks: cli.File, Verify)
   // recombine the chips' readbacks into what the board would see
   | join(board: cli.File, readbacks: cli.File, Join)
+  // save what the board would read from the readbacks as one section
+  | extract(
+    board: cli.File,
+    firmware: cli.File,
+    bad_blocks: cli.File,
+    readbacks: cli.File,
+    name: Text,
+    Extract,
+  )
 
 data Split {
   out: cli.File,  // a new or empty folder for the images
@@ -43,9 +52,14 @@ data Join {
   out: cli.File,  // a new file for the board's whole memory
 }
 
+data Extract {
+  out: cli.File,  // a new file for the section
+}
+
 Split is cli.Cli { out as "-o --out FOLDER" }
 Verify is cli.Cli { limit as "--limit N", plan as "--plan FILE" }
 Join is cli.Cli { out as "-o --out FILE" }
+Extract is cli.Cli { out as "-o --out FILE" }
 
 table Exit     | code: u8 {
   success      | 0
@@ -88,6 +102,10 @@ fn run(command: Command) -> Exit {
     :join(board, readbacks, options) => {
       save_joined(inputs.load_board(board.path()), readbacks.path(), options.out.path())
     }
+    :extract(board, firmware, bad_blocks, readbacks, name, options) => {
+      job = inputs.load_job(board.path(), firmware.path(), bad_blocks.path())
+      save_section(job, name, readbacks.path(), options.out.path())
+    }
   }
 
   :success
@@ -129,9 +147,34 @@ fn verify(job: Job, folder: Path, limit: Size) -> Exit {
 }
 
 fn save_joined(board: Board, folder: Path, out: Path) {
+  save_from_readbacks(board, folder, out, (readbacks, add) => {
+    readback.join(board, (chip, at, edit bytes) => readbacks.fetch(chip, at, edit bytes), add)
+  })
+}
+
+fn save_section(job: Job, name: Str, folder: Path, out: Path) {
+  section = job.sections.find_where(each => each.name == name)
+    else fail Invalid { message: "the firmware has no section named {name}" }
+
+  save_from_readbacks(job.board, folder, out, (readbacks, add) => {
+    readback.extract(
+      job.board,
+      job.pieces[section],
+      (chip, at, edit bytes) => readbacks.fetch(chip, at, edit bytes),
+      add,
+    )
+  })
+}
+
+fn save_from_readbacks(
+  board: Board,
+  folder: Path,
+  out: Path,
+  fill: fn(Readbacks, fn([u8]) fails io.Error) fails Invalid | io.Error,
+) {
   readbacks = inputs.open_readbacks(folder, board)
   save_new_with(out, add => {
-    readback.join(board, (chip, at, edit bytes) => readbacks.fetch(chip, at, edit bytes), add)
+    fill(readbacks, add)
     readbacks.check_unchanged()
   }) catch io.Error(e) {
     fail NotSaved { message: "{out.display()}: {e.reason}" }

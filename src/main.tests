@@ -142,6 +142,7 @@ test "split doesn't replace a file that appears in its folder while it runs" wit
   })
 }
 
+const extract_command = "extract board fw bad out kernel --out flat"
 const memory_picture = "ABC.............abcdef.........."
 
 test "join gives back the firmware at its addresses" with scenarios {
@@ -160,23 +161,25 @@ test "join doesn't replace a file" with scenarios {
   })
 }
 
-test "join doesn't replace a file that appears while it runs" with scenarios {
+test "neither join nor extract replaces a file that appears while it runs" with scenarios {
   with_job(() => {
     expect run_command(split_command).exit_code == 0
-    operation = each(1..=30)
+    (command, picture) =
+      each(("join board out --out flat", memory_picture), (extract_command, "abcdef"))
+    operation = each(1..=50)
     (joined, rival_was_first) = sim.pause_at_file_operation(
       operation,
       1m,
-      () => run_command("join board out --out flat"),
+      () => run_command(command),
       _ => create_unless_taken("flat", "rival"),
     )
 
-    if operation == 30 { expect rival_was_first is none }  // So no operation was left out.
+    if operation == 50 { expect rival_was_first is none }  // So no operation was left out.
     if rival_was_first == true {
       expect joined == failure(4, "can't save flat: it already exists")
       expect read_file("flat") == "rival"
     } else {
-      expect joined == CommandResult {} and read_file_bytes("flat") == bytes_of(memory_picture)
+      expect joined == CommandResult {} and read_file_bytes("flat") == bytes_of(picture)
     }
   })
 }
@@ -207,7 +210,7 @@ test "a readback of the wrong size is refused" with scenarios {
   with_job(() => {
     expect run_command(split_command).exit_code == 0
     write_file("out/U2.bin", "x".repeat(size))
-    expect run_command("join board out --out flat")
+    expect run_command(each("join board out --out flat", extract_command))
       == failure(2, "out/U2.bin: expected the whole chip's 24 bytes, but found {size}")
   })
 }
@@ -301,8 +304,8 @@ fn change_readback(file: Str, change: Change) {
 }
 
 test "an answer is about the readbacks as they were at one moment" with scenarios {
-  command = each("verify board fw bad out", "join board out --out flat")
-  (change, operation) = (each(Change.all), each(1..=30))
+  command = each("verify board fw bad out", "join board out --out flat", extract_command)
+  (change, operation) = (each(Change.all), each(1..=50))
   with_job(() => {
     expect run_command(split_command).exit_code == 0
     before = answer_to(command)
@@ -313,7 +316,7 @@ test "an answer is about the readbacks as they were at one moment" with scenario
       _ => for file in ["out/U1.bin", "out/U2.bin"] { change_readback(file, change) },
     )
 
-    if operation == 30 { expect rival is none }  // So no operation was left out.
+    if operation == 50 { expect rival is none }  // So no operation was left out.
     (printed, saved) = during
     is_refused = rival is not none
       and printed == CommandResult { exit_code: 2, stderr: printed.stderr }
@@ -622,4 +625,31 @@ test "a skipped byte has to be blank, unless its own block is bad" with scenario
     for file in ["out/U1.bin", "out/U2.bin"] { flip_bits(file, 10, 0x01) }
     expect run_command(verify_with_plan) == CommandResult { exit_code: 1, stdout: report }
   })
+}
+
+test "extract saves what the chips hold, for any kind of section" with scenarios {
+  (name, contents) = each(("root", "root-fs-v1.0"), ("boot", "BOOT"), ("cfg", "config"))
+  with_partition(() => {
+    write_file("fw/root.bin", "root-fs-v3.0")
+    expect run_command("extract board fw bad out {name} --out got") == CommandResult {}
+    expect read_file("got") == contents
+
+    write_file("fw/root.bin", "root-fs-v1.0")
+    expect run_command(verify_with_plan) == CommandResult { stdout: "U1: ok\nU2: ok\n" }
+  })
+}
+
+test "extract needs a section's name, but a refusal comes first" with scenarios {
+  command = "extract board fw bad {each("out", "nowhere")} Root --out {each("got", "board")}"
+  with_partition(() => {
+    expect run_command(command) == failure(2, "the firmware has no section named Root")
+    write_file("bad", "U1 0\nU2 none\n")
+    expect run_command(command)
+      == failure(3, "refused: fixed section boot lands in bad block 0 of U1")
+    expect read_file("got") is none
+  })
+}
+
+test "whatever fails, extract saves all of its file or none" with scenarios {
+  with_partition(() => scenarios.check_all_or_nothing("extract board fw bad out root --out got"))
 }

@@ -3,6 +3,7 @@ import ./bad_blocks { BadBlock, have_index }
 import ./board { Board, Window, usual_window_size }
 import ./buffers { resize }
 import ./page
+import ./piece { Piece }
 import ./span { Count, Span }
 import ./wiring { erased }
 
@@ -56,6 +57,32 @@ pub fn join<E>(
     window = board.window_at(address, window_size)
     recombiner.read(board, [], window, fetch)
     address = add_piece(address, recombiner.stripes, add)
+  }
+}
+
+// Passes `add` the bytes at a section's addresses, in order. It only reads the windows that have
+// some of them, and each of those once.
+pub fn extract<E>(
+  board: Board,
+  pieces: [Piece],
+  window_size: Count = usual_window_size,
+  fetch: fn(Size, Size, edit [u8]) fails E,
+  add: fn([u8]) fails E,
+) {
+  var recombiner = Recombiner(), held = Span { start: 0, end: 0 }, offset: Size = 0
+  for piece in pieces {
+    var address = piece.span.start
+    while address < piece.span.end {
+      if address < held.end {
+        end = min(piece.span.end, held.end)
+        offset = add_piece(offset, recombiner.stripes[address - held.start..end - held.start], add)
+        address = end
+      } else {
+        window = board.window_at(held.end, window_size)
+        held = window.addresses
+        if address < held.end { recombiner.read(board, [], window, fetch) }
+      }
+    }
   }
 }
 
