@@ -1,7 +1,7 @@
 // A bank is a group of chips that take turns to hold a range of addresses.
 import ./lane { Lane }
 import ./shuffle { Shuffle, vector_size }
-import ./span { Count, Span }
+import ./span { Count, Span, is_in }
 
 part proofs/bank
 
@@ -20,6 +20,11 @@ pub spec fn Bank.place_of(self, position: Int, index: Int) -> Int {
 pub spec fn Bank.position_at(self, place: Int) -> Int { place / @run % @width }
 pub spec fn Bank.index_at(self, place: Int) -> Int { place / @run / @width * @run + place % @run }
 
+// The address is that of one of these indexes, on any of the bank's chips.
+pub spec fn Bank.is_address_of(self, indexes: Span, address: Int) -> Bool {
+  @start <= address and indexes.start <= @index_at(address - @start) < indexes.end
+}
+
 pub fn Bank.lane(self, position: Size) -> Lane {
   require position < @width
   claim result.first == @start + position * @run
@@ -33,15 +38,47 @@ fn Bank.stripe_size(self) -> Count { @width * @run }
 // Returns the addresses that these indexes have on all of the chips. The whole stripes among them
 // make one span, however many there are.
 pub fn Bank.addresses_of(self, indexes: Span) -> List<Span> {
+  claim every address: Size { is_in(result, address) == @is_address_of(indexes, address) }
+
   start = min(indexes.start.round_up(@run), indexes.end)
   end = max(indexes.end / @run * @run, start)
-  var spans = @part_of_stripe(Span { start: indexes.start, end: start })
-  spans.push(Span { start: @start + start * @width, end: @start + end * @width })
-  spans + @part_of_stripe(Span { start: end, end: indexes.end })
+  @part_of_stripe(Span { start: indexes.start, end: start })
+    + [@whole_stripes(Span { start, end })]
+    + @part_of_stripe(Span { start: end, end: indexes.end })
+}
+
+fn Bank.whole_stripes(self, indexes: Span) -> Span {
+  proved require indexes.size() == 0 or indexes.start % @run == indexes.end % @run == 0
+  claim every address: Size { result.has(address) == @is_address_of(indexes, address) } by {
+    if address >= @start and indexes.size() > 0 {
+      place = address - @start
+      place_has_a_byte(self, place)
+      places_are_in_order(self, indexes.start, @position_at(place), @index_at(place))
+      places_are_in_order(self, indexes.end, @position_at(place), @index_at(place))
+    }
+  }
+
+  Span { start: @start + indexes.start * @width, end: @start + indexes.end * @width }
 }
 
 // Returns each chip's addresses for some indexes of one run.
 fn Bank.part_of_stripe(self, indexes: Span) -> List<Span> {
+  proved require indexes.start % @run + indexes.size() <= @run
+  claim every position, span in result {
+    every address in span.start..span.end { @is_address_of(indexes, address) }
+  } by {
+    run_is_unbroken(self, position, indexes.start, address - span.start)
+  }
+
+  claim every address: Size {
+    if @is_address_of(indexes, address) { is_in(result, address) }
+  } by {
+    place = address - @start
+    place_has_a_byte(self, place)
+    run_is_unbroken(self, @position_at(place), indexes.start, @index_at(place) - indexes.start)
+    prove result[@position_at(place)].has(address)
+  }
+
   if indexes.size() == 0 { return [] }
 
   List.filled_by(@width, position => {

@@ -3,6 +3,7 @@ import ./board { Chip, Window, usual_window_size }
 import ./buffers { resize }
 import ./job { Job }
 import ./page
+import ./partition { good_between, is_skipped }
 import ./span { Count }
 import ./wiring { erased }
 
@@ -34,10 +35,26 @@ pub proof fn images_read_back_as_firmware(job: Job, images: [List<u8>], section:
   require are_images(job, images)
   require section < job.sections.size, at < job.sections[section].bytes.size
 
-  spec address = job.spans[section].start + at
+  spec address = job.address_of(section, at)
   claim job.board.read(images, address) == job.sections[section].bytes[at]
+  claim job.sections[section].position is :partition(_) or address == job.spans[section].start + at
 
   job.section_has_its_bytes(section, at)
+  images_read_back(job, images, address)
+}
+
+// Reading a partition from its start, leaving out the skipped addresses, gives the section's file
+// and then only erased bytes. The skipped ones are erased too.
+pub proof fn partition_reads_back(job: Job, images: [List<u8>], section: Size, address: Size) {
+  require are_images(job, images), section < job.sections.size
+  require job.sections[section].position is :partition(_), job.spans[section].has(address)
+
+  spec offset = good_between(job.spans[section].start, address, job.bad_blocks)
+  spec byte = job.sections[section].bytes.get(offset) else erased
+  claim job.board.read(images, address)
+    == if is_skipped(address, job.bad_blocks) { erased } else { byte }
+
+  job.partition_has_its_bytes(section, address)
   images_read_back(job, images, address)
 }
 

@@ -2,10 +2,10 @@
 import ./bad_blocks { BadBlock }
 import ./board { Board }
 import ./packing
-import ./partition { count_good, good_runs }
+import ./partition { count_good, good_between, is_filled, is_skipped }
 import ./piece { Piece }
 import ./planner { Position, Refusal, Request }
-import ./span { Span }
+import ./span { Span, is_in }
 import ./wiring { erased }
 
 part proofs/job
@@ -22,7 +22,7 @@ pub type Job {
   pub readonly spans: List<Span>,
   pub readonly pieces: List<List<Piece>>,
 }
-  claim @spans.size == @sections.size
+  claim @spans.size == @sections.size == @pieces.size
   // A partition is where it's listed. Any other section is whole, and at its fixed address or else
   // on its alignment.
   claim every i, section in @sections {
@@ -34,7 +34,27 @@ pub type Job {
     }
   }
   claim every block in @bad_blocks { block.is_on(@board) }
-  claim planner.is_safe(@spans, @board.address_count(), @bad_blocks)
+  claim planner.are_apart(@spans) and every span in @spans { span.end <= @board.address_count() }
+  claim every i, section in @sections { section.has_pieces(@pieces[i], @spans[i], @bad_blocks) }
+  claim every pieces in @pieces { are_usable(pieces, @board, @bad_blocks) }
+
+// The pieces have the whole section, inside its span. Only a partition's section skips.
+spec fn Section.has_pieces(self, pieces: [Piece], span: Span, bad: [BadBlock]) -> Bool {
+  piece.are_whole(pieces, @bytes.size)
+    and (every each in pieces { span.covers(each.span) })
+    and if @position is :partition(_) {
+      is_filled(span, pieces, @bytes.size, bad)
+    } else {
+      pieces == [Piece { offset: 0, span }]
+    }
+}
+
+// None of the pieces has a byte of a bad block.
+spec fn are_usable(pieces: [Piece], board: Board, bad: [BadBlock]) -> Bool {
+  every each in pieces {
+    planner.is_usable(each.span.start, each.span.end, board.address_count(), bad)
+  }
+}
 
 pub fn Job.new(
   take board: Board,
@@ -56,6 +76,12 @@ pub fn Job.new(
   }
 
   pieces = List.filled_by(sections.size, i => sections[i].pieces_in(spans[i], bad_blocks))
+  prove every i, section in sections { are_usable(pieces[i], board, bad_blocks) } by {
+    if section.position is :partition(_) {
+      filled_pieces_are_usable(spans[i], pieces[i], section.bytes.size, board, bad_blocks)
+    }
+  }
+
   Job { board, bad_blocks, sections, spans, pieces }
 }
 
@@ -64,8 +90,16 @@ fn requests_for(sections: [Section]) -> List<Request> {
 }
 
 fn Section.pieces_in(self, span: Span, bad: [BadBlock]) -> List<Piece> {
-  runs: List<Span> = if @position is :partition(_) { good_runs(span, bad) } else { [span] }
-  piece.fill(runs, @bytes.size)
+  proved require if @position is :partition(_) {
+    @bytes.size <= good_between(span.start, span.end, bad)
+  } else {
+    @bytes.size == span.size()
+  }
+
+  claim @has_pieces(result, span, bad)
+
+  if @position is :partition(_) { return partition.fill(span, @bytes.size, bad) }
+  [Piece { offset: 0, span }]
 }
 
 fn explain(refusal: Refusal, board: Board, sections: [Section]) -> Text {
@@ -106,6 +140,20 @@ pub spec fn Job.byte_at(self, address: Int) -> u8 {
   piece =
     @pieces[i].first_where(each => each.span.start <= address < each.span.end) else return erased
   @sections[i].bytes[piece.offset + address - piece.span.start]
+}
+
+pub spec fn Job.address_of(self, section: Int, offset: Int) -> Int {
+  require 0 <= section < @sections.size
+
+  piece.address_of(@pieces[section], offset)
+}
+
+// No byte of a partition's section lies outside it, and no other section's byte lies inside it.
+pub proof fn Job.partition_is_exclusive(self, owner: Size, section: Size, at: Size) {
+  require owner < @sections.size, section < @sections.size, at < @sections[section].bytes.size
+  claim if @sections[owner].position is :partition(own) {
+    (own.start <= @address_of(section, at) < own.start + own.size) == (section == owner)
+  }
 }
 
 // Whether the byte at this offset of a chip's image is neither reserved nor in a bad block.
@@ -154,8 +202,24 @@ fn Job.assemble(self, addresses: Span, edit scratch: List<u8>) {
   scratch.clear()
   scratch.grow_to(addresses.size(), erased)
   for i, span in @spans {
+    invariant scratch.size == addresses.size() and every at, byte in scratch {
+      byte
+        == if is_in(@spans[..i], addresses.start + at) {
+          @byte_at(addresses.start + at)
+        } else {
+          erased
+        }
+    }
+
     if not span.overlaps(addresses) { continue }
-    for piece in @pieces[i] {
+    for done, piece in @pieces[i] {
+      invariant scratch.size == addresses.size() and every at, byte in scratch {
+        address = addresses.start + at
+        is_copied = is_in(@spans[..i], address)
+          or any n in 0..done { @pieces[i][n].span.has(address) }
+        byte == if is_copied { @byte_at(address) } else { erased }
+      }
+
       overlap = piece.span.overlap(addresses) else continue
       bytes = @part(i, piece, overlap)
       scratch[overlap.start - addresses.start..][..bytes.size].copy_from(bytes)
@@ -164,6 +228,8 @@ fn Job.assemble(self, addresses: Span, edit scratch: List<u8>) {
 }
 
 fn Job.part(self, section: Size, piece: Piece, addresses: Span) -> [u8] {
+  proved require section < @sections.size and @pieces[section].has(piece)
+  proved require piece.span.covers(addresses)
   claim @are_contents(addresses, result)
 
   @sections[section].bytes[piece.offset_of(addresses.start)..][..addresses.size()]

@@ -93,11 +93,11 @@ test "extract reads any readbacks at a section's addresses, in order" (_run: u32
   model = any_model()
   job = any_job(model)
   readbacks = List.filled_by(model.chips.size, chip => noise(model.image_size, u32(chip)))
-  for i, pieces in job.pieces {
+  for i in 0..job.sections.size {
     var extracted = List<u8>()
     readback.extract(
-      job.board,
-      pieces,
+      job,
+      i,
       any_window_size(),
       (chip, offset, edit bytes) => bytes.copy_from(readbacks[chip][offset..offset + bytes.size]),
       bytes => extracted.extend(bytes),

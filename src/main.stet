@@ -153,16 +153,11 @@ fn save_joined(board: Board, folder: Path, out: Path) {
 }
 
 fn save_section(job: Job, name: Str, folder: Path, out: Path) {
-  section = job.sections.find_where(each => each.name == name)
+  i = job.sections.find_where(each => each.name == name)
     else fail Invalid { message: "the firmware has no section named {name}" }
 
   save_from_readbacks(job.board, folder, out, (readbacks, add) => {
-    readback.extract(
-      job.board,
-      job.pieces[section],
-      (chip, at, edit bytes) => readbacks.fetch(chip, at, edit bytes),
-      add,
-    )
+    readback.extract(job, i, (chip, at, edit bytes) => readbacks.fetch(chip, at, edit bytes), add)
   })
 }
 

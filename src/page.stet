@@ -1,7 +1,7 @@
 // Which bytes of a page can hold firmware, and which are reserved.
 //
 // An *offset* counts all the bytes of a chip's image, and an *index* just the unreserved ones.
-import ./span { Count, Span, are_in_order, is_within, without }
+import ./span { Count, Span, are_in_order, is_in, is_within, size_of, without }
 import ./wiring { erased }
 
 part proofs/page
@@ -26,10 +26,6 @@ pub spec fn Page.index_at(self, offset: Int) -> Int {
 // `index_at`.
 pub spec fn Page.offset_at(self, index: Int) -> Int {
   index / @data_size * @size + nth_unreserved(@reserved, index % @data_size, @size)
-}
-
-spec fn is_in(spans: [Span], at: Int) -> Bool {
-  any span in spans { span.start <= at < span.end }
 }
 
 spec fn unreserved_below(reserved: [Span], end: Int) -> Int {

@@ -2,7 +2,7 @@
 import ./bad_blocks { BadBlock }
 import ./lane { exact_address }
 import ./packing { Item }
-import ./partition { Partition, count_good }
+import ./partition { Partition, count_good, good_between }
 import ./span { Count, Span, are_in_order, is_within, without }
 
 part proofs/planner
@@ -26,16 +26,18 @@ const unplaced = Span { start: 0, end: 0 }
 // Returns each request's addresses. A partition's section gets the whole partition.
 pub fn plan(requests: [Request], capacity: Size, bad: [BadBlock]) -> List<Span> fails Refusal {
   claim if succeeds {
-    result.size == requests.size and is_safe(result, capacity, bad)
+    result.size == requests.size
+      and is_safe(result, requests, capacity, bad)
+      and partitions_fit(requests, capacity, bad)
   }
 
   claim if succeeds {
     every i, request in requests { satisfies(result[i], request) }
   }
 
-  // A fixed address is blamed only when it really can't be used.
-  claim if fails :past_end(_) | :on_bad_block(_, _) | :overlap(_, _) {
-    not can_be_fixed(requests, capacity, bad)
+  // A fixed address or a partition is blamed only when it really can't be used.
+  claim if fails :past_end(_) | :on_bad_block(_, _) | :overlap(_, _) | :too_few_good(_, _, _) {
+    not (can_be_fixed(requests, capacity, bad) and partitions_fit(requests, capacity, bad))
   }
 
   // A lack of room is blamed only when no plan is possible.
@@ -68,7 +70,12 @@ pub fn plan(requests: [Request], capacity: Size, bad: [BadBlock]) -> List<Span> 
 }
 
 fn check_partitions(requests: [Request], capacity: Size, bad: [BadBlock]) fails Refusal {
+  claim succeeds == partitions_fit(requests, capacity, bad)
+  claim succeeds or fails :past_end(_) | :overlap(_, _) | :too_few_good(_, _, _)
+
   for section, request in requests {
+    invariant every i in 0..section { partition_fits(requests, i, capacity, bad) }
+
     :partition(partition) = request.position else continue
     if not partition.is_within(capacity) { fail :past_end(section) }
 
@@ -94,18 +101,22 @@ fn Request.insists_on_part_of(self, span: Span) -> Bool {
 
 // Places the fixed sections and the partitions.
 fn place_fixed(requests: [Request], capacity: Size, bad: [BadBlock]) -> List<Span> fails Refusal {
+  proved require partitions_fit(requests, capacity, bad)
   claim succeeds == can_be_fixed(requests, capacity, bad)
+  claim succeeds or fails :past_end(_) | :on_bad_block(_, _) | :overlap(_, _)
   claim if succeeds {
     keeps_fixed_addresses(result, requests)
-      and is_safe(result, capacity, bad)
-      and every i, request in requests { request.position is :fixed(_) or result[i] == unplaced }
+      and is_safe(result, requests, capacity, bad)
+      and every i, request in requests {
+        request.position is not :movable(_) or result[i] == unplaced
+      }
   }
 
   var spans = List<Span>()
   for section, request in requests {
-    invariant spans.size == section and is_safe(spans, capacity, bad)
+    invariant spans.size == section and is_safe(spans, requests, capacity, bad)
     invariant every i, span in spans {
-      if requests[i].position is :fixed(_) {
+      if requests[i].position is not :movable(_) {
         satisfies(span, requests[i])
       } else {
         span == unplaced
@@ -208,7 +219,9 @@ fn place_movable(requests: [Request], ranks: [Int], fixed: [Span], room: [Span])
     invariant every gap in gaps { is_clear_of(gap, spans) and is_within(gap, room) }
     invariant every i, span in spans { span == fixed[i] or is_within(span, room) }
     invariant every i, request in requests {
-      if request.position is :fixed(_) or order[..done].has(i) { satisfies(spans[i], request) }
+      if request.position is not :movable(_) or order[..done].has(i) {
+        satisfies(spans[i], request)
+      }
     }
 
     invariant if is_arrangement(ranks, requests, room) {
@@ -267,7 +280,7 @@ spec fn satisfies(span: Span, request: Request) -> Bool {
 }
 
 // The addresses exist, and none of them belongs to a byte of a bad block.
-spec fn is_usable(start: Int, end: Int, capacity: Int, bad: [BadBlock]) -> Bool {
+pub spec fn is_usable(start: Int, end: Int, capacity: Int, bad: [BadBlock]) -> Bool {
   end <= capacity and every block in bad {
     every index in block.indexes.start..block.indexes.end {
       not (start <= exact_address(block.lane, index) < end)
@@ -275,15 +288,22 @@ spec fn is_usable(start: Int, end: Int, capacity: Int, bad: [BadBlock]) -> Bool 
   }
 }
 
-pub spec fn is_safe(spans: [Span], capacity: Int, bad: [BadBlock]) -> Bool {
-  are_apart(spans) and every span in spans { is_usable(span.start, span.end, capacity, bad) }
+// The spans are apart and on the board, and only a partition's has any bad bytes.
+spec fn is_safe(spans: [Span], requests: [Request], capacity: Int, bad: [BadBlock]) -> Bool {
+  spans.size <= requests.size and are_apart(spans) and every i, span in spans {
+    span.end <= capacity
+      and (requests[i].position is :partition(_) or is_usable(span.start, span.end, capacity, bad))
+  }
 }
 
 // A safe plan that also keeps each movable section from among a bad block's bytes.
 spec fn is_possible(spans: [Span], requests: [Request], capacity: Int, bad: [BadBlock]) -> Bool {
-  spans.size == requests.size and is_safe(spans, capacity, bad) and every i, request in requests {
-    satisfies(spans[i], request) and (request.position is :fixed(_) or is_outside(spans[i], bad))
-  }
+  spans.size == requests.size
+    and is_safe(spans, requests, capacity, bad)
+    and every i, request in requests {
+      satisfies(spans[i], request)
+        and (request.position is not :movable(_) or is_outside(spans[i], bad))
+    }
 }
 
 // The span ends by each bad block's first address, or begins after its last.
@@ -298,7 +318,7 @@ spec fn is_free(gap: Span, taken: [Span], capacity: Int, bad: [BadBlock]) -> Boo
   is_usable(gap.start, gap.end, capacity, bad) and is_clear_of(gap, taken)
 }
 
-spec fn are_apart(spans: [Span]) -> Bool {
+pub spec fn are_apart(spans: [Span]) -> Bool {
   every i, span in spans {
     every j, other in spans { i == j or not span.overlaps(other) }
   }
@@ -310,7 +330,7 @@ spec fn is_clear_of(gap: Span, taken: [Span]) -> Bool {
 
 spec fn keeps_fixed_addresses(spans: [Span], requests: [Request]) -> Bool {
   spans.size == requests.size and every i, request in requests {
-    if request.position is :fixed(_) { satisfies(spans[i], request) }
+    if request.position is not :movable(_) { satisfies(spans[i], request) }
   }
 }
 
@@ -325,4 +345,26 @@ spec fn can_be_fixed(requests: [Request], capacity: Int, bad: [BadBlock]) -> Boo
       }
     }
   }
+}
+
+spec fn partitions_fit(requests: [Request], capacity: Int, bad: [BadBlock]) -> Bool {
+  every i in 0..requests.size { partition_fits(requests, i, capacity, bad) }
+}
+
+// If it's a partition, it's on the board, has enough good addresses, and is clear of the other
+// partitions and the fixed sections.
+spec fn partition_fits(requests: [Request], i: Int, capacity: Int, bad: [BadBlock]) -> Bool {
+  require 0 <= i < requests.size
+
+  :partition(partition) = requests[i].position else return true
+  (start, end) = (partition.start, partition.start + partition.size)
+  end <= capacity
+    and requests[i].size + partition.spare <= good_between(start, end, bad)
+    and every j, other in requests {
+      i == j or match other.position {
+        :fixed(address) => address + other.size <= start or end <= address
+        :partition(rival) => rival.start + rival.size <= start or end <= rival.start
+        :movable(_) => true
+      }
+    }
 }

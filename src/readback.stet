@@ -2,8 +2,9 @@
 import ./bad_blocks { BadBlock, have_index }
 import ./board { Board, Window, usual_window_size }
 import ./buffers { resize }
+import ./job { Job }
 import ./page
-import ./piece { Piece }
+import ./piece { size_before }
 import ./span { Count, Span }
 import ./wiring { erased }
 
@@ -63,16 +64,45 @@ pub fn join<E>(
 // Passes `add` the bytes at a section's addresses, in order. It only reads the windows that have
 // some of them, and each of those once.
 pub fn extract<E>(
-  board: Board,
-  pieces: [Piece],
+  job: Job,
+  section: Size,
   window_size: Count = usual_window_size,
   fetch: fn(Size, Size, edit [u8]) fails E,
   add: fn([u8]) fails E,
 ) {
+  require section < job.sections.size
+  claim before add_piece(offset, bytes, _) {
+    every readbacks: List<List<u8>> {
+      if came_from(readbacks) {
+        every at, byte in bytes {
+          job.board.read(readbacks, job.address_of(section, offset + at)) == byte
+        }
+      }
+    }
+  }
+
+  // They go from the section's first byte to its last, with none left out or repeated.
+  claim before add_piece(offset, _, _) { has_added_up_to(offset) }
+  claim if succeeds { has_added_up_to(job.sections[section].bytes.size) }
+
+  board = job.board
+  pieces = job.pieces[section]
   var recombiner = Recombiner(), held = Span { start: 0, end: 0 }, offset: Size = 0
-  for piece in pieces {
+  for done, piece in pieces {
+    invariant offset == size_before(pieces, done) and has_added_up_to(offset)
+    invariant board.is_window_edge(held.end) and held.end <= board.address_count()
+    invariant if done < pieces.size {
+      held.start <= pieces[done].span.start
+        and (held.end <= pieces[done].span.start or has_read(board, held, recombiner.stripes))
+    }
+
     var address = piece.span.start
     while address < piece.span.end {
+      invariant piece.span.start <= address <= piece.span.end and held.start <= address
+      invariant offset == piece.offset + address - piece.span.start and has_added_up_to(offset)
+      invariant board.is_window_edge(held.end) and held.end <= board.address_count()
+      invariant held.end <= address or has_read(board, held, recombiner.stripes)
+
       if address < held.end {
         end = min(piece.span.end, held.end)
         offset = add_piece(offset, recombiner.stripes[address - held.start..end - held.start], add)
@@ -83,6 +113,12 @@ pub fn extract<E>(
         if address < held.end { recombiner.read(board, [], window, fetch) }
       }
     }
+  }
+}
+
+spec fn has_read(board: Board, addresses: Span, bytes: [u8]) -> Bool {
+  every readbacks: List<List<u8>> {
+    if came_from(readbacks) { are_read(board, [], readbacks, addresses.start, bytes) }
   }
 }
 

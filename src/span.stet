@@ -70,3 +70,9 @@ pub spec fn are_in_order(spans: [Span]) -> Bool {
 pub spec fn is_within(span: Span, gaps: [Span]) -> Bool {
   any gap in gaps { gap.covers(span) }
 }
+
+pub spec fn is_in(spans: [Span], at: Int) -> Bool {
+  any span in spans { span.start <= at < span.end }
+}
+
+pub spec fn size_of(spans: [Span]) -> Int { spans.sum(span => span.size()) }

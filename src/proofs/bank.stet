@@ -44,3 +44,15 @@ pub proof fn places_are_in_order(bank: Bank, size: Int, position: Int, index: In
   require size >= 0, size % bank.run == 0, 0 <= position < bank.width, index >= 0
   claim (index < size) == (bank.place_of(position, index) < size * bank.width)
 }
+
+// A chip's bytes in one run have places that follow each other.
+proof fn run_is_unbroken(bank: Bank, position: Int, index: Int, step: Int) {
+  require 0 <= position < bank.width, index >= 0, step >= 0, index % bank.run + step < bank.run
+
+  spec place = bank.place_of(position, index) + step
+  claim place >= 0 and bank.place_of(position, index + step) == place
+  claim bank.index_at(place) == index + step
+
+  division_is_unique(index + step, bank.run, index / bank.run, index % bank.run + step)
+  byte_has_a_place(bank, position, index + step)
+}

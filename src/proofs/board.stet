@@ -34,6 +34,27 @@ pub proof fn Board.byte_has_an_address(self, chip: Int, index: Int) {
   quotient_bound(address, capacity, chip - position + its_bank.width)
 }
 
+// A bank gives an index within a chip to its own addresses, and to no others.
+pub proof fn Board.bank_has_its_addresses(self, member: Int, address: Int) {
+  require 0 <= member < @chips.size, 0 <= address < @address_count()
+
+  spec its_bank = @chips[member].bank
+  spec place = address - its_bank.start
+  spec is_inside = place >= 0 and its_bank.index_at(place) < @indexes_per_chip()
+  claim @chips.get(@chip_at(address)) is some(chip) and is_inside == (chip.bank == its_bank)
+  claim if is_inside { its_bank.index_at(place) == @index_at(address) }
+
+  @address_has_a_byte(address)
+  owner = @chips[@chip_at(address)]
+  bank.byte_has_a_place(owner.bank, owner.position, @index_at(address))
+  if is_inside {
+    bank.place_has_a_byte(its_bank, place)
+    prove is_in_its_bank(@chips, member, @indexes_per_chip())
+    first = member - @chips[member].position
+    @byte_has_an_address(first + its_bank.position_at(place), its_bank.index_at(place))
+  }
+}
+
 // An unreserved byte is in the same block, and on the chip, by its offset as by its index.
 pub proof fn Board.blocks_agree(self, offset: Int) {
   require offset >= 0, not @page.is_reserved(offset)

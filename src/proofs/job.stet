@@ -3,8 +3,8 @@ part of job
 pub proof fn Job.section_has_its_bytes(self, section: Size, at: Size) {
   require section < @sections.size, at < @sections[section].bytes.size
 
-  spec address = @spans[section].start + at
-  claim address < @board.address_count() and @byte_at(address) == @sections[section].bytes[at]
+  spec address = @address_of(section, at)
+  claim 0 <= address < @board.address_count() and @byte_at(address) == @sections[section].bytes[at]
 }
 
 // An unreserved byte is unusable just if a bad block has its index, and then no section has it.
@@ -17,4 +17,31 @@ pub proof fn Job.bad_blocks_are_blank(self, chip: Int, offset: Int) {
   claim @is_usable(chip, offset) or @byte_at(@board.chips[chip].address_of(index)) == erased
 
   @board.blocks_agree(offset)
+}
+
+pub proof fn Job.partition_has_its_bytes(self, section: Size, address: Size) {
+  require section < @sections.size, @sections[section].position is :partition(_)
+  require @spans[section].has(address)
+
+  spec offset = good_between(@spans[section].start, address, @bad_blocks)
+  claim @byte_at(address)
+    == if is_skipped(address, @bad_blocks) {
+      erased
+    } else {
+      @sections[section].bytes.get(offset) else erased
+    }
+}
+
+proof fn filled_pieces_are_usable(
+  span: Span,
+  pieces: [Piece],
+  size: Int,
+  board: Board,
+  bad: [BadBlock],
+) {
+  require every block in bad { block.is_on(board) }, span.end <= board.address_count()
+  require is_filled(span, pieces, size, bad), every each in pieces { span.covers(each.span) }
+  claim are_usable(pieces, board, bad)
+
+  partition.bad_blocks_are_skipped(board, bad)
 }

@@ -39,8 +39,6 @@ pub proof fn offsets_are_in_order(page: Page, pages: Int, offset: Int) {
   claim (offset < pages * page.size) == (page.index_at(offset) < pages * page.data_size)
 }
 
-spec fn size_of(spans: [Span]) -> Int { spans.sum(span => span.size()) }
-
 // The spans before number `n` have all the unreserved bytes that come before it.
 proof fn spans_add_up(data: [Span], reserved: [Span], size: Int, n: Int) {
   require are_the_rest(data, reserved, size), 0 <= n <= data.size, size >= 0

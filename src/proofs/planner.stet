@@ -16,8 +16,8 @@ spec fn is_arrangement(addresses: [Int], requests: [Request], gaps: [Span]) -> B
   addresses.size == requests.size and every i, request in requests {
     is_room_for(request, addresses[i], gaps) and every j, other in requests {
       i == j
-        or request.position is :fixed(_)
-        or other.position is :fixed(_)
+        or request.position is not :movable(_)
+        or other.position is not :movable(_)
         or addresses[i] + request.size <= addresses[j]
         or addresses[j] + other.size <= addresses[i]
     }
@@ -39,7 +39,7 @@ spec fn are_movables(sections: [Size], items: [Item], requests: [Request]) -> Bo
         and every j in 0..i { sections[j] < section }
     })
     and every section, request in requests {
-      request.position is :fixed(_) or any each in sections { each == section }
+      request.position is not :movable(_) or any each in sections { each == section }
     }
 }
 
