@@ -52,7 +52,6 @@ fn Bank.whole_stripes(self, indexes: Span) -> Span {
   claim every address: Size { result.has(address) == @is_address_of(indexes, address) } by {
     if address >= @start and indexes.size() > 0 {
       place = address - @start
-      place_has_a_byte(self, place)
       places_are_in_order(self, indexes.start, @position_at(place), @index_at(place))
       places_are_in_order(self, indexes.end, @position_at(place), @index_at(place))
     }

@@ -202,15 +202,6 @@ fn Job.assemble(self, addresses: Span, edit scratch: List<u8>) {
   scratch.clear()
   scratch.grow_to(addresses.size(), erased)
   for i, span in @spans {
-    invariant scratch.size == addresses.size() and every at, byte in scratch {
-      byte
-        == if is_in(@spans[..i], addresses.start + at) {
-          @byte_at(addresses.start + at)
-        } else {
-          erased
-        }
-    }
-
     if not span.overlaps(addresses) { continue }
     for done, piece in @pieces[i] {
       invariant scratch.size == addresses.size() and every at, byte in scratch {

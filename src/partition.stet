@@ -87,12 +87,6 @@ fn runs_between(span: Span, holes: [Span]) -> List<Span> {
   var runs = List<Span>(), start = span.start
   for done, hole in holes {
     invariant span.start <= start <= span.end and every i in 0..done { holes[i].end <= start }
-    invariant are_in_order(runs) and every run in runs {
-      span.start <= run.start
-        and run.end <= start
-        and every each in holes { run.end <= each.start or each.end <= run.start }
-    }
-
     invariant every address in span.start..start { is_in(runs, address) or is_in(holes, address) }
 
     if start < hole.start { runs.push(Span { start, end: hole.start }) }
@@ -109,12 +103,7 @@ fn skipped_in(span: Span, bad: [BadBlock]) -> List<Span> {
   claim every address in span.start..span.end { is_in(result, address) == is_skipped(address, bad) }
 
   var holes = List<Span>()
-  for done, block in bad {
-    invariant every address in span.start..span.end {
-      is_in(holes, address)
-        == any i in 0..done { bad[i].bank.is_address_of(bad[i].indexes, address) }
-    }
-
+  for block in bad {
     spec before = holes
     spans = block.bank.addresses_of(block.indexes)
     for n, addresses in spans {

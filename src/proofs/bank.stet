@@ -52,7 +52,4 @@ proof fn run_is_unbroken(bank: Bank, position: Int, index: Int, step: Int) {
   spec place = bank.place_of(position, index) + step
   claim place >= 0 and bank.place_of(position, index + step) == place
   claim bank.index_at(place) == index + step
-
-  division_is_unique(index + step, bank.run, index / bank.run, index % bank.run + step)
-  byte_has_a_place(bank, position, index + step)
 }

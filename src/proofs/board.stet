@@ -45,11 +45,8 @@ pub proof fn Board.bank_has_its_addresses(self, member: Int, address: Int) {
   claim if is_inside { its_bank.index_at(place) == @index_at(address) }
 
   @address_has_a_byte(address)
-  owner = @chips[@chip_at(address)]
-  bank.byte_has_a_place(owner.bank, owner.position, @index_at(address))
   if is_inside {
     bank.place_has_a_byte(its_bank, place)
-    prove is_in_its_bank(@chips, member, @indexes_per_chip())
     first = member - @chips[member].position
     @byte_has_an_address(first + its_bank.position_at(place), its_bank.index_at(place))
   }

@@ -10,7 +10,6 @@ pub proof fn skipping_goes_by_block_number(board: Board, bad: [BadBlock], addres
       board.chips[block.chip].bank == chip.bank and block.number == number
     }
 
-  board.address_has_a_byte(address)
   prove every block in bad {
     block.bank.is_address_of(block.indexes, address)
       == (block.bank == board.chips[board.chip_at(address)].bank and block.number == number)
@@ -29,7 +28,6 @@ pub proof fn bad_blocks_are_skipped(board: Board, bad: [BadBlock]) {
     }
   } by {
     bank.byte_has_a_place(block.bank, board.chips[block.chip].position, index)
-    prove block.bank.is_address_of(block.indexes, exact_address(block.lane, index))
   }
 }
 
@@ -51,9 +49,9 @@ proof fn runs_add_up(runs: [Span], span: Span, bad: [BadBlock], n: Int) {
   if n > 0 {
     runs_add_up(runs, span, bad, n - 1)
     count_over(span.start, runs[n - 1].start, runs[n - 1].end, bad)
+
+    // The addresses between two runs are all skipped, so they add nothing.
     count_over(span.start, runs[n - 1].end, end, bad)
-  } else {
-    count_over(span.start, span.start, end, bad)
   }
 }
 
@@ -87,18 +85,5 @@ proof fn filled_runs_fill_the_span(
     }
   } by {
     runs_add_up(runs, span, bad, n)
-    count_over(span.start, runs[n].start, address, bad)
-  }
-
-  prove every n, run in runs {
-    every address in run.start..run.end {
-      if good_between(span.start, address, bad) < size {
-        n < pieces.size and pieces[n].span.start <= address < pieces[n].span.end
-      }
-    }
-  } by {
-    first = min(n, pieces.size)
-    runs_add_up(runs, span, bad, first)
-    count_over(span.start, runs[first].start, address, bad)
   }
 }
