@@ -79,6 +79,31 @@ for plan in missing/plan.txt board/plan.txt loop pipe; do
   expect_exit 3 verify board firmware bad images --plan $plan
 done
 
+# Two 128 MiB chips with ten bad blocks each have no unbroken run for an 80 MiB root.
+rm -r images memory
+cat > board <<END
+page-size 2112
+pages-per-block 64
+blocks 1024
+reserve 64 at 2048
+bank
+chip U1
+chip U2 wires 1 2 3 4 5 6 7 0
+END
+{ echo U1 $(seq 4 100 904); echo U2 $(seq 54 100 954); } > bad
+seq 30000000 | head -c $((80 << 20)) > firmware/root.bin
+expect_exit 3 plan board firmware bad
+expect_printed "there's no room for section root"
+
+printf 'boot boot.bin at 0\nroot root.bin partition 96M at 1M spare 4M\n' > firmware/sections.txt
+expect_exit 0 split board firmware bad --out images
+expect_printed '0x00140000-0x00d7ffff  piece   root'
+expect_printed 'partition root at 0x00100000: 2,097,152 bytes skipped, 14,680,064 bytes left'
+expect_exit 0 verify board firmware bad images --plan images/plan.txt
+expect_exit 0 extract board firmware bad images root --out root
+cmp root firmware/root.bin
+expect_exit 4 extract board firmware bad images boot --out root
+
 # Largest first leaves one of these 22 sections out, so this is the longest search that's made.
 printf 'page-size 1\npages-per-block 1\nblocks 44\nbank\nchip U1\n' > board
 echo 'U1 20' > bad
