@@ -126,8 +126,8 @@ spec fn has_added_up_to(address: Int) -> Bool {
   (address == 0 and add_piece never called) or (last add_piece returned end and end == address)
 }
 
-// Returns the next address. Every piece goes through here, as every fetch does through
-// `fetch_part`.
+// Returns the next address, or for `extract` the next offset in the section. All that's added goes
+// through here, as every fetch does through `fetch_part`.
 fn add_piece<E>(address: Size, bytes: [u8], add: fn([u8]) fails E) -> Size {
   add(bytes)
   address + bytes.size

@@ -1,0 +1,1 @@
+This stands in for a root file system.
