@@ -1,7 +1,7 @@
 # Notes
 
 ## Open questions
-None.
+- Should a fill also go in the room that's left in a partition? The fill's ticket asks for it at each usable address that holds no section's byte, but rule 9 wants only 0xff after a partition's file, and the ticket doesn't name that rule. So the rule is kept: a partition's good addresses get no fill, and a stray jump there meets no trap. Its skipped addresses, which rule 9 leaves out, do get the fill, unless their own block is bad.
 
 ## Rules that must always hold
 1. Reading the images through the board's wiring gives back the firmware exactly.
@@ -14,6 +14,9 @@ None.
 8. The plan that split saves is always accepted with the inputs that made it.
 9. Reading a partition through the wiring from its start, leaving out the skipped addresses, gives exactly the section's file and then only 0xff.
 10. No byte of a partition's section lies outside it, and no other section's byte lies inside it.
+11. A fill never moves a section or changes one of its bytes.
+12. verify passes the images that split made from the same inputs, whatever the fill.
+13. Given a plan whose sections aren't where the inputs put them, extract saves nothing.
 
 ## Other rules
 - Every chip has eight data pins, and a board's chips are all alike.
@@ -28,9 +31,9 @@ None.
 - A section's file has to be inside the firmware's folder, and its name can't have a space or a `#`. A `#` that touches the name is an input error, and not a comment. Two sections may share a file.
 - Names of chips and sections are made of letters, digits, `_` and `-`, and are unique. Two chips' names can't differ only in case.
 - A chip's bad blocks may be repeated, in any order and on several lines, which add up.
-- extract plans again from its inputs, and has no `--plan`. It needs the bad blocks and the files' sizes that split had, or it reads other addresses without noticing. It checks NAME, whose case matters, before it opens a readback or looks at FILE.
+- extract plans again from its inputs. Without `--plan` it needs the bad blocks and the files' sizes that split had, or it reads other addresses without noticing. It checks any plan, and then NAME, whose case matters, before it opens a readback or looks at its output.
 - verify plans again from its inputs. Without `--plan` it reads no plan.txt, so it can blame sound chips if the inputs have changed since split.
-- With `--plan FILE`, the lines of FILE whose first word begins with `0x` have to be the section lines that plan would print: as many, in the same order, and word for word. If they aren't, or FILE can't be read, verify opens no readback, prints no report and exits with 2. A refused job exits with 3 before FILE is read.
+- With `--plan FILE`, the lines of FILE whose first word begins with `0x` have to be the section lines that plan would print: as many, in the same order, and word for word. If they aren't, or FILE can't be read, verify or extract opens no readback, gives no report or file, and exits with 2. A refused job exits with 3 before FILE is read.
 - An empty path or `-` is a wrong command line, for `--plan` as for any other input. That exits with 2 before any job is planned or refused.
 - split replaces an empty folder and doesn't fill it, so that the images appear all at once. The folder loses its group and its access list, and `--out` can't be `.` or a link.
 - No command replaces a file, even one that another program makes while it runs. On a disk that has neither an exclusive rename nor hard links, join and extract can only look just before they rename.
