@@ -53,13 +53,14 @@ data Join {
 }
 
 data Extract {
-  out: cli.File,  // a new file for the section
+  out: cli.File,    // a new file for the section
+  plan: cli.File?,  // the plan.txt that split saved, which the inputs must still give
 }
 
 Split is cli.Cli { out as "-o --out FOLDER" }
 Verify is cli.Cli { limit as "--limit N", plan as "--plan FILE" }
 Join is cli.Cli { out as "-o --out FILE" }
-Extract is cli.Cli { out as "-o --out FILE" }
+Extract is cli.Cli { out as "-o --out FILE", plan as "--plan FILE" }
 
 table Exit     | code: u8 {
   success      | 0
@@ -104,6 +105,7 @@ fn run(command: Command) -> Exit {
     }
     :extract(board, firmware, bad_blocks, readbacks, name, options) => {
       job = inputs.load_job(board.path(), firmware.path(), bad_blocks.path())
+      if options.plan is some(file) { inputs.check_plan(file.path(), job) }
       save_section(job, name, readbacks.path(), options.out.path())
     }
   }

@@ -377,6 +377,7 @@ fn with_saved_plan(scene: fn()) {
 }
 
 const verify_with_plan = "verify board fw bad out --plan out/plan.txt"
+const extract_with_plan = "{extract_command} --plan out/plan.txt"
 const boot_line = "0x00000000-0x00000003 fixed boot 4 bytes"
 const kernel_line = "0x00000008-0x0000000d placed kernel 6 bytes"
 
@@ -391,7 +392,16 @@ test "verify accepts the saved plan, even with a new bad block that moves nothin
   })
 }
 
-test "a section that has moved, gone or been added stops verify before any readback"
+test "extract accepts the saved plan, even with a new bad block that moves nothing" with scenarios {
+  with_saved_plan(() => {
+    write_file("bad", "U1 none\nU2 {each("none", "3")}\n")
+    expect run_command(extract_with_plan) == CommandResult {}
+    expect read_file("flat") == "kernel"
+  })
+}
+
+// The kernel is gone in one case, which shows that extract checks the plan before the name.
+test "a section that has moved, gone or been added stops verify and extract before any readback"
     with scenarios {
   (file, text, details) = each(
     (
@@ -413,8 +423,10 @@ test "a section that has moved, gone or been added stops verify before any readb
 
   with_saved_plan(() => {
     write_file(file, text)
-    expect run_command("verify board fw bad {each("out", "nowhere")} --plan out/plan.txt")
-      == different_plan(details)
+    arguments = "board fw bad {each("out", "nowhere")} --plan out/plan.txt"
+    expect run_command("verify {arguments}") == different_plan(details)
+    expect run_command("extract {arguments} kernel --out flat") == different_plan(details)
+    expect read_file_bytes("flat") is none
   })
 }
 
@@ -450,6 +462,8 @@ test "a plan that can't be read is an input error" with scenarios {
 
   with_saved_plan(() => {
     expect run_command("verify board fw bad out --plan {file}") == failure(2, "{file}: {reason}")
+    expect run_command("{extract_command} --plan {file}") == failure(2, "{file}: {reason}")
+    expect read_file_bytes("flat") is none
   })
 }
 
@@ -457,7 +471,7 @@ test "a job is refused whatever the plan is" with scenarios {
   file = each("out/plan.txt", "board", "missing.txt", "out", "out/U1.bin")
   with_saved_plan(() => {
     write_file("bad", "U1 none\nU2 0\n")
-    expect run_command("verify board fw bad out --plan {file}")
+    expect run_command("{each("verify board fw bad out", extract_command)} --plan {file}")
       == failure(3, "refused: fixed section boot lands in bad block 0 of U2")
   })
 }
@@ -606,10 +620,11 @@ test "verify gives a fault's offset in the file, and ignores the partition lines
   })
 }
 
-test "a piece that has moved stops verify" with scenarios {
+test "a piece that has moved stops verify, and extract of any section" with scenarios {
+  command = each(verify_with_plan, "extract board fw bad out boot --out got --plan out/plan.txt")
   with_partition(() => {
     write_file("bad", "U1 3\nU2 2\n")
-    expect run_command(verify_with_plan) == different_plan(
+    expect run_command(command) == different_plan(
       "it has \"0x00000018-0x0000001b piece root 4 bytes\" "
         + "where they give \"0x00000020-0x00000023 piece root 4 bytes\""
     )
