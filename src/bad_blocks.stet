@@ -31,6 +31,20 @@ pub spec fn have_index(blocks: [BadBlock], chip: Int, index: Int) -> Bool {
   }
 }
 
+// `share` has a chip's bytes at these indexes. Sets those that are in a bad block to `byte`.
+pub fn overwrite(blocks: [BadBlock], chip: Size, indexes: Span, edit share: [u8], byte: u8) {
+  require share.size == indexes.size()
+  claim every i in 0..share.size {
+    share[i] == if have_index(blocks, chip, indexes.start + i) { byte } else { (old share)[i] }
+  }
+
+  for block in blocks {
+    if block.chip == chip and block.indexes.overlap(indexes) is some(part) {
+      share[part.start - indexes.start..][..part.size()].fill(byte)
+    }
+  }
+}
+
 // Returns each bad block once, in order of chip and number.
 pub fn parse(text: Str, board: Board) -> List<BadBlock> fails Mistake {
   claim if succeeds {

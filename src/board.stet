@@ -15,6 +15,7 @@ pub type Board {
   pub readonly page: Page,
   pub readonly pages_per_block: Count,
   pub readonly blocks: Count,
+  pub readonly fill: u8,  // What the board should read in unused memory.
   pub readonly chips: List<Chip>,
 }
   claim every i in 0..@chips.size { is_in_its_bank(@chips, i, @indexes_per_chip()) }
@@ -52,8 +53,8 @@ pub data Window { bank: Bank, addresses: Span, indexes: Span, offsets: Span }
 pub const usual_window_size: Count = 1 << 19
 
 // Returns a board that has no chips yet.
-pub fn Board.new(take page: Page, pages_per_block: Count, blocks: Count) -> Board {
-  Board { page, pages_per_block, blocks, chips: [] }
+pub fn Board.new(take page: Page, pages_per_block: Count, blocks: Count, fill: u8) -> Board {
+  Board { page, pages_per_block, blocks, fill, chips: [] }
 }
 
 // Adds a bank after the others, whose named chips each hold `run` bytes in turn.

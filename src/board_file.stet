@@ -3,13 +3,14 @@ import ./board { Board }
 import ./lines { Line, Mistake }
 import ./page { Page }
 import ./span { Count, Span }
-import ./wiring { Bit, Wiring }
+import ./wiring { Bit, Wiring, erased }
 
 // What the lines say, before they've been checked against each other.
 type Draft {
   page_size: Count? = none,
   pages_per_block: Count? = none,
   blocks: Count? = none,
+  fill: u8? = none,
   reserved: List<Reservation> = [],
   banks: List<DraftBank> = [],
   chip_names: Set<Text> = Set(),
@@ -34,6 +35,7 @@ fn Draft.add(edit self, line: Line) {
       offset: line.size(offset),
       size: line.count(size),
     })
+    ["fill", byte] => @set_fill(line, byte)
     ["bank"] => @banks.push(DraftBank { line: line.number, run: 1 })
     ["bank", "interleave", run] =>
       @banks.push(DraftBank { line: line.number, run: line.count(run) })
@@ -48,14 +50,23 @@ table form_of(keyword: Str) -> Str {
   "pages-per-block" => "pages-per-block COUNT"
   "blocks"          => "blocks COUNT"
   "reserve"         => "reserve BYTES at OFFSET"
+  "fill"            => "fill BYTE"
   "bank"            => "bank [interleave BYTES]"
   "chip"            => "chip NAME [wires PIN...]"
-  else              => "page-size, pages-per-block, blocks, reserve, bank or chip"
+  else              => "page-size, pages-per-block, blocks, reserve, fill, bank or chip"
 }
 
 fn set_once(edit setting: Count?, line: Line, word: Str) {
   if setting is not none { fail line.mistake("{line.words[0]} is given twice") }
   setting = line.count(word)
+}
+
+fn Draft.set_fill(edit self, line: Line, word: Str) {
+  if @fill is not none { fail line.mistake("fill is given twice") }
+
+  mistake = line.mistake("expected a number from 0 to 255, but found \"{word}\"")
+  number = lines.parse_size(word) else fail mistake
+  @fill = u8.of(number) else fail mistake
 }
 
 fn Draft.add_chip(edit self, line: Line, word: Str, wiring: Wiring) {
@@ -87,7 +98,7 @@ fn Draft.board(self) -> Board {
     fail Mistake { message: "the chips add up to more than 2^56 bytes" }
   }
 
-  var board = Board(@page(page_size), pages_per_block, blocks)
+  var board = Board(@page(page_size), pages_per_block, blocks, @fill else erased)
   for bank in @banks { add_bank(edit board, bank) }
   board
 }

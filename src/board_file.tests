@@ -11,6 +11,7 @@ test "a board with every kind of line" {
     pages-per-block 64
     blocks 1K
     reserve 64 at 0x800
+    fill 0xa5
     bank
       chip boot
     bank interleave 2
@@ -26,9 +27,12 @@ test "a board with every kind of line" {
 
 test "a wrong line is refused by its number" {
   cases = [
-    ("colour red", "4: expected page-size, pages-per-block, blocks, reserve, bank or chip"),
+    ("colour red", "4: expected page-size, pages-per-block, blocks, reserve, fill, bank or chip"),
     ("reserve 4", "4: expected reserve BYTES at OFFSET"),
     ("blocks 4", "4: blocks is given twice"),
+    ("fill", "4: expected fill BYTE"),
+    ("fill 0xde 0xad", "4: expected fill BYTE"),
+    ("fill 0xff\nbank\nchip A\nfill 0xff", "7: fill is given twice"),
     ("chip A", "4: expected a bank before the first chip"),
     ("bank interleave 0", "4: expected a number above 0"),
     ("bank\nbank\nchip A", "4: this bank has no chips"),
@@ -39,6 +43,21 @@ test "a wrong line is refused by its number" {
   ]
 
   for (text, mistake) in cases { expect mistake_in(geometry + text) == mistake }
+}
+
+test "a fill may stand anywhere, and is 0xff by default" {
+  var board = "{geometry}bank\nchip A\nchip B".lines().map(line => "{line}\n")
+  expect parse(board.join("")).fill == 0xff
+
+  (word, fill) = each(("0", 0), ("0xa5", 0xa5), ("255", 255))
+  board.insert(each(0..=6), "fill {word}\n")
+  expect parse(board.join("")).fill == fill
+}
+
+test "a fill has to be a byte" {
+  word = each("256", "0x100", "1K", "99999999999999999999", "-1", "trap")
+  expect mistake_in("fill {word}\n{geometry}bank\nchip A")
+    == "1: expected a number from 0 to 255, but found \"{word}\""
 }
 
 test "wires have to reach every pin" {

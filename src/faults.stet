@@ -27,7 +27,7 @@ pub fn Findings.count(self) -> Size { @by_chip.sum(tally => tally.bytes) }
 // This byte of a readback isn't the image's, and it's neither reserved nor in a bad block.
 pub spec fn is_faulty(job: Job, readbacks: [List<u8>], chip: Int, offset: Int) -> Bool {
   job.is_usable(chip, offset)
-    and stored_at(readbacks, chip, offset) != image.byte_at(job, job.board.chips[chip], offset)
+    and stored_at(readbacks, chip, offset) != image.byte_at(job, chip, offset)
 }
 
 pub spec fn has_fault(job: Job, readbacks: [List<u8>], chip: Int) -> Bool {
@@ -42,7 +42,7 @@ spec fn stored_at(readbacks: [List<u8>], chip: Int, offset: Int) -> u8? {
 spec fn Fault.is_true(self, job: Job, readbacks: [List<u8>]) -> Bool {
   is_faulty(job, readbacks, @chip, @offset)
     and stored_at(readbacks, @chip, @offset) == @found
-    and image.byte_at(job, job.board.chips[@chip], @offset) == @written
+    and image.byte_at(job, @chip, @offset) == @written
     and job.board.chips[@chip].address_of(job.board.page.index_at(@offset)) == @address
 }
 

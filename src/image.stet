@@ -1,5 +1,6 @@
-// Makes the image that a chip is programmed with.
-import ./board { Chip, Window, usual_window_size }
+// Makes the image that a chip is programmed with. A chip goes by its place in the board's list.
+import ./bad_blocks
+import ./board { Window, usual_window_size }
 import ./buffers { resize }
 import ./job { Job }
 import ./page
@@ -10,24 +11,23 @@ import ./wiring { erased }
 part proofs/image
 
 // The byte that belongs at this offset of a chip's image.
-pub spec fn byte_at(job: Job, chip: Chip, offset: Int) -> u8 {
-  page = job.board.page
-  if page.is_reserved(offset) { return erased }
-  chip.wiring.to_chip(job.byte_at(chip.address_of(page.index_at(offset))))
+pub spec fn byte_at(job: Job, chip: Int, offset: Int) -> u8 {
+  if not job.is_usable(chip, offset) { return erased }
+  address = job.board.chips[chip].address_of(job.board.page.index_at(offset))
+  job.board.chips[chip].wiring.to_chip(job.byte_at(address))
 }
 
 // These are the bytes of the chip's image from offset `start` on.
-spec fn is_part(job: Job, chip: Chip, start: Int, bytes: [u8]) -> Bool {
+spec fn is_part(job: Job, chip: Int, start: Int, bytes: [u8]) -> Bool {
   every at in 0..bytes.size { bytes[at] == byte_at(job, chip, start + at) }
 }
 
-pub spec fn is_image(job: Job, chip: Chip, bytes: [u8]) -> Bool {
+pub spec fn is_image(job: Job, chip: Int, bytes: [u8]) -> Bool {
   bytes.size == job.board.offsets_per_chip() and is_part(job, chip, 0, bytes)
 }
 
 pub spec fn are_images(job: Job, images: [List<u8>]) -> Bool {
-  images.size == job.board.chips.size
-    and every i, chip in job.board.chips { is_image(job, chip, images[i]) }
+  images.size == job.board.chips.size and every chip, bytes in images { is_image(job, chip, bytes) }
 }
 
 // Reading the images through the board's wiring gives back every byte of every section.
@@ -70,18 +70,19 @@ pub proof fn unusable_bytes_are_erased(job: Job, images: [List<u8>], chip: Size,
 // Passes the image to `add` a piece at a time, in order, each with its offset.
 pub fn render<E>(
   job: Job,
-  chip: Chip,
+  chip: Size,
   window_size: Count = usual_window_size,
   add: fn(Int, [u8]) fails E,
 ) {
-  proved require job.board.chips.has(chip)
+  proved require chip < job.board.chips.size
 
+  bank = job.board.chips[chip].bank
   var buffers = Buffers {}, start: Size = 0, offset = 0
   while start < job.board.chip_capacity() {
-    invariant job.board.is_boundary(chip.bank, start)
+    invariant job.board.is_boundary(bank, start)
     invariant offset == start / job.board.page.data_size * job.board.page.size
 
-    window = job.board.window_from(chip.bank, start, window_size)
+    window = job.board.window_from(bank, start, window_size)
     buffers.render(job, chip, window)
     add(offset, buffers.pages)
     offset = window.offsets.end
@@ -90,8 +91,8 @@ pub fn render<E>(
 }
 
 // Joins the pieces that `render` makes, so that a claim and the tests can speak of all of them.
-pub fn whole(job: Job, chip: Chip, window_size: Count) -> List<u8> {
-  proved require job.board.chips.has(chip)
+pub fn whole(job: Job, chip: Size, window_size: Count) -> List<u8> {
+  proved require chip < job.board.chips.size
   claim is_image(job, chip, result)
 
   var bytes = List<u8>()
@@ -106,16 +107,21 @@ pub fn whole(job: Job, chip: Chip, window_size: Count) -> List<u8> {
 
 type Buffers { scratch: List<u8> = [], share: List<u8> = [], pages: List<u8> = [] }
 
-fn Buffers.render(edit self, job: Job, chip: Chip, window: Window) {
-  proved require job.board.is_window(window) and window.bank == chip.bank
+fn Buffers.render(edit self, job: Job, chip: Size, window: Window) {
+  proved require chip < job.board.chips.size
+  proved require job.board.is_window(window) and window.bank == job.board.chips[chip].bank
   claim @pages.size == window.offsets.size() and is_part(job, chip, window.offsets.start, @pages)
 
   resize(edit @pages, window.offsets.size())
-  if job.is_blank(window.addresses) {
+  if job.is_erased(window.addresses) {
     @pages.fill(erased)
     proof blank_window_is_erased(job, chip, window)
   } else {
-    job.with_contents(window.addresses, edit @scratch, bytes => chip.take_share(bytes, edit @share))
+    job.with_contents(window.addresses, edit @scratch, bytes => {
+      job.board.chips[chip].take_share(bytes, edit @share)
+    })
+
+    bad_blocks.overwrite(job.bad_blocks, chip, window.indexes, edit @share, erased)
     job.board.page.spread(@share, edit @pages)
     proof laid_out_share_is_part(job, chip, window, @share, @pages)
   }

@@ -2,7 +2,7 @@
 import ./bad_blocks { BadBlock }
 import ./board { Board }
 import ./packing
-import ./partition { count_good, good_between, is_filled, is_skipped }
+import ./partition { count_good, good_between, good_runs, is_filled, is_skipped }
 import ./piece { Piece }
 import ./planner { Position, Refusal, Request }
 import ./span { Span, is_in }
@@ -21,6 +21,7 @@ pub type Job {
   pub readonly sections: List<Section>,
   pub readonly spans: List<Span>,
   pub readonly pieces: List<List<Piece>>,
+  kept_erased: List<Span>,
 }
   claim @spans.size == @sections.size == @pieces.size
   // A partition is where it's listed. Any other section is whole, and at its fixed address or else
@@ -82,7 +83,21 @@ pub fn Job.new(
     }
   }
 
-  Job { board, bad_blocks, sections, spans, pieces }
+  kept_erased = runs_to_keep_erased(board.fill, sections, bad_blocks)
+  Job { board, bad_blocks, sections, spans, pieces, kept_erased }
+}
+
+// A partition has to read as its file and then only erased bytes, so any other fill stays out of
+// its good addresses.
+fn runs_to_keep_erased(fill: u8, sections: [Section], bad: [BadBlock]) -> List<Span> {
+  if fill == erased { return [] }
+
+  var runs = List<Span>()
+  for section in sections {
+    if section.position is :partition(partition) { runs.append(good_runs(partition.span(), bad)) }
+  }
+
+  runs
 }
 
 fn requests_for(sections: [Section]) -> List<Request> {
@@ -134,11 +149,15 @@ pub fn explain_shortage(name: Str, good: Int, needed: Int) -> Text {
   "partition {name} has {good.with_noun("good byte")}, but needs {needed.with_noun("good byte")}"
 }
 
-// What the board should read at an address: a section's byte, or else an erased one.
+// What the board should read at an address: a section's byte, or else an erased one at a
+// partition's good addresses, and the fill at any other. That goes for a bad block's addresses too,
+// though the images leave those erased.
 pub spec fn Job.byte_at(self, address: Int) -> u8 {
-  i = @spans.find_where(span => span.start <= address < span.end) else return erased
-  piece =
-    @pieces[i].first_where(each => each.span.start <= address < each.span.end) else return erased
+  i = @spans.find_where(span => span.start <= address < span.end) else return @board.fill
+  piece = @pieces[i].first_where(each => each.span.start <= address < each.span.end) else {
+    return if is_skipped(address, @bad_blocks) { @board.fill } else { erased }
+  }
+
   @sections[i].bytes[piece.offset + address - piece.span.start]
 }
 
@@ -164,11 +183,13 @@ pub spec fn Job.is_usable(self, chip: Int, offset: Int) -> Bool {
     and not bad_blocks.is_listed(@bad_blocks, chip, offset / @board.offsets_per_block())
 }
 
-pub fn Job.is_blank(self, addresses: Span) -> Bool {
+// Whether these addresses have neither a section's byte nor a fill to program.
+pub fn Job.is_erased(self, addresses: Span) -> Bool {
   claim if result {
     every address in addresses.start..addresses.end { @byte_at(address) == erased }
   }
 
+  if @board.fill != erased { return false }
   for i, span in @spans {
     if span.overlaps(addresses) and @pieces[i].any(piece => piece.span.overlaps(addresses)) {
       return false
@@ -184,8 +205,8 @@ pub spec fn Job.are_contents(self, addresses: Span, bytes: [u8]) -> Bool {
     and every at in 0..bytes.size { bytes[at] == @byte_at(addresses.start + at) }
 }
 
-// Shows `look` what the board should read at these addresses, which is an erased byte wherever
-// there's no section. That's only copied, to `scratch`, if it isn't all in one piece.
+// Shows `look` what the board should read at these addresses. That's only copied, to `scratch`, if
+// it isn't all in one piece.
 pub fn Job.with_contents(self, addresses: Span, edit scratch: List<u8>, look: fn([u8])) {
   if @spans.find_where(span => span.covers(addresses)) is some(i)
       and @pieces[i].first_where(each => each.span.covers(addresses)) is some(piece) {
@@ -199,8 +220,7 @@ pub fn Job.with_contents(self, addresses: Span, edit scratch: List<u8>, look: fn
 fn Job.assemble(self, addresses: Span, edit scratch: List<u8>) {
   claim @are_contents(addresses, scratch)
 
-  scratch.clear()
-  scratch.grow_to(addresses.size(), erased)
+  @lay_blanks(addresses, edit scratch)
   for i, span in @spans {
     if not span.overlaps(addresses) { continue }
     for done, piece in @pieces[i] {
@@ -215,6 +235,16 @@ fn Job.assemble(self, addresses: Span, edit scratch: List<u8>) {
       bytes = @part(i, piece, overlap)
       scratch[overlap.start - addresses.start..][..bytes.size].copy_from(bytes)
     }
+  }
+}
+
+// Sets `scratch` to what these addresses hold wherever no section has a byte.
+fn Job.lay_blanks(self, addresses: Span, edit scratch: List<u8>) {
+  scratch.clear()
+  scratch.grow_to(addresses.size(), @board.fill)
+  for run in @kept_erased {
+    overlap = run.overlap(addresses) else continue
+    scratch[overlap.start - addresses.start..][..overlap.size()].fill(erased)
   }
 }
 

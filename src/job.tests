@@ -47,7 +47,7 @@ fn any_job(model: Model) -> Job {
 fn any_window_size() -> Int { sim.one_of([1, 100, 700, 1 << 20]) }
 
 fn images_of(job: Job) -> List<List<u8>> {
-  job.board.chips.map(chip => image.whole(job, chip, any_window_size()))
+  List.filled_by(job.board.chips.size, chip => image.whole(job, chip, any_window_size()))
 }
 
 // Where the model expects each byte of a section.

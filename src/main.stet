@@ -123,8 +123,8 @@ fn save_images(job: Job, folder: Path) {
 
   file_trees.save_tree_with(folder, options, (edit tree) => {
     tree.add_file("plan.txt", add => add(job.plan_text()))
-    for chip in job.board.chips {
-      tree.add_file(chip.file_name(), add => image.render(job, chip, (_, piece) => add(piece)))
+    for i, chip in job.board.chips {
+      tree.add_file(chip.file_name(), add => image.render(job, i, (_, piece) => add(piece)))
     }
   }) catch e {
     fail NotSaved { message: "{folder.display()}: {e.reason}" }

@@ -79,9 +79,9 @@ test "a mistake in an input names its file and line" with scenarios {
 
 const split_command = "split board fw bad --out out"
 
-// A dot stands for an erased byte.
+// A dot stands for an erased byte, and a star for a fill of 0xa5.
 fn bytes_of(picture: Str) -> List<u8> {
-  picture.bytes.map(c => if c == '.' { 0xff } else { c })
+  picture.bytes.map(c => if c == '.' { 0xff } else if c == '*' { 0xa5 } else { c })
 }
 
 test "split writes the plan and an image for each chip" with scenarios {
@@ -667,4 +667,124 @@ test "extract needs a section's name, but a refusal comes first" with scenarios 
 
 test "whatever fails, extract saves all of its file or none" with scenarios {
   with_partition(() => scenarios.check_all_or_nothing("extract board fw bad out root --out got"))
+}
+
+const filled_board = """
+  page-size 5
+  pages-per-block 1
+  blocks 4
+  reserve 1 at 4
+  fill 0xa5
+  bank
+  chip U1
+  chip U2 wires 1 2 3 4 5 6 7 0
+  """
+
+// Splits a job with a fill into "out". Each block of its two chips has 8 addresses.
+fn with_fill(scene: fn()) {
+  plan = """
+    0x00000000-0x00000003  fixed   boot  4 bytes
+    0x00000008-0x0000000d  placed  cfg   6 bytes
+    10 of 28 usable bytes are taken, with 1 bad block
+
+    """
+
+  files: List<(Str, [u8])> = [
+    ("board", filled_board),
+    ("bad", "U1 none\nU2 2\n"),
+    ("fw/sections.txt", "boot boot.bin at 0\ncfg cfg.bin align 8\n"),
+    ("fw/boot.bin", "BOOT"),
+    ("fw/cfg.bin", "config"),
+  ]
+
+  scenarios.run(main, autostart: false, files: files, () => {
+    expect run_command(split_command) == CommandResult { stdout: plan }
+    scene()
+  })
+}
+
+test "the fill goes through the wiring, but not into bad blocks or reserved bytes" with scenarios {
+  with_fill(() => {
+    expect read_file_bytes("out/U1.bin") == bytes_of("BO**.cni*.****.****.")
+    expect read_file_bytes("out/U2.bin")
+      == bytes_of("OT**.ofg*......****.").map(byte => byte.rotate_left(1))
+    expect run_command(verify_with_plan) == CommandResult { stdout: "U1: ok\nU2: ok\n" }
+    expect run_command("join board out --out flat") == CommandResult {}
+    expect read_file_bytes("flat") == bytes_of("BOOT****config***.*.*.*.********")
+  })
+}
+
+test "a changed fill gets past --plan, and shows as faults at blank addresses" with scenarios {
+  listed = "U1 block 0 page 0 byte 2 (offset 0x00000002): wrote 0x00, read 0xa5 (D0 D2 D5 D7), "
+    + "blank address 0x00000004\n"
+    + "U2 block 0 page 0 byte 2 (offset 0x00000002): wrote 0x00, read 0x4b (D0 D1 D3 D6), "
+    + "blank address 0x00000005\n"
+
+  summary = """
+    (16 faults not listed)
+    U1: 11 wrong bytes in blocks 0-3
+      D0: 11 read high, 0 read low
+      D2: 11 read high, 0 read low
+      D5: 11 read high, 0 read low
+      D7: 11 read high, 0 read low
+    U2: 7 wrong bytes in blocks 0-1 3
+      D0: 7 read high, 0 read low
+      D1: 7 read high, 0 read low
+      D3: 7 read high, 0 read low
+      D6: 7 read high, 0 read low
+
+    """
+
+  with_fill(() => {
+    write_file("board", filled_board.replace("fill 0xa5\n", "") + "\nfill 0\n")
+    expect run_command("{verify_with_plan} --limit 2")
+      == CommandResult { exit_code: 1, stdout: listed + summary }
+  })
+}
+
+test "verify expects the fill in a block that's no longer listed as bad" with scenarios {
+  listed = "U2 block 2 page 0 byte 0 (offset 0x0000000a): wrote 0x4b, read 0xff (D2 D4 D5 D7), "
+    + "blank address 0x00000011\n"
+
+  summary = """
+    (3 faults not listed)
+    U1: ok
+    U2: 4 wrong bytes in block 2
+      D2: 4 read high, 0 read low
+      D4: 4 read high, 0 read low
+      D5: 4 read high, 0 read low
+      D7: 4 read high, 0 read low
+
+    """
+
+  with_fill(() => {
+    write_file("bad", "U1 none\nU2 none\n")
+    expect run_command("verify board fw bad out --limit 1")
+      == CommandResult { exit_code: 1, stdout: listed + summary }
+  })
+}
+
+test "with --plan, extract doesn't save the fill in place of a section" with scenarios {
+  rest = "out cfg --out got --plan out/plan.txt"
+  with_fill(() => {
+    write_file("later", "U1 1\nU2 2\n")
+    expect run_command("extract board fw later {rest}") == different_plan(
+      "it has \"0x00000008-0x0000000d placed cfg 6 bytes\" "
+        + "where they give \"0x00000018-0x0000001d placed cfg 6 bytes\""
+    )
+    expect read_file_bytes("got") is none
+
+    expect run_command("extract board fw bad {rest}") == CommandResult {}
+    expect read_file("got") == "config"
+  })
+}
+
+test "a partition stays erased after its file, but its skipped bytes get the fill" with scenarios {
+  with_fill(() => {
+    write_file("fw/sections.txt", "cfg cfg.bin partition 24 at 4\n")
+    expect run_command("split board fw bad --out new").exit_code == 0
+    expect run_command("verify board fw bad new") == CommandResult { stdout: "U1: ok\nU2: ok\n" }
+    expect run_command("join board new --out flat") == CommandResult {}
+    expect read_file_bytes("flat") == bytes_of("****config......*.*.*.*.....****")
+  })
 }

@@ -6,7 +6,6 @@ import ./job { Job }
 import ./page
 import ./piece { size_before }
 import ./span { Count, Span }
-import ./wiring { erased }
 
 part proofs/readback
 
@@ -17,10 +16,10 @@ pub spec fn came_from(readbacks: [List<u8>]) -> Bool {
   }
 }
 
-// What the board reads at an address, if the `ignored` blocks count as erased.
+// What the board reads at an address, if the `ignored` blocks count as its fill.
 pub spec fn byte_at(board: Board, ignored: [BadBlock], readbacks: [List<u8>], address: Int) -> u8? {
   is_ignored = have_index(ignored, board.chip_at(address), board.index_at(address))
-  if is_ignored { erased } else { board.read(readbacks, address) }
+  if is_ignored { board.fill } else { board.read(readbacks, address) }
 }
 
 // These are the bytes that the board reads from address `start` on.
@@ -139,7 +138,7 @@ pub type Recombiner { pages: List<u8>, shares: List<u8>, pub readonly stripes: L
 pub fn Recombiner.new() -> Recombiner { Recombiner { pages: [], shares: [], stripes: [] } }
 
 // Sets `stripes` to the bytes at a window's addresses. `fetch(chip, offset, edit bytes)` gets part
-// of a readback. The `ignored` blocks count as erased.
+// of a readback. The `ignored` blocks count as the board's fill.
 pub fn Recombiner.read<E>(
   edit self,
   board: Board,
@@ -196,10 +195,9 @@ fn read_share<E>(
 
   fetch_part(chip, window.offsets.start, edit pages, fetch)
   board.page.gather(pages, edit share)
-  erase_blocks(edit share, chip, window.indexes, ignored)
   board.chips[chip].wiring.all_to_bus(edit share)
+  bad_blocks.overwrite(ignored, chip, window.indexes, edit share, board.fill)
 
-  proof wiring.wiring_loses_nothing(board.chips[chip].wiring, erased)
   prove every i in 0..share.size {
     board.page.offset_at(window.indexes.start + i) == window.offsets.start + board.page.offset_at(i)
   } by {
@@ -215,17 +213,4 @@ fn fetch_part<E>(
   fetch: fn(Size, Size, edit [u8]) fails E,
 ) {
   fetch(chip, offset, edit bytes)
-}
-
-fn erase_blocks(edit share: [u8], chip: Size, indexes: Span, blocks: [BadBlock]) {
-  require share.size == indexes.size()
-  claim every i in 0..share.size {
-    share[i] == if have_index(blocks, chip, indexes.start + i) { erased } else { (old share)[i] }
-  }
-
-  for block in blocks {
-    if block.chip == chip and block.indexes.overlap(indexes) is some(part) {
-      share[part.start - indexes.start..][..part.size()].fill(erased)
-    }
-  }
 }

@@ -14,8 +14,9 @@ proof fn images_read_back(job: Job, images: [List<u8>], address: Int) {
   )
 }
 
-proof fn blank_window_is_erased(job: Job, chip: Chip, window: Window) {
-  require job.board.is_window(window), window.bank == chip.bank
+proof fn blank_window_is_erased(job: Job, chip: Size, window: Window) {
+  require chip < job.board.chips.size
+  require job.board.is_window(window), window.bank == job.board.chips[chip].bank
   require every address in window.addresses.start..window.addresses.end {
     job.byte_at(address) == erased
   }
@@ -25,17 +26,20 @@ proof fn blank_window_is_erased(job: Job, chip: Chip, window: Window) {
   } by {
     job.board.window_has_indexes(window, at)
     if not job.board.page.is_reserved(at) {
-      job.board.window_has_addresses(window, chip, job.board.page.index_at(at))
+      job.board.window_has_addresses(window, job.board.chips[chip], job.board.page.index_at(at))
     }
   }
 }
 
-proof fn laid_out_share_is_part(job: Job, chip: Chip, window: Window, share: [u8], pages: [u8]) {
-  require job.board.is_window(window), window.bank == chip.bank
+proof fn laid_out_share_is_part(job: Job, chip: Size, window: Window, share: [u8], pages: [u8]) {
+  require chip < job.board.chips.size
+  require job.board.is_window(window), window.bank == job.board.chips[chip].bank
   require pages.size == window.offsets.size()
   require every index in 0..share.size {
-    share[index] == chip.wiring.to_chip(
-      job.byte_at(window.addresses.start + chip.bank.place_of(chip.position, index))
+    share[index] == job.board.chips[chip].wiring.to_chip(
+      job.byte_at(
+        window.addresses.start + window.bank.place_of(job.board.chips[chip].position, index)
+      )
     )
   }
 
@@ -45,7 +49,7 @@ proof fn laid_out_share_is_part(job: Job, chip: Chip, window: Window, share: [u8
   } by {
     job.board.window_has_indexes(window, at)
     if not job.board.page.is_reserved(at) {
-      job.board.window_has_addresses(window, chip, job.board.page.index_at(at))
+      job.board.window_has_addresses(window, job.board.chips[chip], job.board.page.index_at(at))
     }
   }
 }

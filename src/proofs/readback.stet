@@ -8,7 +8,7 @@ spec fn chip_byte(
   chip: Int,
   index: Int,
 ) -> u8? {
-  if have_index(ignored, chip, index) { return erased }
+  if have_index(ignored, chip, index) { return board.fill }
   stored = try (try readbacks.get(chip)).get(board.page.offset_at(index))
   (try board.chips.get(chip)).wiring.to_bus(stored)
 }
