@@ -60,19 +60,44 @@ fn addresses_of(job: Job, i: Int, model: Model) -> List<Int> {
   }
 }
 
-test "the board reads back every section, and all else stays erased" (_run: u32) {
+test "the board reads back every section and the fill, and all else stays erased" (_run: u32) {
   model = any_model()
   job = any_job(model)
-  var images = images_of(job)
+  var images = images_of(job), is_unused = List.filled(model.cells.size, true)
   for i, section in job.sections {
     for at, address in addresses_of(job, i, model) {
       expect model.is_usable(address) and model.read(images, address) == section.bytes[at]
       cell = model.cells[address]
       images[cell.chip][cell.offset] = 0xff
+      is_unused[address] = false
+    }
+
+    :partition(own) = section.position else continue
+    for address in model.good_addresses(own.start, own.size) { is_unused[address] = false }
+  }
+
+  for address, cell in model.cells {
+    if is_unused[address] and model.is_usable(address) {
+      expect model.read(images, address) == model.fill
+      images[cell.chip][cell.offset] = 0xff
     }
   }
 
   expect images == List.filled(model.chips.size, List.filled(model.image_size, u8(0xff)))
+}
+
+test "a fill doesn't change the plan, and verify passes its images" (_run: u32) {
+  model = any_model()
+  job = any_job(model)
+  without_fill = Model { ..model, board_text: model.board_text.replace("fill", "# fill") }
+  expect make_job(without_fill, job.sections).plan_text() == job.plan_text()
+
+  images = images_of(job)
+  findings = faults.find(job, 1, any_window_size(), (chip, offset, edit bytes) => {
+    bytes.copy_from(images[chip][offset..offset + bytes.size])
+  })
+
+  expect findings.count() == 0
 }
 
 test "join reads any readbacks as the board would, bad blocks and all" (_run: u32) {

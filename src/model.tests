@@ -10,6 +10,7 @@ pub data Model {
   bad_blocks_text: Text = "",
   block_size: Int,
   image_size: Int,
+  fill: u8 = 0xff,
   chips: List<ModelChip> = [],
   cells: List<Cell> = [],  // Where each address is stored.
 }
@@ -33,6 +34,11 @@ pub fn any_model() -> Model {
 
   offsets = List.filled_by(model.image_size, at => at).filter(at => not is_reserved[at % page_size])
   for _ in 0..1 + Sim.below(3) { model.add_bank(offsets) }
+  if Sim.below(3) > 0 {
+    model.fill = u8(Sim.below(256))
+    model.board_text.add("fill {model.fill}\n")
+  }
+
   model
 }
 
