@@ -34,6 +34,12 @@ pub spec fn has_fault(job: Job, readbacks: [List<u8>], chip: Int) -> Bool {
   any offset in 0..job.board.offsets_per_chip() { is_faulty(job, readbacks, chip, offset) }
 }
 
+// So verify passes a job's own images, whatever its fill.
+pub proof fn images_have_no_faults(job: Job, images: [List<u8>], chip: Int) {
+  require image.are_images(job, images)
+  claim not has_fault(job, images, chip)
+}
+
 spec fn stored_at(readbacks: [List<u8>], chip: Int, offset: Int) -> u8? {
   (try readbacks.get(chip)).get(offset)
 }

@@ -5,7 +5,7 @@ import ./buffers { resize }
 import ./job { Job }
 import ./page
 import ./partition { good_between, is_skipped }
-import ./span { Count }
+import ./span { Count, is_in }
 import ./wiring { erased }
 
 part proofs/image
@@ -44,17 +44,27 @@ pub proof fn images_read_back_as_firmware(job: Job, images: [List<u8>], section:
 }
 
 // Reading a partition from its start, leaving out the skipped addresses, gives the section's file
-// and then only erased bytes. The skipped ones are erased too.
+// and then only erased bytes. The skipped ones have the fill, unless they're in a bad block.
 pub proof fn partition_reads_back(job: Job, images: [List<u8>], section: Size, address: Size) {
   require are_images(job, images), section < job.sections.size
   require job.sections[section].position is :partition(_), job.spans[section].has(address)
 
   spec offset = good_between(job.spans[section].start, address, job.bad_blocks)
   spec byte = job.sections[section].bytes.get(offset) else erased
+  spec blank = if job.is_bad(address) { erased } else { job.board.fill }
   claim job.board.read(images, address)
-    == if is_skipped(address, job.bad_blocks) { erased } else { byte }
+    == if is_skipped(address, job.bad_blocks) { blank } else { byte }
 
   job.partition_has_its_bytes(section, address)
+  images_read_back(job, images, address)
+}
+
+// Outside the sections and the partitions, the board reads its fill wherever there's no bad block.
+pub proof fn unused_memory_has_the_fill(job: Job, images: [List<u8>], address: Size) {
+  require are_images(job, images), address < job.board.address_count()
+  require not is_in(job.spans, address), not job.is_bad(address)
+  claim job.board.read(images, address) == job.board.fill
+
   images_read_back(job, images, address)
 }
 
@@ -62,9 +72,6 @@ pub proof fn partition_reads_back(job: Job, images: [List<u8>], section: Size, a
 pub proof fn unusable_bytes_are_erased(job: Job, images: [List<u8>], chip: Size, offset: Size) {
   require are_images(job, images), chip < images.size, offset < images[chip].size
   claim job.is_usable(chip, offset) or images[chip][offset] == erased
-
-  wiring.wiring_loses_nothing(job.board.chips[chip].wiring, erased)
-  if not job.board.page.is_reserved(offset) { job.bad_blocks_are_blank(chip, offset) }
 }
 
 // Passes the image to `add` a piece at a time, in order, each with its offset.

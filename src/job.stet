@@ -38,6 +38,7 @@ pub type Job {
   claim planner.are_apart(@spans) and every span in @spans { span.end <= @board.address_count() }
   claim every i, section in @sections { section.has_pieces(@pieces[i], @spans[i], @bad_blocks) }
   claim every pieces in @pieces { are_usable(pieces, @board, @bad_blocks) }
+  claim @board.fill == erased or are_partitions_runs(@kept_erased, @sections, @bad_blocks)
 
 // The pieces have the whole section, inside its span. Only a partition's section skips.
 spec fn Section.has_pieces(self, pieces: [Piece], span: Span, bad: [BadBlock]) -> Bool {
@@ -57,6 +58,16 @@ spec fn are_usable(pieces: [Piece], board: Board, bad: [BadBlock]) -> Bool {
   }
 }
 
+// The runs have each good address of each partition, and no other.
+spec fn are_partitions_runs(runs: [Span], sections: [Section], bad: [BadBlock]) -> Bool {
+  every address: Size {
+    is_in(runs, address)
+      == (not is_skipped(address, bad) and any section in sections {
+        section.position is :partition(own) and own.start <= address < own.start + own.size
+      })
+  }
+}
+
 pub fn Job.new(
   take board: Board,
   take bad_blocks: List<BadBlock>,
@@ -67,9 +78,15 @@ pub fn Job.new(
     result.board == board and result.bad_blocks == bad_blocks and result.sections == sections
   }
 
-  // It's only refused for one of the planner's reasons.
-  claim if fails {
-    planner.plan(requests_for(sections), board.capacity(), bad_blocks) fails _
+  // It's refused just if the planner refuses it.
+  claim fails == (planner.plan(requests_for(sections), board.capacity(), bad_blocks) fails _)
+
+  // The board's capacity is all of it that goes into the plan, so a fill never moves a section.
+  claim if succeeds {
+    result.spans == planner.plan(requests_for(sections), board.capacity(), bad_blocks)
+      and every i, section in sections {
+        result.pieces[i] == section.pieces_in(result.spans[i], bad_blocks)
+      }
   }
 
   spans = planner.plan(requests_for(sections), board.capacity(), bad_blocks) catch refusal {
@@ -90,10 +107,14 @@ pub fn Job.new(
 // A partition has to read as its file and then only erased bytes, so any other fill stays out of
 // its good addresses.
 fn runs_to_keep_erased(fill: u8, sections: [Section], bad: [BadBlock]) -> List<Span> {
+  claim fill == erased or are_partitions_runs(result, sections, bad)
+
   if fill == erased { return [] }
 
   var runs = List<Span>()
-  for section in sections {
+  for done, section in sections {
+    invariant are_partitions_runs(runs, sections[..done], bad)
+
     if section.position is :partition(partition) { runs.append(good_runs(partition.span(), bad)) }
   }
 
@@ -183,6 +204,11 @@ pub spec fn Job.is_usable(self, chip: Int, offset: Int) -> Bool {
     and not bad_blocks.is_listed(@bad_blocks, chip, offset / @board.offsets_per_block())
 }
 
+// Whether the byte at this address is in a bad block.
+pub spec fn Job.is_bad(self, address: Int) -> Bool {
+  bad_blocks.have_index(@bad_blocks, @board.chip_at(address), @board.index_at(address))
+}
+
 // Whether these addresses have neither a section's byte nor a fill to program.
 pub fn Job.is_erased(self, addresses: Span) -> Bool {
   claim if result {
@@ -228,7 +254,7 @@ fn Job.assemble(self, addresses: Span, edit scratch: List<u8>) {
         address = addresses.start + at
         is_copied = is_in(@spans[..i], address)
           or any n in 0..done { @pieces[i][n].span.has(address) }
-        byte == if is_copied { @byte_at(address) } else { erased }
+        byte == if is_copied { @byte_at(address) } else { @blank_at(address) }
       }
 
       overlap = piece.span.overlap(addresses) else continue
@@ -238,8 +264,15 @@ fn Job.assemble(self, addresses: Span, edit scratch: List<u8>) {
   }
 }
 
-// Sets `scratch` to what these addresses hold wherever no section has a byte.
+// What the board should read at an address if no section has a byte there.
+spec fn Job.blank_at(self, address: Int) -> u8 {
+  if is_in(@kept_erased, address) { erased } else { @board.fill }
+}
+
 fn Job.lay_blanks(self, addresses: Span, edit scratch: List<u8>) {
+  claim scratch.size == addresses.size()
+  claim every at, byte in scratch { byte == @blank_at(addresses.start + at) }
+
   scratch.clear()
   scratch.grow_to(addresses.size(), @board.fill)
   for run in @kept_erased {

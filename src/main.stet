@@ -85,6 +85,19 @@ fn run(command: Command) -> Exit {
     verify called or (fails and inputs.open_readbacks never called and Console.print never called)
   }
 
+  // Given a plan, extract only opens readbacks or saves once it has found the same sections there.
+  claim before save_section(job, _, _, _) {
+    if command is :extract(_, _, _, _, _, options) and options.plan is some(file) {
+      inputs.has_read_plan_of(job, file.path())
+    }
+  }
+
+  claim if command is :extract(_, _, _, _, _, _) {
+    save_images never called
+      and (save_section called
+        or (fails and inputs.open_readbacks never called and save_new_with never called))
+  }
+
   match command {
     :plan(board, firmware, bad_blocks) => {
       job = inputs.load_job(board.path(), firmware.path(), bad_blocks.path())

@@ -5,6 +5,9 @@ pub proof fn Job.section_has_its_bytes(self, section: Size, at: Size) {
 
   spec address = @address_of(section, at)
   claim 0 <= address < @board.address_count() and @byte_at(address) == @sections[section].bytes[at]
+  claim not @is_bad(address)
+
+  @board.address_has_a_byte(address)
 }
 
 // An unreserved byte is unusable just if a bad block has its index, and then no section has it.
@@ -14,9 +17,10 @@ pub proof fn Job.bad_blocks_are_blank(self, chip: Int, offset: Int) {
 
   spec index = @board.page.index_at(offset)
   claim @is_usable(chip, offset) != bad_blocks.have_index(@bad_blocks, chip, index)
-  claim @is_usable(chip, offset) or @byte_at(@board.chips[chip].address_of(index)) == erased
+  claim @is_usable(chip, offset) or @byte_at(@board.chips[chip].address_of(index)) == @board.fill
 
   @board.blocks_agree(offset)
+  partition.bad_blocks_are_skipped(@board, @bad_blocks)
 }
 
 pub proof fn Job.partition_has_its_bytes(self, section: Size, address: Size) {
@@ -26,10 +30,15 @@ pub proof fn Job.partition_has_its_bytes(self, section: Size, address: Size) {
   spec offset = good_between(@spans[section].start, address, @bad_blocks)
   claim @byte_at(address)
     == if is_skipped(address, @bad_blocks) {
-      erased
+      @board.fill
     } else {
       @sections[section].bytes.get(offset) else erased
     }
+
+  claim if @is_bad(address) { is_skipped(address, @bad_blocks) }
+
+  @board.address_has_a_byte(address)
+  partition.bad_blocks_are_skipped(@board, @bad_blocks)
 }
 
 proof fn filled_pieces_are_usable(
