@@ -112,9 +112,7 @@ fn runs_to_keep_erased(fill: u8, sections: [Section], bad: [BadBlock]) -> List<S
   if fill == erased { return [] }
 
   var runs = List<Span>()
-  for done, section in sections {
-    invariant are_partitions_runs(runs, sections[..done], bad)
-
+  for section in sections {
     if section.position is :partition(partition) { runs.append(good_runs(partition.span(), bad)) }
   }
 

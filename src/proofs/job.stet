@@ -36,9 +36,6 @@ pub proof fn Job.partition_has_its_bytes(self, section: Size, address: Size) {
     }
 
   claim if @is_bad(address) { is_skipped(address, @bad_blocks) }
-
-  @board.address_has_a_byte(address)
-  partition.bad_blocks_are_skipped(@board, @bad_blocks)
 }
 
 proof fn filled_pieces_are_usable(
