@@ -104,6 +104,24 @@ expect_exit 0 extract board firmware bad images root --out root
 cmp root firmware/root.bin
 expect_exit 4 extract board firmware bad images boot --out root
 
+# A fill leaves that plan as it is. It goes in all that's past the partition but 12 bad blocks, and
+# in the 8 sound blocks that the partition skips. The firmware has no 0xa5 of its own.
+echo 'fill 0xa5' >> board
+mv images/plan.txt unfilled.txt
+rm -r images root
+expect_exit 0 split board firmware bad --out images
+cmp images/plan.txt unfilled.txt
+expect_exit 0 verify board firmware bad images --plan images/plan.txt
+expect_exit 0 join board images --out memory
+[ $(LC_ALL=C tr -cd '\245' < memory | wc -c) = $(((159 << 20) + (8 - 12) * (128 << 10))) ]
+
+{ cat bad; echo 'U2 30'; } > grown
+expect_exit 2 extract board firmware grown images root --out root --plan images/plan.txt
+expect_printed 'images/plan.txt: the inputs give a different plan'
+[ ! -e root ]
+expect_exit 0 extract board firmware bad images root --out root --plan images/plan.txt
+cmp root firmware/root.bin
+
 # Largest first leaves one of these 22 sections out, so this is the longest search that's made.
 printf 'page-size 1\npages-per-block 1\nblocks 44\nbank\nchip U1\n' > board
 echo 'U1 20' > bad
