@@ -8,7 +8,7 @@ Divides firmware among a board's memory chips, before they're soldered on. It pl
     ../tmp/chipsplit split board.txt firmware bad-blocks.txt --out ../tmp/images
     ../tmp/chipsplit verify board.txt firmware bad-blocks.txt ../tmp/images --plan ../tmp/images/plan.txt
     ../tmp/chipsplit join board.txt ../tmp/images --out ../tmp/memory.bin
-    ../tmp/chipsplit extract board.txt firmware bad-blocks.txt ../tmp/images root --out ../tmp/root.bin
+    ../tmp/chipsplit extract board.txt firmware bad-blocks.txt ../tmp/images root --out ../tmp/root.bin --plan ../tmp/images/plan.txt
 
 **plan** prints where the sections would go:
 
@@ -20,11 +20,11 @@ Divides firmware among a board's memory chips, before they're soldered on. It pl
 
 A partition's section gets a `piece` line for each unbroken run. The partition's own line says how many of all its addresses are skipped, and how many good ones are left after the section.
 
-**split** also saves that as plan.txt in a new folder, with an image such as U1.bin for each chip. An image covers its whole chip, and is 0xff wherever there's no firmware. Set the chip programmer to leave bad blocks out *without shifting* the blocks after them.
+**split** also saves that as plan.txt in a new folder, with an image such as U1.bin for each chip. An image covers its whole chip, and is 0xff wherever there's neither firmware nor the board's fill. Set the chip programmer to leave bad blocks out *without shifting* the blocks after them.
 
 **Careful:** if `--out` is an empty folder, split replaces it, so the folder loses its group and its access list. To share the images, name a new folder inside the shared one.
 
-**verify** takes the same three inputs, and a folder of readbacks with the images' names and sizes. It checks every byte, blank and skipped ones too, apart from bad blocks and reserved bytes. It lists the first 20 faults, or `--limit N`, each with its offset in its section's file, and sums up each chip:
+**verify** takes the same three inputs, and a folder of readbacks with the images' names and sizes. It checks every byte, blank and skipped ones too, apart from bad blocks and reserved bytes. An address with no section's byte is called `blank`, even if it should hold the fill. It lists the first 20 faults, or `--limit N`, each with its offset in its section's file, and sums up each chip:
 
     U2 block 2 page 0 byte 1 (offset 0x00042001): wrote 0xe6, read 0xe7 (D0), kernel+0x3 at address 0x00080003
     U1: ok
@@ -33,11 +33,11 @@ A partition's section gets a `piece` line for each unbroken run. The partition's
 
 verify plans again, so a bad block that's been added to the list since split can move a section, and get sound chips blamed. To prevent that, give it split's plan.txt with `--plan FILE`. The lines of FILE whose first word begins with `0x` have to be those that **plan** would print now, in order and word for word. Other lines don't count, not even a partition's own, so a new bad block that moves nothing is no obstacle. If they differ, verify opens no readback, shows the first difference and exits with 2. Split the job again, or go back to the inputs that it was split with.
 
-`--plan` compares only where the sections are, so it can't notice changed wiring, or new contents of the same size.
+`--plan` compares only where the sections are, so it can't notice changed wiring, a changed fill, or new contents of the same size. Nor can it notice a partition that's been resized, or has a new bad block after its section. On a board with a fill, those two change where the fill belongs, so verify reports faults at blank addresses.
 
 **join** saves all that the board's processor would read from those chips, from address 0, in a new file.
 
-**extract** takes verify's inputs and a section's name. It saves what the board would read at that section's addresses, in order and faults included, in a new file. It plans again, so give it the bad blocks that split had, and files of the same sizes. Put a name such as `-x` last, after `--`.
+**extract** takes verify's inputs and a section's name. It saves what the board would read at that section's addresses, in order and faults included, in a new file. It plans again, so give it the bad blocks that split had, and files of the same sizes. With `--plan FILE` it checks the plan as verify does, before it looks for the section, and if they differ it saves nothing and exits with 2. Put a name such as `-x` last, after `--`.
 
 The exit code is 0 for success, 1 if verify finds faults, 2 for a wrong or unreadable input, 3 if the job is refused, and 4 if the output can't be saved. It's 101 if the report can't be printed, though split has saved its images by then.
 
@@ -52,10 +52,13 @@ These are lines of words in UTF-8, which end with LF, CR LF or CR, and `#` begin
 | `pages-per-block COUNT` | The size of a block |
 | `blocks COUNT` | The size of a chip |
 | `reserve BYTES at OFFSET` | Keeps this part of every page free. There can be any number of these |
+| `fill BYTE` | What the board reads in unused memory, from 0 to 255 (0xff by default). It may be given once, anywhere |
 | `bank [interleave BYTES]` | Starts a group of chips that take turns, in the order listed, to hold this many bytes (1 by default). It has to divide a chip's unreserved size |
 | `chip NAME [wires PIN...]` | Adds a chip to that bank. The eight pins are those that the bus's bits 0 to 7 go to (in order by default) |
 
 The first bank starts at address 0, and each of the others where the one before it ends. Reserved bytes have no addresses, so a section flows around them. Bad blocks keep theirs, so only a section in a partition can cross one.
+
+The board reads its fill, through its wiring, at each address that has no section's byte. But bad blocks and reserved bytes stay 0xff, and **so do a partition's good addresses after its section**, since a partition always reads as its file and then only 0xff. Its skipped addresses get the fill, unless their own block is bad. A fill changes neither the plan nor its totals.
 
 **The firmware** is a folder with a sections.txt, and the raw files that it names.
 
@@ -72,17 +75,18 @@ A partition never moves, and movable sections stay out of it. It may start or en
 ## What's proved
 These hold for every board, firmware and list of bad blocks, once they've been read from their files.
 
-- **The plan.** All of each section is on the board and clear of the others, and none of its bytes is in a bad block. A fixed or movable section is one run, at its address or on its alignment.
+- **The plan.** All of each section is on the board and clear of the others, and none of its bytes is in a bad block. A fixed or movable section is one run, at its address or on its alignment. The fill has no say in where a section goes, or in whether the planner refuses the job.
 - **Partitions.** Each is where it's listed. Reading it from the images through the wiring, leaving out the skipped addresses, gives exactly its section's file and then only 0xff. No byte of that section lies outside it, and no other section's lies inside it. The planner accepts it only if it has good addresses for the file and the spare.
 - **Refusals.** The planner blames a fixed section or a partition only if one of them runs off the board or overlaps another, a fixed section has a byte in a bad block, or a partition has too few good addresses. It blames a lack of room only if no arrangement fits, given that a movable section stays outside a bad block's whole range (NOTES.md). It declines to search only above its limit of movable sections.
-- **The images.** Reading them through the board's wiring gives back every byte of every section. Every other byte is 0xff, including all of each bad block and every reserved byte. This covers the vector code.
-- **verify** passes if and only if each readback equals its image, outside bad blocks and reserved bytes. It finds faults on exactly the chips that have them. Each fault that it lists is real, with the right chip, offset, address and two byte values, and none is left out unless the list is at its limit.
+- **The images.** Reading them through the board's wiring gives back every byte of every section. All of each bad block and every reserved byte is 0xff. Every other address reads as the board's fill, apart from a partition's good ones. This covers the vector code.
+- **verify** passes if and only if each readback equals its image, outside bad blocks and reserved bytes. So it passes a job's own images, whatever the fill. It finds faults on exactly the chips that have them. Each fault that it lists is real, with the right chip, offset, address and two byte values, and none is left out unless the list is at its limit.
 - **verify --plan** doesn't pass, open a readback or print a report unless the file's section lines are word for word those of the job's plan. The comparison finds no difference when they are. It's only tested that verify then goes on as usual, and that those lines say where the sections are.
 - **join** puts out what the board would read at each address, from the first to the last.
 - **extract** puts out what the board would read for each byte of a section, from the first to the last. Finding the section by its name is only tested.
+- **extract --plan** doesn't succeed, open a readback or save anything unless the file's section lines are word for word those of the job's plan. That it goes on when they are is only tested.
 - **Bad blocks.** Those that are read are exactly those that the lines give, each at the addresses that its chip and number have on the board.
 
-The main claims are on `Job`, `Job.partition_is_exclusive`, `planner.plan`, `image.whole` and the three lemmas above `image.render`, `faults.find`, `verify`, `run`, `inputs.check_plan`, `readback.join`, `readback.extract` and `bad_blocks.parse`. Most lemmas are in src/proofs.
+The main claims are on `Job`, `Job.new`, `Job.partition_is_exclusive`, `planner.plan`, `image.whole` and the four lemmas above `image.render`, `faults.find`, `faults.images_have_no_faults`, `verify`, `run`, `inputs.check_plan`, `readback.join`, `readback.extract` and `bad_blocks.parse`. Most lemmas are in src/proofs.
 
 ### Where the proofs stop
 - They're about runs that finish. Overflows and indexes are checked at run time where they aren't proved, and stop the program, as running out of memory does.
