@@ -77,22 +77,27 @@ These hold for every board, firmware and list of bad blocks, once they've been r
 
 - **The plan.** All of each section is on the board and clear of the others, and none of its bytes is in a bad block. A fixed or movable section is one run, at its address or on its alignment. The fill has no say in where a section goes, or in whether the planner refuses the job.
 - **Partitions.** Each is where it's listed. Reading it from the images through the wiring, leaving out the skipped addresses, gives exactly its section's file and then only 0xff. No byte of that section lies outside it, and no other section's lies inside it. The planner accepts it only if it has good addresses for the file and the spare.
-- **Refusals.** The planner blames a fixed section or a partition only if one of them runs off the board or overlaps another, a fixed section has a byte in a bad block, or a partition has too few good addresses. It blames a lack of room only if no arrangement fits, given that a movable section stays outside a bad block's whole range (NOTES.md). It declines to search only above its limit of movable sections.
+- **Refusals.** The planner refuses a job only for one of these reasons:
+  - A fixed section or a partition runs off the board, or overlaps another.
+  - A fixed section has a byte in a bad block, or a partition has too few good addresses.
+  - No arrangement of the movable sections fits. They can't use any address between a bad block's first and last, even one on a good chip.
+  - There are too many movable sections to try every arrangement.
 - **The images.** Reading them through the board's wiring gives back every byte of every section. All of each bad block and every reserved byte is 0xff. Every other address reads as the board's fill, apart from a partition's good ones. This covers the vector code.
-- **verify** passes if and only if each readback equals its image, outside bad blocks and reserved bytes. So it passes a job's own images, whatever the fill. It finds faults on exactly the chips that have them. Each fault that it lists is real, with the right chip, offset, address and two byte values, and none is left out unless the list is at its limit.
-- **verify --plan** doesn't pass, open a readback or print a report unless the file's section lines are word for word those of the job's plan. The comparison finds no difference when they are. It's only tested that verify then goes on as usual, and that those lines say where the sections are.
+- **verify**, when it gives a verdict, passes if and only if each readback equals its image, outside bad blocks and reserved bytes. So it finds no fault in a job's own images, whatever the fill. It finds faults on exactly the chips that have them. Each fault that it lists is real, with the right chip, offset, address and two byte values, and none is left out unless the list is at its limit.
 - **join** puts out what the board would read at each address, from the first to the last.
 - **extract** puts out what the board would read for each byte of a section, from the first to the last. Finding the section by its name is only tested.
-- **extract --plan** doesn't succeed, open a readback or save anything unless the file's section lines are word for word those of the job's plan. That it goes on when they are is only tested.
-- **Bad blocks.** Those that are read are exactly those that the lines give, each at the addresses that its chip and number have on the board.
+- **--plan.** Unless the file's section lines are word for word those of the job's plan, verify and extract stop with an error: they open no readback, print no report and save nothing. The comparison accepts lines that do match. That those lines give the sections' true addresses is only tested.
+- **Bad blocks.** Every listed block counts as bad, at the right addresses, and no other block does.
 
 The main claims are on `Job`, `Job.new`, `Job.partition_is_exclusive`, `planner.plan`, `image.whole` and the four lemmas above `image.render`, `faults.find`, `faults.images_have_no_faults`, `verify`, `run`, `inputs.check_plan`, `readback.join`, `readback.extract` and `bad_blocks.parse`. Most lemmas are in src/proofs.
 
 ### Where the proofs stop
-- They're about runs that finish. Overflows and indexes are checked at run time where they aren't proved, and stop the program, as running out of memory does.
+- They're about runs that finish. Overflows and indexes are checked at run time where they aren't proved, and stop the program, as running out of memory does. That a command accepts sound files, and doesn't stop with an error, is only tested.
+- They start from the firmware as it was read. Nothing checks that its files belong together, so **don't replace the firmware while a command runs**: split can mix two releases, and verify can pass such a mix (REVIEWS.md).
+- A plan has only the board's addresses, and not which chips' bytes those are. If the interleave, the order of the chips or the wiring has changed since split, `--plan` may still match. verify then blames sound chips, and extract saves wrong bytes.
 - Those about split, join and extract end at the bytes that are handed over to be saved.
-- Those about verify, join and extract suppose that the readbacks don't change while they're read. The commands stop if one does, which is only tested.
-- They take a formula for which chip and offset an address has. That it's the layout described above is only tested.
+- Those about verify, join and extract suppose that the readbacks don't change while they're read. The commands stop if one is replaced, or if its size or time changes, which is only tested.
+- They rely on a formula for the chip and the offset that hold each address. That it matches the layout under "The inputs" is only tested.
 
 ## What's only tested
 - Reading the board and the sections from their files, cutting any input into lines, words and numbers, and reading the right readback for each chip.
