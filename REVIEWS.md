@@ -42,3 +42,55 @@ None of this showed a bug.
 - Edge values of `fill`, addresses and sizes up to 2^56, odd names of files, chips and sections, links in and out of folders, and inputs through pipes.
 - Short readbacks and plans, outputs that exist or can't be written, a killed split and join, and two runs at once for one output.
 - A 4.5 GiB section on an 8 GiB board (split 29 s, verify 3 s, extract 8 s). Also 10,000 sections, 1,100 chips, an interleave of 256M, and plans with 41,600 bad blocks or a search of 22 sections, each under 4 s.
+
+## 2027-01-08, a second review, at 339e2aa
+Three more bugs were found, of which the last two are small. The code hasn't changed, so the first review's bug and gaps still stand. Each case below starts from this job:
+
+    printf 'page-size 2K\npages-per-block 64\nblocks 1024\nbank\nchip U1\n' > board.txt
+    echo 'U1 none' > bad.txt
+    mkdir fw; echo 'root root.bin at 1M' > fw/sections.txt
+    head -c 80M /dev/urandom > fw/root.bin
+
+### Bug 1: split saves part of a section whose file is still being written
+
+    gzip -1 < fw/root.bin > root.gz
+    gunzip < root.gz > fw/root.bin &
+    sleep 0.2; chipsplit split board.txt fw bad.txt --out out
+
+**The right answer** is the whole root, or an error and no images. Rule 4 says that all of every section is placed, and this file changes size while split reads it. One that's being overwritten at the same size (`1<>` in place of `>`) already gives exit code 2.
+
+**The program** exited with 0 and no warning, and saved only 29 to 32 million of root's 83,886,080 bytes, in 10 runs of 10. The only sign is the size in the plan. Once gunzip had finished, verify blamed U1 for 51,604,167 wrong bytes, and verify `--plan` exited with 2. Unlike the first review's bug, this needs just one section and no change of folder, and split only has to start while the file is being unpacked.
+
+### Bug 2: verify loses its report without a word, if it has found faults
+
+    chipsplit split board.txt fw bad.txt --out out
+    printf x | dd of=out/U1.bin conv=notrunc
+    chipsplit verify board.txt fw bad.txt out > /dev/full
+
+**The right answer** is a message and exit code 101, which README.md gives for a report that can't be printed. A sound board gets both.
+
+**The program** exited with 1, and printed nothing on standard error. It was as silent with standard output closed, and when a limit on the file's size cut a longer report off in mid-line. The board still fails, but nothing says that the record of which chips to replace is lost.
+
+### Bug 3: another user's interrupted split blocks that output
+Run this as root. The `chown` stands in for an earlier operator, since no second account was used.
+
+    timeout -s INT 0.1 chipsplit split board.txt fw bad.txt --out images
+    chown -R 1234 .partial-tree-of-images
+    chipsplit split board.txt fw bad.txt --out images
+
+**The right answer** is the images, since NOTES.md says that the next run with that output removes the hidden folder. If it can't be removed, the error should name it.
+
+**The program** said `can't save images: it's busy` and exited with 4, on every try, though nothing else was running. With `chmod -R g+rwX` in place of the `chown`, split succeeded, but left the hidden folder with the interrupted run's images in it.
+
+### Gaps for the owner to decide
+1. **A list that's cut short can be taken as whole.** Cut to 18 bytes, sections.txt puts the fixed root at address 1. The bad blocks `U1 300` get the job refused, but cut to `U1 3` they let root into block 300. Both times split exited with 0, and verify `--plan` passed with the same inputs. Should a last line with no ending be refused?
+2. **A link to a file in its own folder is refused if its path leaves the folder on the way.** With a section's link in fw that points to `../fw/FILE`, the program says that it points outside its folder, and exits with 2. So it does for one made by `ln -s $PWD/fw/FILE`, where `$PWD` goes through a link. Other absolute links within the folder work. Should these?
+3. **Exit code 4 doesn't always mean that nothing was saved.** If the last sync fails, split, join and extract exit with 4 and leave their whole output. split says `it may or may not have been done`. Should README.md say so?
+
+### What else was tried
+None of this showed another bug.
+- 3,344 runs of split, verify, join and extract, each with one of five errors or three signals injected into one real system call. None left a partial output under its name, or passed a faulty board.
+- 335 generated boards that span several of the program's 512 KiB windows, against a new model. They had partitions across banks with no byte to spare, interleaves that don't line up with the blocks, sections of zeros, `fill 0` and bursts of faults. join, extract and verify's counts of bytes, blocks and pins all matched. 67 of them ran on valgrind's emulated processor.
+- A section's file replaced by `cp`, `dd` or `install` during the read, and bad blocks from a pipe that stalled for 65 s.
+- Outputs with a trailing slash, `..`, 255 bytes or invalid UTF-8 in their names, four umasks, a setgid folder, closed standard streams, repeated options, and lists with Latin-1, NULs or a byte-order mark in the middle.
+- Pages of 1 and 9 bytes, 16 reserved areas to a page, a bank of 128 chips, an interleave of 2,560M, and a dead chip with a million faults listed, each under 12 s. Planning grows with the square of the bad blocks, but it took an unlikely 160,000 to reach 20 s.
