@@ -1,7 +1,9 @@
 // These run the real main on a simulated machine.
+import file_details
+import io
 import sim
 import server/scenarios {
-  CommandResult, read_file, read_file_bytes, remove_file, run_command, write_file,
+  CommandResult, main_host, read_file, read_file_bytes, remove_file, run_command, write_file,
 }
 
 // A chip has 4 blocks of 2 pages, and a page has 2 bytes of data with a reserved one between them.
@@ -323,6 +325,56 @@ test "an answer is about the readbacks as they were at one moment" with scenario
       and printed.stderr.starts_with("chipsplit: out/U")
       and saved is none
     expect during == before or during == answer_to(command) or is_refused
+  })
+}
+
+// Makes `at` a link, in place of any file or link that's there.
+fn link(at: Path, target: Path) {
+  main_host().run_function(() => {
+    io.remove(at)
+    file_details.make_symlink(target, at)
+  })
+}
+
+const changed = "it has changed since it was read"
+
+test "split doesn't save a section that's still being written" with scenarios {
+  with_job(() => {
+    write_file("fw/kernel.bin", "abc")
+    (split, _) = sim.pause_at_file_operation(
+      30,  // It has read the firmware by then.
+      1m,
+      () => run_command(split_command),
+      _ => write_file("fw/kernel.bin", "abcdef"),
+    )
+
+    expect split == failure(2, "fw/kernel.bin: {changed}")
+    expect read_file("out/plan.txt") is none
+  })
+}
+
+test "neither split nor verify mixes two releases when the folder is switched" with scenarios {
+  operation = each(1..=30)
+  with_job(() => {
+    // out has the old release's kernel and the new one's boot.
+    expect run_command(split_command).exit_code == 0
+    for (release, kernel, boot) in [("old", "abcdef", "OLD"), ("new", "uvwxyz", "ABC")] {
+      write_file("{release}/sections.txt", read_file("fw/sections.txt") else panic("it's there"))
+      write_file("{release}/kernel.bin", kernel)
+      write_file("{release}/boot.bin", boot)
+    }
+
+    link("current", "old")
+    command = each("split board current bad --out again", "verify board current bad out")
+    (answer, _) = sim.pause_at_file_operation(
+      operation,
+      1m,
+      () => run_command(command),
+      _ => link("current", "new"),
+    )
+
+    expect answer.stdout != "U1: ok\nU2: ok\n"
+    expect read_file_bytes("again/U1.bin") != read_file_bytes("out/U1.bin")
   })
 }
 
