@@ -378,6 +378,104 @@ test "neither split nor verify mixes two releases when the folder is switched" w
   })
 }
 
+type FirmwareChange = rewritten | grown | shrunk | swapped_for_a_copy | deleted
+
+// Each of these leaves a sound sections.txt sound.
+fn change_firmware(file: Str, change: FirmwareChange) {
+  text = read_file(file) else panic("the firmware has the file")
+  if change is :swapped_for_a_copy | :deleted { remove_file(file) }
+  match change {
+    :rewritten => write_file(file, text.replace("0x0", "0x1").replace("c", "z").replace("C", "Z"))
+    :grown => write_file(file, "{text}\n")
+    :shrunk => write_file(file, text.first_bytes(text.size - 1))
+    :swapped_for_a_copy => write_file(file, text)
+    :deleted => {}
+  }
+}
+
+// Returns what a command printed and what it saved, with OUT standing for a new name.
+fn answer_with_output(command: Str, out: Str) -> (CommandResult, List<u8>?) {
+  printed = run_command(command.replace("OUT", out))
+  (printed, read_file_bytes("{out}/U1.bin") else read_file_bytes(out))
+}
+
+// Changes the file before each of the command's file operations in turn. Until the file is opened,
+// the answer is about its new contents. From then on the command has to stop, apart from during its
+// `last_steps`, in which it takes its last look at the files and gives any output its name.
+fn expect_change_is_noticed(command: Str, last_steps: Int, file: Str, change: FirmwareChange) {
+  original = read_file(file) else panic("the firmware has the file")
+  before = answer_with_output(command, "before")
+  change_firmware(file, change)
+  after = answer_with_output(command, "after")
+
+  var refusals = 0, misses = 0
+  for operation in 1..1000 {
+    write_file(file, original)
+    (during, rival) = sim.pause_at_file_operation(
+      operation,
+      1m,
+      () => answer_with_output(command, "during{operation}"),
+      _ => change_firmware(file, change),
+    )
+
+    if rival is none { break }
+    if during == (failure(2, "{file}: {changed}"), none) {
+      expect misses == 0
+      refusals += 1
+    } else if refusals > 0 or during != after {
+      expect during == before
+      misses += 1
+    }
+  }
+
+  expect refusals > 0 and misses <= last_steps
+}
+
+test "every command stops if a file of the firmware changes before its answer" with scenarios {
+  (command, last_steps) = each(
+    ("plan board fw bad", 2),
+    ("split board fw bad --out OUT", 50),
+    ("verify board fw bad out --plan out/plan.txt", 4),
+    ("extract board fw bad out kernel --out OUT", 11),
+  )
+
+  file = each("fw/sections.txt", "fw/kernel.bin", "fw/boot.bin")
+  with_job(() => {
+    expect run_command(split_command).exit_code == 0
+    expect_change_is_noticed(command, last_steps, file, each(FirmwareChange.all))
+  })
+}
+
+test "a change is noticed even while a slow disk syncs the output" with scenarios {
+  with_job(() => {
+    expect run_command(split_command).exit_code == 0
+    scenarios.set_disk_fault(:slow(10s))
+    process = scenarios.start_command(each("split board fw bad --out flat", extract_command))
+    scenarios.wait(5s)
+    change_firmware("fw/boot.bin", :grown)
+    scenarios.set_disk_fault(:ok)
+    expect process.wait_for_exit(1m) == 2 and process.stdout() == ""
+    expect process.stderr() == "chipsplit: fw/boot.bin: {changed}\n"
+    expect read_file_bytes("flat") is none and read_file_bytes("flat/U1.bin") is none
+  })
+}
+
+test "firmware that's being written isn't blamed on the job or the plan" with scenarios {
+  (file, text) = each(
+    ("fw/sections.txt", "kernel kernel.bin al"),
+    ("fw/sections.txt", "kernel kernel.bin at 7"),
+    ("fw/kernel.bin", ""),
+    ("fw/kernel.bin", "abc"),
+    ("fw/kernel.bin", "x".repeat(33)),
+  )
+
+  with_job(() => {
+    expect run_command(split_command).exit_code == 0
+    write_file(file, text)
+    expect_change_is_noticed(verify_with_plan, 1, file, :grown)
+  })
+}
+
 test "a comment that ends in a lone CR doesn't hide a bad block" with scenarios {
   with_job(() => {
     write_file("bad", "U1 none\nU2 1  # first scan\rU2 0\n")

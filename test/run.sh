@@ -56,6 +56,19 @@ expect_printed 'images/plan.txt: the inputs give a different plan'
 expect_printed '0x00200000-0x0c0bc200 placed root'
 expect_printed '0x00f80000-0x0ce3c200 placed root'
 
+# verify waits at the pipe for its plan, with the firmware already read.
+mkfifo slow-plan
+{ touch firmware/root.bin; cat images/plan.txt; } > slow-plan &
+expect_exit 2 verify board firmware bad images --plan slow-plan
+expect_printed 'firmware/root.bin: it has changed'
+
+# Lines that arrive through a pipe are no change.
+mkdir piped
+cp firmware/boot.bin piped
+mkfifo piped/sections.txt
+{ sleep 0.1; echo 'boot boot.bin at 0'; } > piped/sections.txt &
+expect_exit 0 plan board piped bad
+
 printf G | dd of=images/U2.bin bs=1 seek=$((65 * 2112 + 9)) conv=notrunc 2> /dev/null
 expect_exit 1 verify board firmware bad images
 expect_printed 'U2 block 1 page 1 byte 9 (offset 0x00021849): wrote 0x46, read 0x47 (D0)'
