@@ -17,6 +17,7 @@
 11. A fill never moves a section or changes one of its bytes.
 12. verify passes the images that split made from the same inputs, whatever the fill.
 13. Given a plan whose sections aren't where the inputs put them, extract saves nothing.
+14. No images, plan or verdict come from firmware whose files were seen to change during the run.
 
 ## Other rules
 - Every chip has eight data pins, and a board's chips are all alike.
@@ -37,7 +38,8 @@
 - An empty path or `-` is a wrong command line, for `--plan` as for any other input. That exits with 2 before any job is planned or refused.
 - split replaces an empty folder and doesn't fill it, so that the images appear all at once. The folder loses its group and its access list, and `--out` can't be `.` or a link.
 - No command replaces a file, even one that another program makes while it runs. On a disk that has neither an exclusive rename nor hard links, join and extract can only look just before they rename.
-- If a readback is written to, replaced or removed while verify, join or extract runs, the command exits with 2, and gives no report or file. It goes by the file's size, time and identity, so it can miss a write within one tick of the disk's clock (2 s on FAT).
+- A changed readback or file of the firmware is reported in place of any other error, even a refusal. If several have changed, the first that was opened is named.
+- sections.txt may be a named pipe, and then what's written to it isn't a change.
 - A split that's killed may leave a hidden `.partial-tree-of-…` folder beside its output, and a join or an extract a hidden `.….saving~` file. The next run with that output removes it.
 - A section's file or a readback may be a link, but not one that leads out of its folder.
 - A bank's smallest run of whole pages and whole interleaves has to fit in memory, about three times over for verify. If it doesn't, the program stops with exit code 102, or the system kills it. That run is large if the interleave is huge, or doesn't line up with the pages: verify takes 6 GiB for eight 256 MiB chips with an interleave of `256M`. Chips that simply follow each other can each be given a bank, which avoids that.

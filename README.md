@@ -39,6 +39,8 @@ verify plans again, so a bad block that's been added to the list since split can
 
 **extract** takes verify's inputs and a section's name. It saves what the board would read at that section's addresses, in order and faults included, in a new file. It plans again, so give it the bad blocks that split had, and files of the same sizes. With `--plan FILE` it checks the plan as verify does, before it looks for the section, and if they differ it saves nothing and exits with 2. Put a name such as `-x` last, after `--`.
 
+**If the firmware or a readback changes during a run,** the command names the file, exits with 2, prints no plan or report, and saves nothing. That's so if sections.txt, a section's file or a readback is written to, replaced or removed after it's opened, up to a last look just before the output is printed or given its name. The look goes by each file's size, time and identity. So it can miss a writer that's paused throughout, one that puts the file's time back, and a write within one tick of the disk's clock (2 s on FAT).
+
 The exit code is 0 for success, 1 if verify finds faults, 2 for a wrong or unreadable input, 3 if the job is refused, and 4 if the output can't be saved. It's 101 if the report can't be printed, though split has saved its images by then.
 
 ## The inputs
@@ -93,7 +95,7 @@ The main claims are on `Job`, `Job.new`, `Job.partition_is_exclusive`, `planner.
 
 ### Where the proofs stop
 - They're about runs that finish. Overflows and indexes are checked at run time where they aren't proved, and stop the program, as running out of memory does. That a command accepts sound files, and doesn't stop with an error, is only tested.
-- They start from the firmware as it was read. Nothing checks that its files belong together, so **don't replace the firmware while a command runs**: split can mix two releases, and verify can pass such a mix (REVIEWS.md).
+- They start from the firmware as it was read. That a command stops if one of its files changes meanwhile is only tested.
 - A plan has only the board's addresses, and not which chips' bytes those are. If the interleave, the order of the chips or the wiring has changed since split, `--plan` may still match. verify then blames sound chips, and extract saves wrong bytes.
 - Those about split, join and extract end at the bytes that are handed over to be saved.
 - Those about verify, join and extract suppose that the readbacks don't change while they're read. The commands stop if one is replaced, or if its size or time changes, which is only tested.

@@ -12,25 +12,72 @@ import ./section_list { Entry }
 // An input that can't be used. The message names the file.
 pub data Invalid { message: Text }
 
+// The firmware's files and the readbacks that have been opened, as each was then.
+pub type Watch { files: List<Watched> }
+
+type Watched { path: Path, when_opened: io.Stat }
+
+pub fn Watch.new() -> Watch { Watch { files: [] } }
+
+fn Watch.open(edit self, path: Path) -> io.File {
+  file = io.open(path)
+  @files.push(Watched { path, when_opened: file.stat() })
+  file
+}
+
+// Call this just before giving an answer. If any file has been written to, replaced or removed, the
+// reads may have caught it half written, or mixed two releases or two boards.
+pub fn Watch.check_unchanged(self) fails Invalid {
+  for file in @files {
+    is_unchanged = file.is_unchanged() catch e { fail Invalid { message: e.unquoted() } }
+    if not is_unchanged {
+      fail Invalid { message: io.error(file.path, :changed).unquoted() }
+    }
+  }
+}
+
+// A check has passed since the last file was opened.
+pub spec fn has_found_no_change() -> Bool {
+  after Watch.open(_, _) returned _ { Watch.check_unchanged returned _ }
+}
+
+fn Watched.is_unchanged(self) -> Bool {
+  now = io.stat(@path) else return false
+
+  // sections.txt may be a named pipe, whose time moves on as its lines arrive.
+  now.is_same_file(@when_opened) and (now.kind is :pipe or now == @when_opened)
+}
+
 pub fn load_board(path: Path) -> Board { parse_file(path, text => board_file.parse(text)) }
 
-pub fn load_job(board_path: Path, firmware: Path, bad_blocks_path: Path) -> Job {
+pub fn load_job(board_path: Path, firmware: Path, bad_blocks_path: Path, edit watch: Watch) -> Job {
   board = load_board(board_path)
   bad = parse_file(bad_blocks_path, text => bad_blocks.parse(text, board))
-  entries = parse_file(list_in(firmware), text => section_list.parse(text))
-  sections = entries.map(entry => load_section(firmware, entry, board.capacity(), bad))
+  entries = load_entries(list_in(firmware), edit watch)
+  sections = entries.map(entry => load_section(firmware, entry, board.capacity(), bad, edit watch))
   Job(board, bad, sections)
 }
 
 fn list_in(firmware: Path) -> Path { "{firmware}/sections.txt" }
 
-fn load_section(firmware: Path, entry: Entry, capacity: Size, bad: [BadBlock]) -> Section {
+fn load_entries(path: Path, edit watch: Watch) -> List<Entry> {
+  text = watch.open(path).read_all().into_text() else fail io.error(path, :not_utf8)
+  section_list.parse(text) catch mistake { fail invalid(path, mistake) }
+}
+
+fn load_section(
+  firmware: Path,
+  entry: Entry,
+  capacity: Size,
+  bad: [BadBlock],
+  edit watch: Watch,
+) -> Section {
   path = firmware.resolve_inside(entry.file) catch _ {
     message = "{entry.file} isn't inside the firmware's folder"
     fail invalid(list_in(firmware), Mistake { line: entry.line, message })
   }
 
-  bytes = io.read(path, max_bytes: capacity) catch io.Error { reason: :too_large, .. } {
+  bytes = watch.open(path).read_all(capacity) catch io.Error { reason: :too_large, .. } {
     fail Refused { message: explain_too_large(path, entry, capacity, bad) }
   }
 
@@ -68,49 +115,36 @@ pub spec fn has_read_plan_of(job: Job, path: Path) -> Bool {
 }
 
 // A file for each of a board's chips, in order.
-pub type Readbacks { chips: List<Readback> }
+pub type Readbacks { files: List<io.File> }
 
-type Readback { path: Path, file: io.File, when_opened: io.Stat }
-
-pub fn open_readbacks(folder: Path, board: Board) -> Readbacks {
-  chips = board.chips.map(chip => {
+pub fn open_readbacks(folder: Path, board: Board, edit watch: Watch) -> Readbacks {
+  files = board.chips.map(chip => {
     path: Path = "{folder}/{chip.file_name()}"
-    file = io.open(path)
+    file = watch.open(path)
     stat = file.stat()
     if stat.size != board.image_size() {
       message = "expected the whole chip's {board.image_size()} bytes, but found {stat.size}"
       fail invalid(path, Mistake { message })
     }
 
-    Readback { path, file, when_opened: stat }
+    file
   })
 
-  Readbacks { chips }
+  Readbacks { files }
 }
 
 pub fn Readbacks.fetch(self, chip: Size, offset: Size, edit bytes: [u8]) fails Invalid {
   claim never uses files except [files.read]
   claim every contents: List<u8> {
-    if succeeds and io.holds(@chips[chip].file.name, contents) {
+    if succeeds and io.holds(@files[chip].name, contents) {
       bytes.is_empty() or appears_at(contents, bytes, offset)
     }
   }
 
-  file = @chips[chip].file
+  file = @files[chip]
   size = file.read_at(offset, edit bytes) catch e { fail Invalid { message: e.unquoted() } }
-  if size < bytes.size { fail changed(file) }
+  if size < bytes.size { fail Invalid { message: file.error(:changed).unquoted() } }
 }
-
-// Call this after the last fetch, and before giving an answer. If any readback has been written to
-// or replaced, the fetches may have mixed two boards.
-pub fn Readbacks.check_unchanged(self) fails Invalid {
-  for chip in @chips {
-    now = io.stat(chip.path) catch e { fail Invalid { message: e.unquoted() } }
-    if now != chip.when_opened { fail changed(chip.file) }
-  }
-}
-
-fn changed(file: io.File) -> Invalid { Invalid { message: file.error(:changed).unquoted() } }
 
 fn parse_file<T: Owned>(path: Path, parse: fn(Str) -> T fails Mistake) -> T {
   text = io.read_text(path)

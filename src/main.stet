@@ -1,4 +1,5 @@
 import cli
+import error
 import file_changes
 import file_details
 import file_trees
@@ -7,8 +8,9 @@ import system
 import ./board { Board }
 import ./fault_report
 import ./faults
+import ./hidden_folder
 import ./image
-import ./inputs { Invalid, Readbacks }
+import ./inputs { Invalid, Readbacks, Watch }
 import ./job { Job, Refused }
 import ./readback
 
@@ -72,9 +74,9 @@ table Exit     | code: u8 {
 
 type NotSaved { message: Text }
 
-fn run(command: Command) -> Exit {
+fn run(command: Command, edit watch: Watch) -> Exit {
   // Given a plan, it only verifies a job that has the same sections.
-  claim before verify(job, _, _) {
+  claim before verify(job, _, _, _) {
     if command is :verify(_, _, _, _, options) and options.plan is some(file) {
       inputs.has_read_plan_of(job, file.path())
     }
@@ -86,7 +88,7 @@ fn run(command: Command) -> Exit {
   }
 
   // Given a plan, extract only opens readbacks or saves once it has found the same sections there.
-  claim before save_section(job, _, _, _) {
+  claim before save_section(job, _, _, _, _) {
     if command is :extract(_, _, _, _, _, options) and options.plan is some(file) {
       inputs.has_read_plan_of(job, file.path())
     }
@@ -100,26 +102,27 @@ fn run(command: Command) -> Exit {
 
   match command {
     :plan(board, firmware, bad_blocks) => {
-      job = inputs.load_job(board.path(), firmware.path(), bad_blocks.path())
+      job = inputs.load_job(board.path(), firmware.path(), bad_blocks.path(), edit watch)
+      watch.check_unchanged()
       print_lines(job.plan_text())
     }
     :split(board, firmware, bad_blocks, options) => {
-      job = inputs.load_job(board.path(), firmware.path(), bad_blocks.path())
-      save_images(job, options.out.path())
+      job = inputs.load_job(board.path(), firmware.path(), bad_blocks.path(), edit watch)
+      save_images(job, options.out.path(), watch)
       print_lines(job.plan_text())
     }
     :verify(board, firmware, bad_blocks, readbacks, options) => {
-      job = inputs.load_job(board.path(), firmware.path(), bad_blocks.path())
+      job = inputs.load_job(board.path(), firmware.path(), bad_blocks.path(), edit watch)
       if options.plan is some(file) { inputs.check_plan(file.path(), job) }
-      return verify(job, readbacks.path(), options.limit)
+      return verify(job, readbacks.path(), options.limit, edit watch)
     }
     :join(board, readbacks, options) => {
-      save_joined(inputs.load_board(board.path()), readbacks.path(), options.out.path())
+      save_joined(inputs.load_board(board.path()), readbacks.path(), options.out.path(), edit watch)
     }
     :extract(board, firmware, bad_blocks, readbacks, name, options) => {
-      job = inputs.load_job(board.path(), firmware.path(), bad_blocks.path())
+      job = inputs.load_job(board.path(), firmware.path(), bad_blocks.path(), edit watch)
       if options.plan is some(file) { inputs.check_plan(file.path(), job) }
-      save_section(job, name, readbacks.path(), options.out.path())
+      save_section(job, name, readbacks.path(), options.out.path(), edit watch)
     }
   }
 
@@ -127,7 +130,7 @@ fn run(command: Command) -> Exit {
 }
 
 // The folder appears whole or not at all, so that nobody programs a board from a mix of two jobs.
-fn save_images(job: Job, folder: Path) {
+fn save_images(job: Job, folder: Path, watch: Watch) {
   options = system.TreeOptions {
     max_total_bytes: Size.largest(),
     mode: 0o666,
@@ -139,12 +142,18 @@ fn save_images(job: Job, folder: Path) {
     for i, chip in job.board.chips {
       tree.add_file(chip.file_name(), add => image.render(job, i, (_, piece) => add(piece)))
     }
-  }) catch e {
+
+    // Syncing can take seconds, so it's done before the last look, and not left until after it.
+    hidden_folder.sync(folder) catch e { fail e.error() }
+    watch.check_unchanged()
+  }) catch error.Error(e) {
     fail NotSaved { message: "{folder.display()}: {e.reason}" }
   }
 }
 
-fn verify(job: Job, folder: Path, limit: Size) -> Exit {
+fn verify(job: Job, folder: Path, limit: Size, edit watch: Watch) -> Exit {
+  claim before print_lines(_) { inputs.has_found_no_change() }
+
   // It passes just if every chip holds its image, apart from bad blocks and reserved bytes.
   claim every contents: List<List<u8>> {
     if succeeds and readback.came_from(contents) {
@@ -153,25 +162,25 @@ fn verify(job: Job, folder: Path, limit: Size) -> Exit {
     }
   }
 
-  readbacks = inputs.open_readbacks(folder, job.board)
+  readbacks = inputs.open_readbacks(folder, job.board, edit watch)
   findings =
     faults.find(job, limit, (chip, at, edit bytes) => readbacks.fetch(chip, at, edit bytes))
-  readbacks.check_unchanged()
+  watch.check_unchanged()
   print_lines(fault_report.text(findings, job))
   if findings.count() == 0 { :success } else { :faults_found }
 }
 
-fn save_joined(board: Board, folder: Path, out: Path) {
-  save_from_readbacks(board, folder, out, (readbacks, add) => {
+fn save_joined(board: Board, folder: Path, out: Path, edit watch: Watch) {
+  save_from_readbacks(board, folder, out, edit watch, (readbacks, add) => {
     readback.join(board, (chip, at, edit bytes) => readbacks.fetch(chip, at, edit bytes), add)
   })
 }
 
-fn save_section(job: Job, name: Str, folder: Path, out: Path) {
+fn save_section(job: Job, name: Str, folder: Path, out: Path, edit watch: Watch) {
   i = job.sections.find_where(each => each.name == name)
     else fail Invalid { message: "the firmware has no section named {name}" }
 
-  save_from_readbacks(job.board, folder, out, (readbacks, add) => {
+  save_from_readbacks(job.board, folder, out, edit watch, (readbacks, add) => {
     readback.extract(job, i, (chip, at, edit bytes) => readbacks.fetch(chip, at, edit bytes), add)
   })
 }
@@ -180,20 +189,22 @@ fn save_from_readbacks(
   board: Board,
   folder: Path,
   out: Path,
+  edit watch: Watch,
   fill: fn(Readbacks, fn([u8]) fails io.Error) fails Invalid | io.Error,
 ) {
-  readbacks = inputs.open_readbacks(folder, board)
-  save_new_with(out, add => {
-    fill(readbacks, add)
-    readbacks.check_unchanged()
-  }) catch io.Error(e) {
+  readbacks = inputs.open_readbacks(folder, board, edit watch)
+  save_new_with(out, watch, add => fill(readbacks, add)) catch io.Error(e) {
     fail NotSaved { message: "{out.display()}: {e.reason}" }
   }
 }
 
 // The file appears whole or not at all. The rename that names it fails if the name is taken, so it
 // can't replace an input, or a file that another program made while this one was being written.
-fn save_new_with<E>(path: Path, fill: fn(fn([u8]) fails io.Error) fails E | io.Error) {
+fn save_new_with(
+  path: Path,
+  watch: Watch,
+  fill: fn(fn([u8]) fails io.Error) fails Invalid | io.Error,
+) {
   // This look only saves writing a large file for nothing.
   if io.exists(path) { fail io.error(path, :exists) }
 
@@ -206,6 +217,9 @@ fn save_new_with<E>(path: Path, fill: fn(fn([u8]) fails io.Error) fails E | io.E
         size += bytes.size
       })
 
+      // As in save_images, the slow sync comes before the last look.
+      pending.file.sync() catch reason { fail io.error(path, reason) }
+      watch.check_unchanged()
       pending.commit()
     })
   })
@@ -219,7 +233,10 @@ fn report(exit: Exit, message: Str) -> u8 {
 
 fn main() -> u8 {
   options = cli.read<Options>("chipsplit") catch e { return cli.report(e) }
-  exit = run(options.command) catch failure {
+  var watch = Watch()
+  exit = run(options.command, edit watch) catch failure {
+    // A file that was half written can explain any failure, even a refusal.
+    watch.check_unchanged() catch e { return report(:bad_input, e.message) }
     return match failure {
       Invalid(e) => report(:bad_input, e.message)
       io.Error(e) => report(:bad_input, e.unquoted())

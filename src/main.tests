@@ -126,7 +126,7 @@ test "two jobs that race for a folder don't mix their images" with scenarios {
 
 test "split doesn't replace a file that appears in its folder while it runs" with scenarios {
   with_job(() => {
-    operation = each(1..=100)
+    operation = each(1..=150)
     (split, rival_was_first) = sim.pause_at_file_operation(
       operation,
       1m,
@@ -134,7 +134,7 @@ test "split doesn't replace a file that appears in its folder while it runs" wit
       _ => create_unless_taken("out/U1.bin", "rival"),
     )
 
-    if operation == 100 { expect rival_was_first is none }  // So no operation was left out.
+    if operation == 150 { expect rival_was_first is none }  // So no operation was left out.
     if rival_was_first == true {
       expect split == failure(4, "can't save out: it already exists")
       expect read_file("out/U1.bin") == "rival" and read_file_bytes("out/U2.bin") is none
