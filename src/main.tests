@@ -938,3 +938,85 @@ test "a partition stays erased after its file, but its skipped bytes get the fil
     expect read_file_bytes("flat") == bytes_of("****config......*.*.*.*.....****")
   })
 }
+
+// Splits a job into "out", whose partition covers the first 4 of its two chips' 5 blocks.
+fn with_filled_partition(scene: fn()) {
+  board = "page-size 4\npages-per-block 1\nblocks 5\nbank\nchip U1\nchip U2\n"
+  plan = """
+    0x00000000-0x00000005  piece   root  6 bytes
+    partition root at 0x00000000: 0 bytes skipped, 26 bytes left
+    6 of 40 usable bytes are taken, with 0 bad blocks
+
+    """
+
+  files: List<(Str, [u8])> = [
+    ("board", "fill 0xa5\n{board}"),
+    ("no-fill", board),
+    ("bad", "U1 none\nU2 none\n"),
+    ("fw/sections.txt", "root root.bin partition 32 at 0\n"),
+    ("fw/root.bin", "config"),
+    ("short/sections.txt", "root root.bin partition 20 at 0\n"),
+    ("short/root.bin", "config"),
+  ]
+
+  scenarios.run(main, autostart: false, files: files, () => {
+    expect run_command(split_command) == CommandResult { stdout: plan }
+    scene()
+  })
+}
+
+test "a new bad block in a partition's room gets no chip blamed" with scenarios {
+  with_filled_partition(() => {
+    write_file("bad", each("U1 none\nU2 2\n", "U1 1 4\nU2 2 3\n"))
+    expect run_command(verify_with_plan) == CommandResult { stdout: "U1: ok\nU2: ok\n" }
+
+    write_file("bad", "U1 none\nU2 0\n")
+    expect run_command(verify_with_plan) == different_plan(
+      "it has \"0x00000000-0x00000005 piece root 6 bytes\" "
+        + "where they give \"0x00000008-0x0000000d piece root 6 bytes\""
+    )
+  })
+}
+
+// The fill differs from an erased byte on four pins.
+fn fill_summary(chip: Str, count: Int, blocks: Str) -> Text {
+  pins = [1, 3, 4, 6].map(pin => "  D{pin}: 0 read high, {count} read low\n")
+  "{chip}: {count} wrong bytes in {blocks}\n{pins.join("")}"
+}
+
+test "the fill begins where a partition ends, even in a skipped block" with scenarios {
+  plan = """
+    0x00000000-0x00000005  piece   root  6 bytes
+    partition root at 0x00000000: 4 bytes skipped, 10 bytes left
+    6 of 36 usable bytes are taken, with 1 bad block
+
+    """
+
+  change = "wrote 0xff, read 0xa5 (D1 D3 D4 D6), blank address"
+  listed = [
+    "U1 block 2 page 0 byte 2 (offset 0x0000000a): {change} 0x00000014\n",
+    "U1 block 2 page 0 byte 3 (offset 0x0000000b): {change} 0x00000016\n",
+    "U1 block 3 page 0 byte 0 (offset 0x0000000c): {change} 0x00000018\n",
+  ]
+
+  with_filled_partition(() => {
+    write_file("bad", "U1 none\nU2 2\n")
+    expect run_command("split board short bad --out out2") == CommandResult { stdout: plan }
+    expect read_file_bytes("out2/U1.bin") == bytes_of("cni.......**********")
+    expect read_file_bytes("out2/U2.bin") == bytes_of("ofg.........********")
+    expect run_command("verify board short bad out2 --plan out2/plan.txt")
+      == CommandResult { stdout: "U1: ok\nU2: ok\n" }
+
+    unfilled = "{listed.join("")}(15 faults not listed)\n"
+      + fill_summary("U1", 10, "blocks 2-4")
+      + fill_summary("U2", 8, "blocks 3-4")
+    expect run_command("verify no-fill short bad out2 --limit 3")
+      == CommandResult { exit_code: 1, stdout: unfilled }
+
+    longer = "{listed[..2].join("")}(8 faults not listed)\n"
+      + fill_summary("U1", 6, "blocks 2-3")
+      + fill_summary("U2", 4, "block 3")
+    expect run_command("verify board fw bad out2 --limit 2")
+      == CommandResult { exit_code: 1, stdout: longer }
+  })
+}
