@@ -1,4 +1,5 @@
 // Compares the recombined readbacks with the firmware, and traces each difference to its chip.
+import ./bad_blocks { is_listed }
 import ./board { Board, Window, usual_window_size }
 import ./image
 import ./job { Job }
@@ -38,6 +39,13 @@ pub spec fn has_fault(job: Job, readbacks: [List<u8>], chip: Int) -> Bool {
 pub proof fn images_have_no_faults(job: Job, images: [List<u8>], chip: Int) {
   require image.are_images(job, images)
   claim not has_fault(job, images, chip)
+}
+
+// If more bad blocks are listed, and no section moves, a chip that had no fault still has none.
+pub proof fn new_bad_blocks_blame_no_chip(job: Job, later: Job, readbacks: [List<u8>], chip: Int) {
+  require later.board == job.board, later.sections == job.sections, later.pieces == job.pieces
+  require every block in job.bad_blocks { is_listed(later.bad_blocks, block.chip, block.number) }
+  claim if has_fault(later, readbacks, chip) { has_fault(job, readbacks, chip) }
 }
 
 spec fn stored_at(readbacks: [List<u8>], chip: Int, offset: Int) -> u8? {

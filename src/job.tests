@@ -100,6 +100,23 @@ test "a fill doesn't change the plan, and verify passes its images" (_run: u32) 
   expect findings.count() == 0
 }
 
+test "a new bad block that moves no section gets no chip blamed" (_run: u32) {
+  var model = any_model()
+  job = any_job(model)
+  images = images_of(job)
+  for _ in 0..4 {
+    model.bad_blocks_text.add("U{Sim.below(model.chips.size)} {Sim.below(job.board.blocks)}\n")
+    later = make_job(model, job.sections) catch Refused(_) { return }
+    if later.pieces != job.pieces { return }
+
+    findings = faults.find(later, 1, any_window_size(), (chip, offset, edit bytes) => {
+      bytes.copy_from(images[chip][offset..offset + bytes.size])
+    })
+
+    expect findings.first_faults == []
+  }
+}
+
 test "join reads any readbacks as the board would, bad blocks and all" (_run: u32) {
   model = any_model()
   readbacks = List.filled_by(model.chips.size, chip => noise(model.image_size, u32(chip)))
