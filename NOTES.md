@@ -1,7 +1,7 @@
 # Notes
 
 ## Open questions
-- Should a fill also go in the room that's left in a partition? The fill's ticket asks for it at each usable address that holds no section's byte, but rule 9 wants only 0xff after a partition's file, and the ticket doesn't name that rule. So the rule is kept: a partition's good addresses get no fill, and a stray jump there meets no trap. Its skipped addresses, which rule 9 leaves out, do get the fill, unless their own block is bad.
+None.
 
 ## Rules that must always hold
 1. Reading the images through the board's wiring gives back the firmware exactly.
@@ -18,6 +18,7 @@
 12. verify passes the images that split made from the same inputs, whatever the fill.
 13. Given a plan whose sections aren't where the inputs put them, extract saves nothing.
 14. No images, plan or verdict come from firmware whose files were seen to change during the run.
+15. A newly listed bad block that moves no section never makes verify blame a chip that it passed before.
 
 ## Other rules
 - Every chip has eight data pins, and a board's chips are all alike.

@@ -33,7 +33,7 @@ A partition's section gets a `piece` line for each unbroken run. The partition's
 
 verify plans again, so a bad block that's been added to the list since split can move a section, and get sound chips blamed. To prevent that, give it split's plan.txt with `--plan FILE`. The lines of FILE whose first word begins with `0x` have to be those that **plan** would print now, in order and word for word. Other lines don't count, not even a partition's own, so a new bad block that moves nothing is no obstacle. If they differ, verify opens no readback, shows the first difference and exits with 2. Split the job again, or go back to the inputs that it was split with.
 
-`--plan` compares only where the sections are, so it can't notice changed wiring, a changed fill, or new contents of the same size. Nor can it notice a partition that's been resized, or has a new bad block after its section. On a board with a fill, those two change where the fill belongs, so verify reports faults at blank addresses.
+`--plan` compares only where the sections are, so it can't notice changed wiring, a changed fill, or new contents of the same size. Nor can it notice a partition that's been resized. On a board with a fill, that changes where the fill belongs, so verify reports faults at blank addresses.
 
 **join** saves all that the board's processor would read from those chips, from address 0, in a new file.
 
@@ -60,7 +60,7 @@ These are lines of words in UTF-8, which end with LF, CR LF or CR, and `#` begin
 
 The first bank starts at address 0, and each of the others where the one before it ends. Reserved bytes have no addresses, so a section flows around them. Bad blocks keep theirs, so only a section in a partition can cross one.
 
-The board reads its fill, through its wiring, at each address that has no section's byte. But bad blocks and reserved bytes stay 0xff, and **so do a partition's good addresses after its section**, since a partition always reads as its file and then only 0xff. Its skipped addresses get the fill, unless their own block is bad. A fill changes neither the plan nor its totals.
+The board reads its fill, through its wiring, at each address that has no section's byte. But bad blocks and reserved bytes stay 0xff, and **no address in a partition gets the fill**, whether it's good or skipped. So a partition's free room stays erased, as a file system needs. Older images that have the fill at skipped addresses fail verify, and have to be split again. A fill changes neither the plan nor its totals.
 
 **The firmware** is a folder with a sections.txt, and the raw files that it names.
 
@@ -84,14 +84,14 @@ These hold for every board, firmware and list of bad blocks, once they've been r
   - A fixed section has a byte in a bad block, or a partition has too few good addresses.
   - No arrangement of the movable sections fits. They can't use any address between a bad block's first and last, even one on a good chip.
   - There are too many movable sections to try every arrangement.
-- **The images.** Reading them through the board's wiring gives back every byte of every section. All of each bad block and every reserved byte is 0xff. Every other address reads as the board's fill, apart from a partition's good ones. This covers the vector code.
-- **verify**, when it gives a verdict, passes if and only if each readback equals its image, outside bad blocks and reserved bytes. So it finds no fault in a job's own images, whatever the fill. It finds faults on exactly the chips that have them. Each fault that it lists is real, with the right chip, offset, address and two byte values, and none is left out unless the list is at its limit.
+- **The images.** Reading them through the board's wiring gives back every byte of every section. All of each bad block and every reserved byte is 0xff. Every other address reads as the board's fill, apart from a partition's, which read as 0xff. This covers the vector code.
+- **verify**, when it gives a verdict, passes if and only if each readback equals its image, outside bad blocks and reserved bytes. So it finds no fault in a job's own images, whatever the fill. Listing more bad blocks never gives a chip its first fault, so long as no section moves. It finds faults on exactly the chips that have them. Each fault that it lists is real, with the right chip, offset, address and two byte values, and none is left out unless the list is at its limit.
 - **join** puts out what the board would read at each address, from the first to the last.
 - **extract** puts out what the board would read for each byte of a section, from the first to the last. Finding the section by its name is only tested.
 - **--plan.** Unless the file's section lines are word for word those of the job's plan, verify and extract stop with an error: they open no readback, print no report and save nothing. The comparison accepts lines that do match. That those lines give the sections' true addresses is only tested.
 - **Bad blocks.** Every listed block counts as bad, at the right addresses, and no other block does.
 
-The main claims are on `Job`, `Job.new`, `Job.partition_is_exclusive`, `planner.plan`, `image.whole` and the four lemmas above `image.render`, `faults.find`, `faults.images_have_no_faults`, `verify`, `run`, `inputs.check_plan`, `readback.join`, `readback.extract` and `bad_blocks.parse`. Most lemmas are in src/proofs.
+The main claims are on `Job`, `Job.new`, `Job.partition_is_exclusive`, `planner.plan`, `image.whole` and the four lemmas above `image.render`, `faults.find`, `faults.images_have_no_faults`, `faults.new_bad_blocks_blame_no_chip`, `verify`, `run`, `inputs.check_plan`, `readback.join`, `readback.extract` and `bad_blocks.parse`. Most lemmas are in src/proofs.
 
 ### Where the proofs stop
 - They're about runs that finish. Overflows and indexes are checked at run time where they aren't proved, and stop the program, as running out of memory does. That a command accepts sound files, and doesn't stop with an error, is only tested.

@@ -4,7 +4,7 @@ import ./board { Board, Window, usual_window_size }
 import ./image
 import ./job { Job }
 import ./page
-import ./readback { came_from }
+import ./readback { Ignored, came_from }
 import ./span { Count, Span }
 import ./wiring
 
@@ -88,6 +88,7 @@ pub fn find<E>(
     if succeeds and came_from(readbacks) { result.are_true(job, readbacks, limit) }
   }
 
+  ignored = ignored_in(job)
   var findings = Findings { first_faults: [], by_chip: List.filled(job.board.chips.size, Tally {}) }
   var recombiner = readback.Recombiner(), scratch = List<u8>(), address: Size = 0
   spec var memory: [u8] = []
@@ -100,19 +101,19 @@ pub fn find<E>(
       and are_tallied(findings.by_chip, job, memory)
     invariant every readbacks: List<List<u8>> {
       if came_from(readbacks) {
-        readback.are_read(job.board, job.bad_blocks, readbacks, 0, memory)
+        readback.are_read(job.board, ignored_in(job), readbacks, 0, memory)
       }
     }
 
     window = job.board.window_at(address, window_size)
-    recombiner.read(job.board, job.bad_blocks, window, fetch)
+    recombiner.read(job.board, ignored, window, fetch)
     findings.compare(job, window, recombiner.stripes, limit, edit scratch, proof_only(memory))
     spec memory += recombiner.stripes
     address = window.addresses.end
   }
 
   prove every readbacks: List<List<u8>> {
-    if readback.are_read(job.board, job.bad_blocks, readbacks, 0, memory) {
+    if readback.are_read(job.board, ignored_in(job), readbacks, 0, memory) {
       findings.are_true(job, readbacks, limit)
     }
   } by {
@@ -120,6 +121,11 @@ pub fn find<E>(
   }
 
   findings
+}
+
+// A bad block counts as just what the job expects there, so it never has a fault.
+fn ignored_in(job: Job) -> Ignored {
+  Ignored { blocks: job.bad_blocks, kept_erased: job.kept_erased }
 }
 
 // Adds the faults in a window. `earlier` is what was seen at the addresses below it.

@@ -44,16 +44,15 @@ pub proof fn images_read_back_as_firmware(job: Job, images: [List<u8>], section:
 }
 
 // Reading a partition from its start, leaving out the skipped addresses, gives the section's file
-// and then only erased bytes. The skipped ones have the fill, unless they're in a bad block.
+// and then only erased bytes. The skipped ones are erased too.
 pub proof fn partition_reads_back(job: Job, images: [List<u8>], section: Size, address: Size) {
   require are_images(job, images), section < job.sections.size
   require job.sections[section].position is :partition(_), job.spans[section].has(address)
 
   spec offset = good_between(job.spans[section].start, address, job.bad_blocks)
   spec byte = job.sections[section].bytes.get(offset) else erased
-  spec blank = if job.is_bad(address) { erased } else { job.board.fill }
   claim job.board.read(images, address)
-    == if is_skipped(address, job.bad_blocks) { blank } else { byte }
+    == if is_skipped(address, job.bad_blocks) { erased } else { byte }
 
   job.partition_has_its_bytes(section, address)
   images_read_back(job, images, address)

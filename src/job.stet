@@ -2,7 +2,7 @@
 import ./bad_blocks { BadBlock }
 import ./board { Board }
 import ./packing
-import ./partition { count_good, good_between, good_runs, is_filled, is_skipped }
+import ./partition { count_good, good_between, is_filled, is_skipped }
 import ./piece { Piece }
 import ./planner { Position, Refusal, Request }
 import ./span { Span, is_in }
@@ -21,7 +21,7 @@ pub type Job {
   pub readonly sections: List<Section>,
   pub readonly spans: List<Span>,
   pub readonly pieces: List<List<Piece>>,
-  kept_erased: List<Span>,
+  pub readonly kept_erased: List<Span>,  // The addresses that the fill has to stay out of.
 }
   claim @spans.size == @sections.size == @pieces.size
   // A partition is where it's listed. Any other section is whole, and at its fixed address or else
@@ -38,7 +38,7 @@ pub type Job {
   claim planner.are_apart(@spans) and every span in @spans { span.end <= @board.address_count() }
   claim every i, section in @sections { section.has_pieces(@pieces[i], @spans[i], @bad_blocks) }
   claim every pieces in @pieces { are_usable(pieces, @board, @bad_blocks) }
-  claim @board.fill == erased or are_partitions_runs(@kept_erased, @sections, @bad_blocks)
+  claim @board.fill == erased or are_partitions(@kept_erased, @sections)
 
 // The pieces have the whole section, inside its span. Only a partition's section skips.
 spec fn Section.has_pieces(self, pieces: [Piece], span: Span, bad: [BadBlock]) -> Bool {
@@ -58,13 +58,12 @@ spec fn are_usable(pieces: [Piece], board: Board, bad: [BadBlock]) -> Bool {
   }
 }
 
-// The runs have each good address of each partition, and no other.
-spec fn are_partitions_runs(runs: [Span], sections: [Section], bad: [BadBlock]) -> Bool {
+// The spans have each address of each partition, and no other.
+spec fn are_partitions(spans: [Span], sections: [Section]) -> Bool {
   every address: Size {
-    is_in(runs, address)
-      == (not is_skipped(address, bad) and any section in sections {
-        section.position is :partition(own) and own.start <= address < own.start + own.size
-      })
+    is_in(spans, address) == any section in sections {
+      section.position is :partition(own) and own.start <= address < own.start + own.size
+    }
   }
 }
 
@@ -100,23 +99,23 @@ pub fn Job.new(
     }
   }
 
-  kept_erased = runs_to_keep_erased(board.fill, sections, bad_blocks)
+  kept_erased = spans_to_keep_erased(board.fill, sections)
   Job { board, bad_blocks, sections, spans, pieces, kept_erased }
 }
 
-// A partition has to read as its file and then only erased bytes, so any other fill stays out of
-// its good addresses.
-fn runs_to_keep_erased(fill: u8, sections: [Section], bad: [BadBlock]) -> List<Span> {
-  claim fill == erased or are_partitions_runs(result, sections, bad)
+// The fill stays out of the whole of each partition, so that where it goes doesn't depend on which
+// blocks are bad.
+fn spans_to_keep_erased(fill: u8, sections: [Section]) -> List<Span> {
+  claim fill == erased or are_partitions(result, sections)
 
   if fill == erased { return [] }
 
-  var runs = List<Span>()
+  var spans = List<Span>()
   for section in sections {
-    if section.position is :partition(partition) { runs.append(good_runs(partition.span(), bad)) }
+    if section.position is :partition(partition) { spans.push(partition.span()) }
   }
 
-  runs
+  spans
 }
 
 fn requests_for(sections: [Section]) -> List<Request> {
@@ -168,14 +167,13 @@ pub fn explain_shortage(name: Str, good: Int, needed: Int) -> Text {
   "partition {name} has {good.with_noun("good byte")}, but needs {needed.with_noun("good byte")}"
 }
 
-// What the board should read at an address: a section's byte, or else an erased one at a
-// partition's good addresses, and the fill at any other. That goes for a bad block's addresses too,
-// though the images leave those erased.
+// What the board should read at an address: a section's byte, or else an erased one in a
+// partition, and the fill anywhere else. That goes for a bad block's addresses too, though the
+// images leave those erased.
 pub spec fn Job.byte_at(self, address: Int) -> u8 {
   i = @spans.find_where(span => span.start <= address < span.end) else return @board.fill
-  piece = @pieces[i].first_where(each => each.span.start <= address < each.span.end) else {
-    return if is_skipped(address, @bad_blocks) { @board.fill } else { erased }
-  }
+  piece =
+    @pieces[i].first_where(each => each.span.start <= address < each.span.end) else return erased
 
   @sections[i].bytes[piece.offset + address - piece.span.start]
 }
@@ -263,7 +261,7 @@ fn Job.assemble(self, addresses: Span, edit scratch: List<u8>) {
 }
 
 // What the board should read at an address if no section has a byte there.
-spec fn Job.blank_at(self, address: Int) -> u8 {
+pub spec fn Job.blank_at(self, address: Int) -> u8 {
   if is_in(@kept_erased, address) { erased } else { @board.fill }
 }
 
@@ -273,8 +271,8 @@ fn Job.lay_blanks(self, addresses: Span, edit scratch: List<u8>) {
 
   scratch.clear()
   scratch.grow_to(addresses.size(), @board.fill)
-  for run in @kept_erased {
-    overlap = run.overlap(addresses) else continue
+  for span in @kept_erased {
+    overlap = span.overlap(addresses) else continue
     scratch[overlap.start - addresses.start..][..overlap.size()].fill(erased)
   }
 }

@@ -73,7 +73,7 @@ test "the board reads back every section and the fill, and all else stays erased
     }
 
     :partition(own) = section.position else continue
-    for address in model.good_addresses(own.start, own.size) { is_unused[address] = false }
+    is_unused[own.start..own.start + own.size].fill(false)
   }
 
   for address, cell in model.cells {

@@ -18,6 +18,15 @@ pub fn Lane.count_before(self, address: Size) -> Size {
   distance / @period * @run + min(distance % @period, @run)
 }
 
+// Returns the indexes of the chip's bytes that have these addresses.
+pub fn Lane.indexes_at(self, addresses: Span) -> Span {
+  claim every index: Size {
+    result.has(index) == (addresses.start <= exact_address(self, index) < addresses.end)
+  }
+
+  Span { start: @count_before(addresses.start), end: @count_before(addresses.end) }
+}
+
 // Returns whether any of the chip's bytes at these indexes has one of these addresses.
 pub fn Lane.meets(self, indexes: Span, addresses: Span) -> Bool {
   claim result == any index in indexes.start..indexes.end {

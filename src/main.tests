@@ -929,13 +929,13 @@ test "with --plan, extract doesn't save the fill in place of a section" with sce
   })
 }
 
-test "a partition stays erased after its file, but its skipped bytes get the fill" with scenarios {
+test "a partition stays erased after its file, and so do its skipped bytes" with scenarios {
   with_fill(() => {
     write_file("fw/sections.txt", "cfg cfg.bin partition 24 at 4\n")
     expect run_command("split board fw bad --out new").exit_code == 0
     expect run_command("verify board fw bad new") == CommandResult { stdout: "U1: ok\nU2: ok\n" }
     expect run_command("join board new --out flat") == CommandResult {}
-    expect read_file_bytes("flat") == bytes_of("****config......*.*.*.*.....****")
+    expect read_file_bytes("flat") == bytes_of("****config..................****")
   })
 }
 

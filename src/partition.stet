@@ -67,7 +67,7 @@ pub fn count_good(span: Span, bad: [BadBlock]) -> Size {
 }
 
 // Returns each longest run of good addresses in the span, in order.
-pub fn good_runs(span: Span, bad: [BadBlock]) -> List<Span> {
+fn good_runs(span: Span, bad: [BadBlock]) -> List<Span> {
   claim are_good_runs(result, span, bad)
   claim size_of(result) == good_between(span.start, span.end, bad) by {
     runs_add_up(result, span, bad, result.size)

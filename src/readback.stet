@@ -3,9 +3,11 @@ import ./bad_blocks { BadBlock, have_index }
 import ./board { Board, Window, usual_window_size }
 import ./buffers { resize }
 import ./job { Job }
+import ./lane { exact_address }
 import ./page
 import ./piece { size_before }
-import ./span { Count, Span }
+import ./span { Count, Span, is_in }
+import ./wiring { erased }
 
 part proofs/readback
 
@@ -16,16 +18,24 @@ pub spec fn came_from(readbacks: [List<u8>]) -> Bool {
   }
 }
 
-// What the board reads at an address, if the `ignored` blocks count as its fill.
-pub spec fn byte_at(board: Board, ignored: [BadBlock], readbacks: [List<u8>], address: Int) -> u8? {
-  is_ignored = have_index(ignored, board.chip_at(address), board.index_at(address))
-  if is_ignored { board.fill } else { board.read(readbacks, address) }
+// Blocks that count as blank, whatever they hold. That's erased at the addresses in `kept_erased`,
+// and the board's fill at any other.
+pub data Ignored { blocks: List<BadBlock> = [], kept_erased: List<Span> = [] }
+
+spec fn Ignored.blank_at(self, board: Board, address: Int) -> u8 {
+  if is_in(@kept_erased, address) { erased } else { board.fill }
+}
+
+// What the board reads at an address, if the `ignored` blocks count as blank.
+pub spec fn byte_at(board: Board, ignored: Ignored, readbacks: [List<u8>], address: Int) -> u8? {
+  is_ignored = have_index(ignored.blocks, board.chip_at(address), board.index_at(address))
+  if is_ignored { ignored.blank_at(board, address) } else { board.read(readbacks, address) }
 }
 
 // These are the bytes that the board reads from address `start` on.
 pub spec fn are_read(
   board: Board,
-  ignored: [BadBlock],
+  ignored: Ignored,
   readbacks: [List<u8>],
   start: Int,
   bytes: [u8],
@@ -55,7 +65,7 @@ pub fn join<E>(
   var recombiner = Recombiner(), address: Size = 0
   while address < board.capacity() {
     window = board.window_at(address, window_size)
-    recombiner.read(board, [], window, fetch)
+    recombiner.read(board, Ignored {}, window, fetch)
     address = add_piece(address, recombiner.stripes, add)
   }
 }
@@ -109,7 +119,7 @@ pub fn extract<E>(
       } else {
         window = board.window_at(held.end, window_size)
         held = window.addresses
-        if address < held.end { recombiner.read(board, [], window, fetch) }
+        if address < held.end { recombiner.read(board, Ignored {}, window, fetch) }
       }
     }
   }
@@ -117,7 +127,9 @@ pub fn extract<E>(
 
 spec fn has_read(board: Board, addresses: Span, bytes: [u8]) -> Bool {
   every readbacks: List<List<u8>> {
-    if came_from(readbacks) { are_read(board, [], readbacks, addresses.start, bytes) }
+    if came_from(readbacks) {
+      are_read(board, Ignored {}, readbacks, addresses.start, bytes)
+    }
   }
 }
 
@@ -138,11 +150,11 @@ pub type Recombiner { pages: List<u8>, shares: List<u8>, pub readonly stripes: L
 pub fn Recombiner.new() -> Recombiner { Recombiner { pages: [], shares: [], stripes: [] } }
 
 // Sets `stripes` to the bytes at a window's addresses. `fetch(chip, offset, edit bytes)` gets part
-// of a readback. The `ignored` blocks count as the board's fill.
+// of a readback.
 pub fn Recombiner.read<E>(
   edit self,
   board: Board,
-  ignored: [BadBlock],
+  ignored: Ignored,
   window: Window,
   fetch: fn(Size, Size, edit [u8]) fails E,
 ) {
@@ -177,7 +189,7 @@ pub fn Recombiner.read<E>(
 // Sets `share` to what the board reads from one chip in a window.
 fn read_share<E>(
   board: Board,
-  ignored: [BadBlock],
+  ignored: Ignored,
   chip: Size,
   window: Window,
   edit pages: [u8],
@@ -196,12 +208,41 @@ fn read_share<E>(
   fetch_part(chip, window.offsets.start, edit pages, fetch)
   board.page.gather(pages, edit share)
   board.chips[chip].wiring.all_to_bus(edit share)
-  bad_blocks.overwrite(ignored, chip, window.indexes, edit share, board.fill)
+  ignored.blank_out(board, chip, window.indexes, edit share)
 
   prove every i in 0..share.size {
     board.page.offset_at(window.indexes.start + i) == window.offsets.start + board.page.offset_at(i)
   } by {
     page.indexes_repeat(board.page, window.indexes.start / board.page.data_size, i)
+  }
+}
+
+// `share` has a chip's bytes at these indexes. Makes those that are in an ignored block blank.
+fn Ignored.blank_out(self, board: Board, chip: Size, indexes: Span, edit share: [u8]) {
+  require chip < board.chips.size, share.size == indexes.size() > 0
+  claim every i in 0..share.size {
+    share[i]
+      == if have_index(@blocks, chip, indexes.start + i) {
+        @blank_at(board, board.chips[chip].address_of(indexes.start + i))
+      } else {
+        (old share)[i]
+      }
+  }
+
+  bad_blocks.overwrite(@blocks, chip, indexes, edit share, board.fill)
+  lane = board.chips[chip].lane()
+  extent = lane.extent(indexes)
+  for done, span in @kept_erased {
+    invariant every i in 0..share.size {
+      address = exact_address(lane, indexes.start + i)
+      blank = if is_in(@kept_erased[..done], address) { erased } else { board.fill }
+      share[i] == if have_index(@blocks, chip, indexes.start + i) { blank } else { (old share)[i] }
+    }
+
+    if not span.overlaps(extent) { continue }
+    part = lane.indexes_at(span).overlap(indexes) else continue
+    edit bytes = share[part.start - indexes.start..][..part.size()]
+    bad_blocks.overwrite(@blocks, chip, part, edit bytes, erased)
   }
 }
 

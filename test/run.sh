@@ -117,8 +117,8 @@ expect_exit 0 extract board firmware bad images root --out root
 cmp root firmware/root.bin
 expect_exit 4 extract board firmware bad images boot --out root
 
-# A fill leaves that plan as it is. It goes in all that's past the partition but 12 bad blocks, and
-# in the 8 sound blocks that the partition skips. The firmware has no 0xa5 of its own.
+# A fill leaves that plan as it is. It goes in all that's past the partition but 12 bad blocks. The
+# firmware has no 0xa5 of its own.
 echo 'fill 0xa5' >> board
 mv images/plan.txt unfilled.txt
 rm -r images root
@@ -126,7 +126,11 @@ expect_exit 0 split board firmware bad --out images
 cmp images/plan.txt unfilled.txt
 expect_exit 0 verify board firmware bad images --plan images/plan.txt
 expect_exit 0 join board images --out memory
-[ $(LC_ALL=C tr -cd '\245' < memory | wc -c) = $(((159 << 20) + (8 - 12) * (128 << 10))) ]
+[ $(LC_ALL=C tr -cd '\245' < memory | wc -c) = $(((159 << 20) - 12 * (128 << 10))) ]
+
+# Block 380 is in the partition's free room.
+{ cat bad; echo 'U2 380'; } > grown
+expect_exit 0 verify board firmware grown images --plan images/plan.txt
 
 { cat bad; echo 'U2 30'; } > grown
 expect_exit 2 extract board firmware grown images root --out root --plan images/plan.txt

@@ -97,7 +97,7 @@ proof fn shares_show_differences(
 
 // The board reads a wrong byte at an address just if its chip is faulty there.
 proof fn wrong_is_faulty(job: Job, readbacks: [List<u8>], memory: [u8], address: Int) {
-  require readback.are_read(job.board, job.bad_blocks, readbacks, 0, memory)
+  require readback.are_read(job.board, ignored_in(job), readbacks, 0, memory)
   require 0 <= address < memory.size == job.board.address_count()
 
   spec chip = job.board.chip_at(address)
@@ -115,7 +115,7 @@ proof fn wrong_is_faulty(job: Job, readbacks: [List<u8>], memory: [u8], address:
   page.index_has_an_offset(job.board.page, job.board.index_at(address))
   job.board.blocks_agree(offset)
   job.bad_blocks_are_blank(chip, offset)
-  prove readback.byte_at(job.board, job.bad_blocks, readbacks, address) == memory[address]
+  prove readback.byte_at(job.board, ignored_in(job), readbacks, address) == memory[address]
   wiring.wiring_loses_nothing(job.board.chips[chip].wiring, job.byte_at(address))
   wiring.wiring_loses_nothing(
     job.board.chips[chip].wiring,
@@ -124,7 +124,7 @@ proof fn wrong_is_faulty(job: Job, readbacks: [List<u8>], memory: [u8], address:
 }
 
 proof fn faulty_is_wrong(job: Job, readbacks: [List<u8>], memory: [u8], chip: Int, offset: Int) {
-  require readback.are_read(job.board, job.bad_blocks, readbacks, 0, memory)
+  require readback.are_read(job.board, ignored_in(job), readbacks, 0, memory)
   require memory.size == job.board.address_count(), is_faulty(job, readbacks, chip, offset)
 
   spec address = job.board.chips[chip].address_of(job.board.page.index_at(offset))
@@ -144,7 +144,7 @@ proof fn findings_are_true(
   memory: [u8],
   limit: Int,
 ) {
-  require readback.are_read(job.board, job.bad_blocks, readbacks, 0, memory)
+  require readback.are_read(job.board, ignored_in(job), readbacks, 0, memory)
   require memory.size == job.board.address_count()
   require are_listed(findings.first_faults, job, memory, limit),
     are_tallied(findings.by_chip, job, memory)

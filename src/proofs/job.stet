@@ -16,8 +16,9 @@ pub proof fn Job.bad_blocks_are_blank(self, chip: Int, offset: Int) {
   require not @board.page.is_reserved(offset)
 
   spec index = @board.page.index_at(offset)
+  spec address = @board.chips[chip].address_of(index)
   claim @is_usable(chip, offset) != bad_blocks.have_index(@bad_blocks, chip, index)
-  claim @is_usable(chip, offset) or @byte_at(@board.chips[chip].address_of(index)) == @board.fill
+  claim @is_usable(chip, offset) or @byte_at(address) == @blank_at(address)
 
   @board.blocks_agree(offset)
   partition.bad_blocks_are_skipped(@board, @bad_blocks)
@@ -30,7 +31,7 @@ pub proof fn Job.partition_has_its_bytes(self, section: Size, address: Size) {
   spec offset = good_between(@spans[section].start, address, @bad_blocks)
   claim @byte_at(address)
     == if is_skipped(address, @bad_blocks) {
-      @board.fill
+      erased
     } else {
       @sections[section].bytes.get(offset) else erased
     }

@@ -3,12 +3,15 @@ part of readback
 // What the board reads from a chip's byte.
 spec fn chip_byte(
   board: Board,
-  ignored: [BadBlock],
+  ignored: Ignored,
   readbacks: [List<u8>],
   chip: Int,
   index: Int,
 ) -> u8? {
-  if have_index(ignored, chip, index) { return board.fill }
+  if have_index(ignored.blocks, chip, index) {
+    return ignored.blank_at(board, (try board.chips.get(chip)).address_of(index))
+  }
+
   stored = try (try readbacks.get(chip)).get(board.page.offset_at(index))
   (try board.chips.get(chip)).wiring.to_bus(stored)
 }
@@ -16,7 +19,7 @@ spec fn chip_byte(
 // `shares` begins with what the board reads from the first `count` chips of a window's bank.
 spec fn has_shares(
   board: Board,
-  ignored: [BadBlock],
+  ignored: Ignored,
   readbacks: [List<u8>],
   window: Window,
   shares: [u8],
@@ -33,7 +36,7 @@ spec fn has_shares(
 
 proof fn joined_shares_are_read(
   board: Board,
-  ignored: [BadBlock],
+  ignored: Ignored,
   window: Window,
   shares: [u8],
   stripes: [u8],
@@ -54,6 +57,7 @@ proof fn joined_shares_are_read(
       byte_at(board, ignored, readbacks, window.addresses.start + at) == byte
     } by {
       board.window_has_bytes(window, at)
+      board.address_has_a_byte(window.addresses.start + at)
     }
   }
 }
