@@ -265,6 +265,17 @@ test "verify traces a fault to the chip's own pin" with scenarios {
   })
 }
 
+test "verify gives no verdict if its report is lost" with scenarios {
+  with_job(() => {
+    expect run_command(split_command).exit_code == 0
+    flip_bits("out/U1.bin", 0, each(0x00, 0x01))
+    process = scenarios.start_command("verify board fw bad out")
+    process.close_output()
+    expect process.wait_for_exit(1m) == 101
+    expect process.stderr().starts_with("chipsplit: couldn't write the report to standard output: ")
+  })
+}
+
 test "verify doesn't pass a mix of two faulty boards' readbacks" with scenarios {
   with_job(() => {
     expect run_command(split_command).exit_code == 0
