@@ -19,6 +19,7 @@ None.
 13. Given a plan whose sections aren't where the inputs put them, extract saves nothing.
 14. No images, plan or verdict come from firmware whose files were seen to change during the run.
 15. A newly listed bad block that moves no section never makes verify blame a chip that it passed before.
+16. verify exits with 0 or 1 only if its whole report was written.
 
 ## Other rules
 - Every chip has eight data pins, and a board's chips are all alike.
@@ -40,6 +41,7 @@ None.
 - split replaces an empty folder and doesn't fill it, so that the images appear all at once. The folder loses its group and its access list, and `--out` can't be `.` or a link.
 - No command replaces a file, even one that another program makes while it runs. On a disk that has neither an exclusive rename nor hard links, join and extract can only look just before they rename.
 - A changed readback or file of the firmware is reported in place of any other error, even a refusal. If several have changed, the first that was opened is named.
+- If the reader of its pipe has gone, as after `| head`, verify counts its report as lost, and exits with 101. plan and split end quietly then, with 141.
 - sections.txt may be a named pipe, and then what's written to it isn't a change.
 - A split that's killed may leave a hidden `.partial-tree-of-…` folder beside its output, and a join or an extract a hidden `.….saving~` file. The next run with that output removes it.
 - A section's file or a readback may be a link, but not one that leads out of its folder.

@@ -41,7 +41,7 @@ verify plans again, so a bad block that's been added to the list since split can
 
 **If the firmware or a readback changes during a run,** the command names the file, exits with 2, prints no plan or report, and saves nothing. That's so if sections.txt, a section's file or a readback is written to, replaced or removed after it's opened, up to a last look just before the output is printed or given its name. The look goes by each file's size, time and identity. So it can miss a writer that's paused throughout, one that puts the file's time back, and a write within one tick of the disk's clock (2 s on FAT).
 
-The exit code is 0 for success, 1 if verify finds faults, 2 for a wrong or unreadable input, 3 if the job is refused, and 4 if the output can't be saved. It's 101 if the report can't be printed, though split has saved its images by then.
+The exit code is 0 for success, 1 if verify finds faults, 2 for a wrong or unreadable input, 3 if the job is refused, and 4 if the output can't be saved. It's 101, with a message, if any of the plan or the report can't be printed, whatever verify found. split has saved its images by then.
 
 ## The inputs
 These are lines of words in UTF-8, which end with LF, CR LF or CR, and `#` begins a comment. A number is written as 2048, 0x800 or 2K (K, M and G are powers of 1,024). Blocks, pages, offsets and pins count from 0.
@@ -85,7 +85,7 @@ These hold for every board, firmware and list of bad blocks, once they've been r
   - No arrangement of the movable sections fits. They can't use any address between a bad block's first and last, even one on a good chip.
   - There are too many movable sections to try every arrangement.
 - **The images.** Reading them through the board's wiring gives back every byte of every section. All of each bad block and every reserved byte is 0xff. Every other address reads as the board's fill, apart from a partition's, which read as 0xff. This covers the vector code.
-- **verify**, when it gives a verdict, passes if and only if each readback equals its image, outside bad blocks and reserved bytes. So it finds no fault in a job's own images, whatever the fill. Listing more bad blocks never gives a chip its first fault, so long as no section moves. It finds faults on exactly the chips that have them. Each fault that it lists is real, with the right chip, offset, address and two byte values, and none is left out unless the list is at its limit.
+- **verify**, when it gives a verdict, passes if and only if each readback equals its image, outside bad blocks and reserved bytes. So it finds no fault in a job's own images, whatever the fill. Listing more bad blocks never gives a chip its first fault, so long as no section moves. It finds faults on exactly the chips that have them. Each fault that it lists is real, with the right chip, offset, address and two byte values, and none is left out unless the list is at its limit. It gives a verdict only once its whole report has been written.
 - **join** puts out what the board would read at each address, from the first to the last.
 - **extract** puts out what the board would read for each byte of a section, from the first to the last. Finding the section by its name is only tested.
 - **--plan.** Unless the file's section lines are word for word those of the job's plan, verify and extract stop with an error: they open no readback, print no report and save nothing. The comparison accepts lines that do match. That those lines give the sections' true addresses is only tested.

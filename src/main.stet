@@ -70,9 +70,11 @@ table Exit     | code: u8 {
   bad_input    | 2
   refused      | 3
   not_saved    | 4
+  report_lost  | 101
 }
 
 type NotSaved { message: Text }
+type ReportLost { message: Text }
 
 fn run(command: Command, edit watch: Watch) -> Exit {
   // Given a plan, it only verifies a job that has the same sections.
@@ -84,7 +86,11 @@ fn run(command: Command, edit watch: Watch) -> Exit {
 
   // If it stops short of that, it doesn't pass, open a readback or print a report.
   claim if command is :verify(_, _, _, _, _) {
-    verify called or (fails and inputs.open_readbacks never called and Console.print never called)
+    verify called
+      or (fails
+        and inputs.open_readbacks never called
+        and Console.print never called
+        and io.write_stdout never called)
   }
 
   // Given a plan, extract only opens readbacks or saves once it has found the same sections there.
@@ -152,7 +158,12 @@ fn save_images(job: Job, folder: Path, watch: Watch) {
 }
 
 fn verify(job: Job, folder: Path, limit: Size, edit watch: Watch) -> Exit {
-  claim before print_lines(_) { inputs.has_found_no_change() }
+  claim before io.write_stdout(_) { inputs.has_found_no_change() }
+
+  // It only gives a verdict once the whole report has been written.
+  claim if succeeds {
+    any fault_report.text(_, _) returned text { io.write_stdout(text.bytes) returned _ }
+  }
 
   // It passes just if every chip holds its image, apart from bad blocks and reserved bytes.
   claim every contents: List<List<u8>> {
@@ -165,8 +176,9 @@ fn verify(job: Job, folder: Path, limit: Size, edit watch: Watch) -> Exit {
   readbacks = inputs.open_readbacks(folder, job.board, edit watch)
   findings =
     faults.find(job, limit, (chip, at, edit bytes) => readbacks.fetch(chip, at, edit bytes))
+  text = fault_report.text(findings, job)
   watch.check_unchanged()
-  print_lines(fault_report.text(findings, job))
+  io.write_stdout(text) catch e { fail ReportLost { message: e.unquoted() } }
   if findings.count() == 0 { :success } else { :faults_found }
 }
 
@@ -235,13 +247,17 @@ fn main() -> u8 {
   options = cli.read<Options>("chipsplit") catch e { return cli.report(e) }
   var watch = Watch()
   exit = run(options.command, edit watch) catch failure {
-    // A file that was half written can explain any failure, even a refusal.
-    watch.check_unchanged() catch e { return report(:bad_input, e.message) }
+    // A file that was half written can explain any failure before the answer, even a refusal.
+    if failure is not ReportLost(_) {
+      watch.check_unchanged() catch e { return report(:bad_input, e.message) }
+    }
+
     return match failure {
       Invalid(e) => report(:bad_input, e.message)
       io.Error(e) => report(:bad_input, e.unquoted())
       Refused(e) => report(:refused, "refused: {e.message}")
       NotSaved(e) => report(:not_saved, "can't save {e.message}")
+      ReportLost(e) => report(:report_lost, "couldn't write the report to {e.message}")
     }
   }
 

@@ -2,18 +2,18 @@
 # Runs the built program with a standard output that can't take verify's report.
 set -e
 
-printf 'page-size 2K\npages-per-block 1\nblocks 4\nbank\nchip U1\n' > board
+printf 'page-size 2K\npages-per-block 1\nblocks 16\nbank\nchip U1\n' > board
 echo 'U1 none' > bad
 mkdir firmware faulty
 echo 'boot boot.bin at 0' > firmware/sections.txt
 echo boot > firmware/boot.bin
 "$PROGRAM" split board firmware bad --out sound > /dev/null
-head -c 8192 /dev/zero > faulty/U1.bin
+head -c 32768 /dev/zero > faulty/U1.bin
 
-# The faulty board's report is far longer than a pipe holds.
+# The faulty board's report is 4 MB, and the runtime lets a pipe hold up to 1 MiB.
 verify() {
   code=0
-  "$PROGRAM" verify board firmware bad "$1" --limit 8192 2> errors || code=$?
+  "$PROGRAM" verify board firmware bad "$1" --limit 32768 2> errors || code=$?
   echo $code > code
 }
 
@@ -39,4 +39,4 @@ expect_lost 'cut off by its reader'
 # A reader that's only slow gets all of it.
 verify faulty | { sleep 3; cat > report; }
 [ "$(cat code)" = 1 ]
-[ "$(grep -c '^U1 block' report)" = 8192 ]
+[ "$(grep -c '^U1 block' report)" = 32768 ]
