@@ -144,6 +144,27 @@ test "split doesn't replace a file that appears in its folder while it runs" wit
   })
 }
 
+// Leaves what another user's interrupted split would.
+fn leave_hidden_folder(folder: Path, mode: Int) {
+  write_file("{folder}/.partial-tree-1/U1.bin", "theirs")
+  main_host().run_function(() => {
+    file_details.chmod(folder, mode)
+    file_details.chown(folder, 1234, none)
+  })
+}
+
+fn in_the_way(out: Str, hidden: Str) -> CommandResult {
+  advice = "remove it if no other split is running"
+  failure(4, "can't save {out}: it's busy, as the hidden folder {hidden} is in the way: {advice}")
+}
+
+test "split names another user's leftover, and says what to do" with scenarios {
+  with_job(() => {
+    leave_hidden_folder(".partial-tree-of-out", 0o700)
+    expect run_command(split_command) == in_the_way("out", ".partial-tree-of-out")
+  })
+}
+
 const extract_command = "extract board fw bad out kernel --out flat"
 const memory_picture = "ABC.............abcdef.........."
 
