@@ -144,12 +144,12 @@ test "split doesn't replace a file that appears in its folder while it runs" wit
   })
 }
 
-// Leaves what another user's interrupted split would.
-fn leave_hidden_folder(folder: Path, mode: Int) {
+// Leaves what a user's interrupted split would. The program runs as user 0.
+fn leave_hidden_folder(folder: Path, mode: Int, user: Int = 1234) {
   write_file("{folder}/.partial-tree-1/U1.bin", "theirs")
   main_host().run_function(() => {
     file_details.chmod(folder, mode)
-    file_details.chown(folder, 1234, none)
+    file_details.chown(folder, user, none)
   })
 }
 
@@ -162,6 +162,50 @@ test "split names another user's leftover, and says what to do" with scenarios {
   with_job(() => {
     leave_hidden_folder(".partial-tree-of-out", 0o700)
     expect run_command(split_command) == in_the_way("out", ".partial-tree-of-out")
+  })
+}
+
+test "after any leftover, split saves the images or names what to remove" with scenarios {
+  places: List<(Str, Path)> = [
+    ("out", ".partial-tree-of-out"),
+    ("out//", ".partial-tree-of-out"),
+    ("./out", "./.partial-tree-of-out"),
+    ("lot/7/out/", "lot/7/.partial-tree-of-out"),
+  ]
+
+  (out, hidden) = places[each(0..places.size)]
+  command = "split board fw bad --out {out}"
+  with_job(() => {
+    leave_hidden_folder(hidden, each(0o700, 0o755, 0o770, 0o777), each(0, 1234))
+    var split = run_command(command)
+    if split.exit_code != 0 {
+      expect split == in_the_way(out, hidden.display())
+      expect read_file("{hidden}/.partial-tree-1/U1.bin") == "theirs"
+      main_host().run_function(() => io.remove_tree(hidden))
+      split = run_command(command)
+    }
+
+    expect split == CommandResult { stdout: plan_text }
+  })
+}
+
+test "a split that's still running keeps its work" with scenarios {
+  operation = each(1..=150)
+  with_job(() => {
+    (first, second) = sim.pause_at_file_operation(
+      operation,
+      1m,
+      () => run_command(split_command),
+      _ => run_command(split_command),
+    )
+
+    if operation == 150 { expect second is none }  // So no operation was left out.
+    if second is some(rival) and rival.stderr.contains("busy") {
+      expect rival == in_the_way("out", ".partial-tree-of-out")
+      expect first == CommandResult { stdout: plan_text }
+    }
+
+    expect read_file_bytes("out/U1.bin") == bytes_of("A.C.........a.ce........")
   })
 }
 
