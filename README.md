@@ -24,6 +24,8 @@ A partition's section gets a `piece` line for each unbroken run. The partition's
 
 **Careful:** if `--out` is an empty folder, split replaces it, so the folder loses its group and its access list. To share the images, name a new folder inside the shared one.
 
+A split that's killed or loses power can leave a hidden `.partial-tree-of-NAME` folder beside its output. The next split with that output removes it, unless it's another user's, or has been copied or opened up to others. Then **it stays until someone removes it**. If it's in the way, or another split is using it, split names it and exits with 4. Remove it only if no other split is running. A join or an extract can likewise leave a hidden `.….saving~` file, which the next run with that output removes if it may.
+
 **verify** takes the same three inputs, and a folder of readbacks with the images' names and sizes. It checks every byte, blank and skipped ones too, apart from bad blocks and reserved bytes. An address with no section's byte is called `blank`, even if it should hold the fill. It lists the first 20 faults, or `--limit N`, each with its offset in its section's file, and sums up each chip:
 
     U2 block 2 page 0 byte 1 (offset 0x00042001): wrote 0xe6, read 0xe7 (D0), kernel+0x3 at address 0x00080003

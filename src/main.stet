@@ -153,7 +153,13 @@ fn save_images(job: Job, folder: Path, watch: Watch) {
     hidden_folder.sync(folder) catch e { fail e.error() }
     watch.check_unchanged()
   }) catch error.Error(e) {
-    fail NotSaved { message: "{folder.display()}: {e.reason}" }
+    reason = if hidden_folder.in_the_way(folder, e) is some(hidden) {
+      "it's busy, as the hidden folder {hidden} is in the way: remove it if no other split is running"
+    } else {
+      "{e.reason}"
+    }
+
+    fail NotSaved { message: "{folder.display()}: {reason}" }
   }
 }
 
