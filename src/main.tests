@@ -412,6 +412,20 @@ fn link(at: Path, target: Path) {
   })
 }
 
+fn leads_out(link_name: Str) -> CommandResult {
+  failure(2, "{link_name}: it's a link that leads out of its folder")
+}
+
+test "a link out of its folder is refused in one line" with scenarios {
+  file = each("fw/kernel.bin", "fw/sections.txt", "out/U2.bin")
+  with_job(() => {
+    expect run_command(split_command).exit_code == 0
+    write_file("outside", read_file_bytes(file) else panic("it's there"))
+    link(system.any_path(file), "../outside")
+    expect run_command("verify board fw bad out") == leads_out(file)
+  })
+}
+
 const changed = "it has changed since it was read"
 
 test "split doesn't save a section that's still being written" with scenarios {
