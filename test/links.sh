@@ -1,0 +1,71 @@
+#!/bin/sh
+# Makes each kind of input a link of each shape. This runs the built program, since a scenario
+# doesn't count the runtime's own messages as standard error.
+set -e
+
+printf 'page-size 8\npages-per-block 1\nblocks 1\nbank\nchip U1\n' > board
+echo 'U1 none' > bad
+mkdir -p release/sub
+echo 'boot boot.bin at 0' > release/sections.txt
+echo boot > release/boot.bin
+"$PROGRAM" split board release bad --out images > /dev/null
+mkdir images/sub
+ln -s release current
+ln -s . here
+top=$(pwd -P)
+
+# Checks what verify says when given this firmware, with $file a link to this target.
+check() {
+  expected=$1 firmware=${3:-release}
+  ln -sfn "$2" $folder/$file
+  code=0
+  "$PROGRAM" verify board "$firmware" bad images > printed 2>&1 || code=$?
+  shown=$folder
+  [ $folder = images ] || shown=$firmware
+  case $expected in
+    works) right='0 U1: ok' ;;
+    refused) right="2 chipsplit: $shown/$file: it's a link that leads out of its folder" ;;
+    *) right="2 chipsplit: $shown/$file: $expected" ;;
+  esac
+
+  if [ "$code $(cat printed)" != "$right" ]; then
+    echo "$folder/$file -> $2: expected '$right', but got '$code $(cat printed)'"
+    exit 1
+  fi
+}
+
+for input in release/boot.bin release/sections.txt images/U1.bin; do
+  folder=${input%/*} file=${input#*/}
+  cp $input outside
+  mv $input $folder/real
+  ln -sfn ../real $folder/sub/in
+  ln -sfn ../../outside $folder/sub/out
+  ln -sfn .. $folder/up
+
+  for target in real ./real sub/../real sub/in "$top/$folder/real" "$top//$folder/sub/../real"; do
+    check works "$target"
+    check works "$target" current
+  done
+
+  for target in ../outside ../nothing ../bad .. sub/out up/outside "$top/outside" /dev/null; do
+    check refused "$target"
+    check refused "$target" current
+  done
+
+  # Only sections.txt may leave and come back.
+  verdict=refused
+  [ $file != sections.txt ] || verdict=works
+  for target in ../$folder/real up/$folder/real "$top/here/$folder/real"; do
+    check $verdict "$target"
+  done
+
+  [ $folder = images ] || check works "$top/current/real" "$top/current"
+  check 'no such file or folder' nothing
+  check 'the path or the operation is invalid' $file
+  mv $folder/real $input
+done
+
+echo 'boot up/outside at 0' > release/sections.txt
+"$PROGRAM" plan board release bad 2> printed && exit 1
+message='release/up/outside: release/up is a link that leads out of its folder'
+[ "$(cat printed)" = "chipsplit: $message" ]
