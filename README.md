@@ -43,7 +43,7 @@ verify plans again, so a bad block that's been added to the list since split can
 
 **If the firmware or a readback changes during a run,** the command names the file, exits with 2, prints no plan or report, and saves nothing. That's so if sections.txt, a section's file or a readback is written to, replaced or removed after it's opened, up to a last look just before the output is printed or given its name. The look goes by each file's size, time and identity. So it can miss a writer that's paused throughout, one that puts the file's time back, and a write within one tick of the disk's clock (2 s on FAT).
 
-The exit code is 0 for success, 1 if verify finds faults, 2 for a wrong or unreadable input, 3 if the job is refused, and 4 if the output can't be saved. It's 101, with a message, if any of the plan or the report can't be printed, whatever verify found. split has saved its images by then.
+The exit code is 0 for success, 1 if verify finds faults, 2 for a wrong or unreadable input, 3 if the job is refused, and 4 if the output can't be saved. Exit code 4 can leave a whole output, if the last sync fails, but never a part of one. It's 101, with a message, if any of the plan or the report can't be printed, whatever verify found. split has saved its images by then.
 
 ## The inputs
 These are lines of words in UTF-8, which end with LF, CR LF or CR, and `#` begins a comment. A number is written as 2048, 0x800 or 2K (K, M and G are powers of 1,024). Blocks, pages, offsets and pins count from 0.
@@ -75,6 +75,10 @@ The board reads its fill, through its wiring, at each address that has no sectio
 A partition never moves, and movable sections stay out of it. It may start or end anywhere, and may cross banks. A bank's chips are erased together, so an address in it is *skipped* if its block's number is bad on any chip of that bank, and the others are *good*. The job is refused if a partition goes past the board's end, overlaps another or a fixed section, or has fewer good addresses than the file's size plus `spare` (0 by default).
 
 **The bad blocks** need a line for every chip, such as `U2 1 9` or `U1 none`.
+
+**Careful:** a list of sections or bad blocks that's cut off in mid-line can be taken as whole, as when `U1 300` has become `U1 3`.
+
+**Links.** sections.txt, a section's file or a readback may be a link within its folder. One that leads out of it is refused, with exit code 2. So is a link that leaves its folder and comes back, such as `../firmware/root.bin`, unless it's sections.txt.
 
 ## What's proved
 These hold for every board, firmware and list of bad blocks, once they've been read from their files.
@@ -110,6 +114,7 @@ The main claims are on `Job`, `Job.new`, `Job.partition_is_exclusive`, `planner.
 - That movable sections go largest first to the lowest address, and that the search's limit is 22.
 - That each piece is as long as it can be.
 - That `--plan` accepts split's plan with the inputs that made it, and refuses it once a section has moved, on generated jobs.
+- Which links are refused, and what split says about a hidden folder that's in its way.
 - The exit codes and all that's printed, including a partition's counts, the pins and the section's offset that are named for a fault, and the refusal of a section that's larger than the board.
 - That split saves each image under its chip's name, and that split, join and extract save all or nothing through kills, power cuts and disk errors. None replaces a file that a rival makes, at any point in the run.
 - That the processor's real vector instructions do what the code says. The scripts in test/ run the built program on 70 shapes of bank, and on boards of real size.

@@ -5,6 +5,7 @@ import ./board { Board }
 import ./board_file
 import ./job { Job, Refused, Section, explain_shortage }
 import ./lines { Mistake }
+import ./links { Member }
 import ./partition { count_good }
 import ./saved_plan
 import ./section_list { Entry }
@@ -15,24 +16,32 @@ pub data Invalid { message: Text }
 // The firmware's files and the readbacks that have been opened, as each was then.
 pub type Watch { files: List<Watched> }
 
-type Watched { path: Path, when_opened: io.Stat }
+type Watched { member: Member, when_opened: io.Stat }
 
 pub fn Watch.new() -> Watch { Watch { files: [] } }
 
-fn Watch.open(edit self, path: Path) -> io.File {
-  file = io.open(path)
-  @files.push(Watched { path, when_opened: file.stat() })
+fn Watch.open(edit self, member: Member) -> io.File {
+  if member.link_out() is some(link) {
+    subject = if link == member.name { "it's" } else { "{member.folder.display()}/{link} is" }
+    fail invalid(member.path, Mistake { message: "{subject} a link that leads out of its folder" })
+  }
+
+  file = io.open(member.path)
+  @files.push(Watched { member, when_opened: file.stat() })
   file
 }
 
 // Call this just before giving an answer. If any file has been written to, replaced or removed, the
 // reads may have caught it half written, or mixed two releases or two boards.
 pub fn Watch.check_unchanged(self) fails Invalid {
+  // A file may have been replaced by a link that can't be followed.
+  for file in @files {
+    if file.member.link_out() is not none { fail file.changed() }
+  }
+
   for file in @files {
     is_unchanged = file.is_unchanged() catch e { fail Invalid { message: e.unquoted() } }
-    if not is_unchanged {
-      fail Invalid { message: io.error(file.path, :changed).unquoted() }
-    }
+    if not is_unchanged { fail file.changed() }
   }
 }
 
@@ -41,8 +50,12 @@ pub spec fn has_found_no_change() -> Bool {
   after Watch.open(_, _) returned _ { Watch.check_unchanged returned _ }
 }
 
+fn Watched.changed(self) -> Invalid {
+  Invalid { message: io.error(@member.path, :changed).unquoted() }
+}
+
 fn Watched.is_unchanged(self) -> Bool {
-  now = io.stat(@path) else return false
+  now = io.stat(@member.path) else return false
 
   // sections.txt may be a named pipe, whose time moves on as its lines arrive.
   now.is_same_file(@when_opened) and (now.kind is :pipe or now == @when_opened)
@@ -53,15 +66,20 @@ pub fn load_board(path: Path) -> Board { parse_file(path, text => board_file.par
 pub fn load_job(board_path: Path, firmware: Path, bad_blocks_path: Path, edit watch: Watch) -> Job {
   board = load_board(board_path)
   bad = parse_file(bad_blocks_path, text => bad_blocks.parse(text, board))
-  entries = load_entries(list_in(firmware), edit watch)
+  entries = load_entries(firmware, edit watch)
   sections = entries.map(entry => load_section(firmware, entry, board.capacity(), bad, edit watch))
   Job(board, bad, sections)
 }
 
 fn list_in(firmware: Path) -> Path { "{firmware}/sections.txt" }
 
-fn load_entries(path: Path, edit watch: Watch) -> List<Entry> {
-  text = watch.open(path).read_all().into_text() else fail io.error(path, :not_utf8)
+fn load_entries(firmware: Path, edit watch: Watch) -> List<Entry> {
+  path = list_in(firmware)
+
+  // The runtime judges a fixed name by where it ends up, unless the folder is given as `fw/.`.
+  may_leave_and_return = not path.encoded().contains("/./")
+  list = Member { folder: firmware, name: "sections.txt", path, may_leave_and_return }
+  text = watch.open(list).read_all().into_text() else fail io.error(path, :not_utf8)
   section_list.parse(text) catch mistake { fail invalid(path, mistake) }
 }
 
@@ -72,12 +90,16 @@ fn load_section(
   bad: [BadBlock],
   edit watch: Watch,
 ) -> Section {
-  path = firmware.resolve_inside(entry.file) catch _ {
+  (name, path) = (
+    firmware.relative_path_of(entry.file),
+    firmware.resolve_inside(entry.file),
+  ) catch _ {
     message = "{entry.file} isn't inside the firmware's folder"
     fail invalid(list_in(firmware), Mistake { line: entry.line, message })
   }
 
-  bytes = watch.open(path).read_all(capacity) catch io.Error { reason: :too_large, .. } {
+  file = watch.open(Member { folder: firmware, name, path })
+  bytes = file.read_all(capacity) catch io.Error { reason: :too_large, .. } {
     fail Refused { message: explain_too_large(path, entry, capacity, bad) }
   }
 
@@ -120,7 +142,7 @@ pub type Readbacks { files: List<io.File> }
 pub fn open_readbacks(folder: Path, board: Board, edit watch: Watch) -> Readbacks {
   files = board.chips.map(chip => {
     path: Path = "{folder}/{chip.file_name()}"
-    file = watch.open(path)
+    file = watch.open(Member { folder, name: chip.file_name(), path })
     stat = file.stat()
     if stat.size != board.image_size() {
       message = "expected the whole chip's {board.image_size()} bytes, but found {stat.size}"

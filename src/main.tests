@@ -126,7 +126,7 @@ test "two jobs that race for a folder don't mix their images" with scenarios {
 
 test "split doesn't replace a file that appears in its folder while it runs" with scenarios {
   with_job(() => {
-    operation = each(1..=150)
+    operation = each(1..=200)
     (split, rival_was_first) = sim.pause_at_file_operation(
       operation,
       1m,
@@ -134,7 +134,7 @@ test "split doesn't replace a file that appears in its folder while it runs" wit
       _ => create_unless_taken("out/U1.bin", "rival"),
     )
 
-    if operation == 150 { expect rival_was_first is none }  // So no operation was left out.
+    if operation == 200 { expect rival_was_first is none }  // So no operation was left out.
     if rival_was_first == true {
       expect split == failure(4, "can't save out: it already exists")
       expect read_file("out/U1.bin") == "rival" and read_file_bytes("out/U2.bin") is none
@@ -190,7 +190,7 @@ test "after any leftover, split saves the images or names what to remove" with s
 }
 
 test "a split that's still running keeps its work" with scenarios {
-  operation = each(1..=150)
+  operation = each(1..=200)
   with_job(() => {
     (first, second) = sim.pause_at_file_operation(
       operation,
@@ -199,7 +199,7 @@ test "a split that's still running keeps its work" with scenarios {
       _ => run_command(split_command),
     )
 
-    if operation == 150 { expect second is none }  // So no operation was left out.
+    if operation == 200 { expect second is none }  // So no operation was left out.
     if second is some(rival) and rival.stderr.contains("busy") {
       expect rival == in_the_way("out", ".partial-tree-of-out")
       expect first == CommandResult { stdout: plan_text }
@@ -233,7 +233,7 @@ test "neither join nor extract replaces a file that appears while it runs" with 
     expect run_command(split_command).exit_code == 0
     (command, picture) =
       each(("join board out --out flat", memory_picture), (extract_command, "abcdef"))
-    operation = each(1..=50)
+    operation = each(1..=70)
     (joined, rival_was_first) = sim.pause_at_file_operation(
       operation,
       1m,
@@ -241,7 +241,7 @@ test "neither join nor extract replaces a file that appears while it runs" with 
       _ => create_unless_taken("flat", "rival"),
     )
 
-    if operation == 50 { expect rival_was_first is none }  // So no operation was left out.
+    if operation == 70 { expect rival_was_first is none }  // So no operation was left out.
     if rival_was_first == true {
       expect joined == failure(4, "can't save flat: it already exists")
       expect read_file("flat") == "rival"
@@ -383,7 +383,7 @@ fn change_readback(file: Str, change: Change) {
 
 test "an answer is about the readbacks as they were at one moment" with scenarios {
   command = each("verify board fw bad out", "join board out --out flat", extract_command)
-  (change, operation) = (each(Change.all), each(1..=50))
+  (change, operation) = (each(Change.all), each(1..=70))
   with_job(() => {
     expect run_command(split_command).exit_code == 0
     before = answer_to(command)
@@ -394,7 +394,7 @@ test "an answer is about the readbacks as they were at one moment" with scenario
       _ => for file in ["out/U1.bin", "out/U2.bin"] { change_readback(file, change) },
     )
 
-    if operation == 50 { expect rival is none }  // So no operation was left out.
+    if operation == 70 { expect rival is none }  // So no operation was left out.
     (printed, saved) = during
     is_refused = rival is not none
       and printed == CommandResult { exit_code: 2, stderr: printed.stderr }

@@ -59,7 +59,12 @@ for input in release/boot.bin release/sections.txt images/U1.bin; do
     check $verdict "$target"
   done
 
-  [ $folder = images ] || check works "$top/current/real" "$top/current"
+  if [ $folder = release ]; then
+    check works "$top/current/real" current
+    check refused "$top/other/current/$file" current
+    check works "$top/current/real" "$top/current"
+  fi
+
   check 'no such file or folder' nothing
   check 'the path or the operation is invalid' $file
   mv $folder/real $input
