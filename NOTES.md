@@ -1,7 +1,7 @@
 # Notes
 
 ## Open questions
-None.
+- Should sections.txt be refused if it's a link that leaves its folder and comes back? The owner has said that such links are refused, and also that links which work keep working. This one has always worked, so it still does. Refusing it would let package.stet drop `$2/sections.txt`.
 
 ## Rules that must always hold
 1. Reading the images through the board's wiring gives back the firmware exactly.

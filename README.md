@@ -91,7 +91,7 @@ These hold for every board, firmware and list of bad blocks, once they've been r
   - No arrangement of the movable sections fits. They can't use any address between a bad block's first and last, even one on a good chip.
   - There are too many movable sections to try every arrangement.
 - **The images.** Reading them through the board's wiring gives back every byte of every section. All of each bad block and every reserved byte is 0xff. Every other address reads as the board's fill, apart from a partition's, which read as 0xff. This covers the vector code.
-- **verify**, when it gives a verdict, passes if and only if each readback equals its image, outside bad blocks and reserved bytes. So it finds no fault in a job's own images, whatever the fill. Listing more bad blocks never gives a chip its first fault, so long as no section moves. It finds faults on exactly the chips that have them. Each fault that it lists is real, with the right chip, offset, address and two byte values, and none is left out unless the list is at its limit. It gives a verdict only once its whole report has been written.
+- **verify**, when it gives a verdict, passes if and only if each readback equals its image, outside bad blocks and reserved bytes. So it finds no fault in a job's own images, whatever the fill. A chip that had no fault still has none once more bad blocks are listed, so long as no section moves. It finds faults on exactly the chips that have them. Each fault that it lists is real, with the right chip, offset, address and two byte values, and none is left out unless the list is at its limit. It gives a verdict only once its whole report has been written.
 - **join** puts out what the board would read at each address, from the first to the last.
 - **extract** puts out what the board would read for each byte of a section, from the first to the last. Finding the section by its name is only tested.
 - **--plan.** Unless the file's section lines are word for word those of the job's plan, verify and extract stop with an error: they open no readback, print no report and save nothing. The comparison accepts lines that do match. That those lines give the sections' true addresses is only tested.

@@ -70,6 +70,12 @@ for input in release/boot.bin release/sections.txt images/U1.bin; do
   mv $folder/real $input
 done
 
+# verify waits at the pipe for its plan, while a file that it has read becomes such a link.
+mkfifo plan
+{ ln -sf ../outside release/boot.bin; cat images/plan.txt; } > plan &
+"$PROGRAM" verify board release bad images --plan plan 2> printed && exit 1
+[ "$(cat printed)" = 'chipsplit: release/boot.bin: it has changed since it was read' ]
+
 echo 'boot up/outside at 0' > release/sections.txt
 "$PROGRAM" plan board release bad 2> printed && exit 1
 message='release/up/outside: release/up is a link that leads out of its folder'
