@@ -426,6 +426,27 @@ test "a link out of its folder is refused in one line" with scenarios {
   })
 }
 
+// Moves a file or a folder, and leaves a link in its place.
+fn move_and_link(from: Path, to: Path, target: Path) {
+  main_host().run_function(() => {
+    io.make_folders(to)  // This makes the folders above it.
+    io.remove(to)
+    io.rename(from, to)
+  })
+
+  link(from, target)
+}
+
+test "a link may name its folder by the link that the folder was given as" with scenarios {
+  file = each("kernel.bin", "sections.txt")
+  (folder, real) = each(("releases/fw", "real"), ("release", "fw/real"))
+  with_job(() => {
+    move_and_link("fw", system.any_path(folder), system.any_path(folder))
+    move_and_link("fw/{file}", system.any_path("fw/{real}"), system.any_path("/here/fw/{real}"))
+    expect run_command("plan board fw bad") == CommandResult { stdout: plan_text }
+  })
+}
+
 const changed = "it has changed since it was read"
 
 test "split doesn't save a section that's still being written" with scenarios {
