@@ -1,0 +1,46 @@
+import system { FakeDisk }
+
+with Fs, Disk, FileInfo, FileControl = FakeDisk.new()
+
+fn link(at: Str, target: Str) {
+  file_details.make_symlink(system.any_path(target), system.any_path(at))
+}
+
+// These all name one folder. The working folder is /here.
+const spellings: List<Text> = [
+  "disk/build/fw", "build/fw", "fw", "fw/", "fw/.", "fw/./", "./fw", "current", "../here/current",
+  "/here/current", "/here/disk/build/fw",
+]
+
+fn make_folder() {
+  for file in ["real", "fw/deep", "current/deep", "build/fw/deeper"] {
+    Fs.files["disk/build/fw/{file}"] = []
+  }
+
+  link("build", "disk/build")
+  link("fw", "disk/build/fw")
+  link("current", "build/fw")
+  link("fw/up", "..")
+  link("fw/again", "/here/fw/fw/deep")
+}
+
+test "no link that the runtime would follow is said to lead out" {
+  make_folder()
+  folder = system.any_path(spellings[each(0..spellings.size)])
+  for i, spelling in spellings {
+    for j, start in [
+      "",
+      "../{spelling}/",
+      "/here/{spelling}/",
+      "{spelling}/",
+      "/other/{spelling}/",
+    ] {
+      for k, rest in ["real", "fw/deep", "current/deep", "build/fw/deeper", "up/fw/real", "again"] {
+        name = "link-{i}-{j}-{k}"
+        link("fw/{name}", "{start}{rest}")
+        member = Member { folder, name, path: "{folder}/{name}" }
+        if member.link_out() is not none { expect io.open(member.path) fails _ }
+      }
+    }
+  }
+}
