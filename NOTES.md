@@ -45,5 +45,5 @@
 - sections.txt may be a named pipe, and then what's written to it isn't a change.
 - If the name of split's output has more than 238 bytes, its hidden folder is named by a hash. A message may then give it only as `.partial-tree-…`, and the last look at the firmware comes before the images are synced.
 - Whether a link leads out of its folder doesn't depend on the command's other arguments. It's named as such even if it leads to nothing.
-- If a folder is given as a relative path through a link, such as `current`, a link in it may point to `$PWD/current/FILE`. One that points to some other `…/current/FILE` is refused. But if the folder has a FILE too, it gets the runtime's advice and `access is denied`, since the program isn't allowed to look up `$PWD`.
+- If a folder is given as a relative path through a link, such as `current`, a link in it may point to `$PWD/current/FILE`. One that points to some other `…/current/FILE` is refused. But if the folder has a FILE too, it gets the runtime's advice and `access is denied`, since the program isn't allowed to look up `$PWD`. So it does if the folder's path only might go through a link, as `build/fw` or `fw/.` might.
 - A bank's smallest run of whole pages and whole interleaves has to fit in memory, about three times over for verify. If it doesn't, the program stops with exit code 102, or the system kills it. That run is large if the interleave is huge, or doesn't line up with the pages: verify takes 6 GiB for eight 256 MiB chips with an interleave of `256M`. Chips that simply follow each other can each be given a bank, which avoids that.

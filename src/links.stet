@@ -20,8 +20,9 @@ fn Member.ends_up_inside(self) -> Bool {
   (below(io.real_path(@folder), io.real_path(@path)) is not none) catch _ { false }
 }
 
-fn first_link_out(folder: Path, name: Str) -> Text? {
-  var reached = List<Text>(), links = 0, is_guess = false
+// If there's a `guess`, it's taken to be an absolute path of the folder.
+fn first_link_out(folder: Path, name: Str, guess: Text? = none) -> Text? {
+  var reached = List<Text>(), links = 0
   own_steps = steps_of(name)
   for done, own_step in own_steps {
     link = own_steps[..=done].join("/")
@@ -43,13 +44,14 @@ fn first_link_out(folder: Path, name: Str) -> Text? {
             continue
           }
 
-          known = below(io.real_path(folder), target) else below(folder.display(), target)
-          is_guess = is_guess or known is none
-          steps = (known else guess_below(folder, target)) else return link
+          known =
+            below(io.real_path(folder), target) else below(guess else folder.display(), target)
+          if known is none and guess is none { return guess_link_out(folder, name, link, target) }
+          steps = known else return link
           ahead.append(steps.reversed())
           reached.clear()
         }
-        none | some(:link) if is_guess => return link  // It led nowhere, so the guess was wrong.
+        none | some(:link) if guess is not none => return link  // The guess led nowhere.
         else => return none
       }
     }
@@ -70,17 +72,30 @@ fn below(folder: Str, path: Str) -> List<Text>? {
 }
 
 // If the folder is given as a link such as `current`, the runtime also follows a link to
-// $PWD/current/FILE. Our limits don't let us look up $PWD, so any start is taken for it.
-fn guess_below(folder: Path, path: Str) -> List<Text>? {
-  (given, steps) = (steps_of(folder.display()), steps_of(path))
-  is_real = steps_of(io.real_path(folder)).last_items(given.size) == given
-  if is_real or folder.display().starts_with("/") { return none }
+// $PWD/current/FILE. Our limits don't let us look up $PWD, so each start of `target` that ends with
+// the folder's name is tried. If one of them stays inside, the runtime has to decide.
+fn guess_link_out(folder: Path, name: Str, link: Str, target: Str) -> Text? {
+  if not may_need_guess(folder) { return link }
 
-  for end in reverse 0..=steps.size {
-    if steps[..end].last_items(given.size) == given { return steps[end..] }
+  (given, steps) = (steps_of(folder.display()), steps_of(target))
+  var furthest = Text(link)
+  for end in 0..=steps.size {
+    if steps[..end].last_items(given.size) != given { continue }
+    found = try first_link_out(folder, name, "/{steps[..end].join("/")}")
+    if found.size > furthest.size { furthest = found }
   }
 
-  none
+  furthest
+}
+
+// Whether the path is relative, and may go through a link. We can only look at its last name.
+fn may_need_guess(folder: Path) -> Bool {
+  names = steps_of(folder.display())
+  if folder.display().starts_with("/") or names.is_empty() { return false }
+
+  names.size > 1
+    or folder.name() is none
+    or file_details.metadata(folder, follow: false)?.kind is some(:link)
 }
 
 fn steps_of(path: Str) -> List<Text> {

@@ -52,6 +52,8 @@ for input in release/boot.bin release/sections.txt images/U1.bin; do
     check refused "$target" current
   done
 
+  check refused "$top/other/$folder/real"
+
   # Only sections.txt may leave and come back.
   verdict=refused
   [ $file != sections.txt ] || verdict=works
