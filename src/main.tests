@@ -447,6 +447,45 @@ test "a link may name its folder by the link that the folder was given as" with 
   })
 }
 
+const firmware_commands: List<Text> = [
+  "plan board FW bad",
+  "split board FW bad --out flat",
+  "verify board FW bad out",
+  "extract board FW bad out kernel --out flat",
+]
+
+fn has_saved() -> Bool { main_host().run_function(() => io.exists("flat")) }
+
+test "sections.txt isn't read from another folder that has the same name" with scenarios {
+  command = firmware_commands[each(0..firmware_commands.size)].replace("FW", "current")
+  with_job(() => {
+    expect run_command(split_command).exit_code == 0
+    link("current", "fw")
+    write_file("fw/list.txt", "kernel kernel.bin at 0")
+    write_file("other/current/list.txt", "kernel kernel.bin at 16")
+    link("fw/sections.txt", "/here/other/current/list.txt")
+    expect run_command(command) == failure(2, "current/sections.txt: access is denied")
+    expect not has_saved()
+  })
+}
+
+// This is to its owner what mode 711 is to other users.
+fn forbid_listing(folder: Path) {
+  main_host().run_function(() => file_details.chmod(folder, 0o111))
+}
+
+test "sections.txt isn't read from outside a folder that can't be listed" with scenarios {
+  command = firmware_commands[each(0..firmware_commands.size)].replace("FW", "fw")
+  with_job(() => {
+    expect run_command(split_command).exit_code == 0
+    write_file("outside", "kernel kernel.bin at 16")
+    link("fw/sections.txt", "../outside")
+    forbid_listing("fw")
+    expect run_command(command) == leads_out("fw/sections.txt")
+    expect not has_saved()
+  })
+}
+
 const changed = "it has changed since it was read"
 
 test "split doesn't save a section that's still being written" with scenarios {
