@@ -469,9 +469,10 @@ test "sections.txt isn't read from another folder that has the same name" with s
   })
 }
 
-// This is to its owner what mode 711 is to other users.
-fn forbid_listing(folder: Path) {
-  main_host().run_function(() => file_details.chmod(folder, 0o111))
+const unlisted = 0o111  // This is to a folder's owner what mode 711 is to other users.
+
+fn set_mode(folder: Path, mode: Int) {
+  main_host().run_function(() => file_details.chmod(folder, mode))
 }
 
 test "sections.txt isn't read from outside a folder that can't be listed" with scenarios {
@@ -480,9 +481,81 @@ test "sections.txt isn't read from outside a folder that can't be listed" with s
     expect run_command(split_command).exit_code == 0
     write_file("outside", "kernel kernel.bin at 16")
     link("fw/sections.txt", "../outside")
-    forbid_listing("fw")
+    set_mode("fw", unlisted)
     expect run_command(command) == leads_out("fw/sections.txt")
     expect not has_saved()
+  })
+}
+
+// Each kind of file that has to be inside its folder.
+fn any_member() -> (Str, Str) {
+  each(("fw", "sections.txt"), ("fw", "kernel.bin"), ("out", "U2.bin"))
+}
+
+test "a link is followed just if it stays in its folder, however that's given" with scenarios {
+  (folder, file) = any_member()
+  given = each("F", "F/", "./F", "F/.", "F/sub/..", "/here/F", "current", "/here/current")
+    .replace("F", folder)
+  command = "verify board fw bad out".replace(folder, given)
+  inside = ["real", "sub/../real", "/here/{folder}/real"]
+  outside = [
+    "../outside",
+    "/here/outside",
+    "/here/other/current/real",
+    "/here/other/{folder}/real",
+    "../{folder}/real",
+    "../current/real",
+    "/here/alias/{folder}/real",
+  ]
+
+  mode = each(0o755, unlisted)
+  with_job(() => {
+    expect run_command(split_command).exit_code == 0
+
+    // These are all sound, so a link that's followed passes.
+    contents = read_file_bytes("{folder}/{file}") else panic("it's there")
+    for name in ["real", "sub/real"] { write_file("{folder}/{name}", contents) }
+    for name in ["current", folder] { write_file("other/{name}/real", contents) }
+    write_file("outside", contents)
+    link("current", system.any_path(folder))
+    link("alias", "/here")
+
+    for target in inside[..] + outside {
+      set_mode(system.any_path(folder), 0o755)
+      link(system.any_path("{folder}/{file}"), system.any_path(target))
+      set_mode(system.any_path(folder), mode)
+      answer = run_command(command)
+      if inside.has(target) {
+        expect answer == CommandResult { stdout: "U1: ok\nU2: ok\n" }
+      } else {
+        expect answer.exit_code == 2 and answer.stdout == "" and answer.stderr.contains("/{file}: ")
+      }
+    }
+  })
+}
+
+// A later look would find the link and stop the job, but by then it would have been followed.
+test "nothing outside is opened, whenever a file becomes a link to it" with scenarios {
+  (folder, file) = any_member()
+  path = "{folder}/{file}"
+  operation = each(1..=70)
+  with_job(() => {
+    expect run_command(split_command).exit_code == 0
+    contents = read_file_bytes(path) else panic("it's there")
+    write_file("outside", contents)
+    answers = ["../outside", "../nothing"].map(target => {
+      main_host().run_function(() => io.remove(system.any_path(path)))
+      write_file(path, contents)
+      sim.pause_at_file_operation(
+        operation,
+        1m,
+        () => run_command("verify board fw bad out"),
+        _ => link(system.any_path(path), system.any_path(target)),
+      )
+    })
+
+    if operation == 70 { expect answers[0].1 is none }  // So no operation was left out.
+    expect answers[0].0 == answers[1].0
   })
 }
 

@@ -14,17 +14,28 @@ ln -s release current
 ln -s . here
 top=$(pwd -P)
 
+# Modes don't hold root back, unless it gives up the power to ignore them.
+obeying_modes='setpriv --bounding-set=-dac_override,-dac_read_search'
+$obeying_modes true 2> /dev/null || obeying_modes=
+mode=755
+
 # Checks what verify says when given this firmware, with $file a link to this target.
 check() {
   expected=$1 firmware=${3:-release}
   ln -sfn "$2" $folder/$file
   code=0
-  "$PROGRAM" verify board "$firmware" bad images > printed 2>&1 || code=$?
+  chmod $mode $folder
+  $obeying_modes "$PROGRAM" verify board "$firmware" bad images > printed 2>&1 || code=$?
+  chmod 755 $folder
   shown=$folder
   [ $folder = images ] || shown=$firmware
   case $expected in
     works) right='0 U1: ok' ;;
     refused) right="2 chipsplit: $shown/$file: it's a link that leads out of its folder" ;;
+    denied)
+      right="2 chipsplit: $shown/$file: access is denied"
+      sed -i '1{/^A link that points outside its folder was denied/d}' printed
+      ;;
     *) right="2 chipsplit: $shown/$file: $expected" ;;
   esac
 
@@ -54,17 +65,25 @@ for input in release/boot.bin release/sections.txt images/U1.bin; do
 
   check refused "$top/other/$folder/real"
 
-  # Only sections.txt may leave and come back.
-  verdict=refused
-  [ $file != sections.txt ] || verdict=works
   for target in ../$folder/real up/$folder/real "$top/here/$folder/real"; do
-    check $verdict "$target"
+    check refused "$target"
+    check refused "$target" current
   done
+
+  mode=111  # This is to a folder's owner what mode 711 is to other users.
+  for target in real sub/in "$top/$folder/real"; do check works "$target"; done
+  for target in ../outside ../$folder/real "$top/outside"; do check refused "$target"; done
+  mode=755
 
   if [ $folder = release ]; then
     check works "$top/current/real" current
     check refused "$top/other/current/$file" current
     check works "$top/current/real" "$top/current"
+
+    # The program can't tell this link from one to $top/current/real, so the runtime refuses it.
+    mkdir -p other/current
+    cp outside other/current/real
+    check denied "$top/other/current/real" current
   fi
 
   check 'no such file or folder' nothing
