@@ -1,7 +1,7 @@
 # Notes
 
 ## Open questions
-- Should sections.txt be refused if it's a link that leaves its folder and comes back? The owner has said that such links are refused, and also that links which work keep working. This one has always worked, so it still does. Refusing it would let package.stet drop `$2/sections.txt`.
+None.
 
 ## Rules that must always hold
 1. Reading the images through the board's wiring gives back the firmware exactly.
@@ -20,6 +20,7 @@
 14. No images, plan or verdict come from firmware whose files were seen to change during the run.
 15. A newly listed bad block that moves no section never makes verify blame a chip that it passed before.
 16. verify exits with 0 or 1 only if its whole report was written.
+17. No sections.txt, section's file or readback is ever read through a link that leads out of its folder.
 
 ## Other rules
 - Every chip has eight data pins, and a board's chips are all alike.
@@ -42,8 +43,8 @@
 - No command replaces a file, even one that another program makes while it runs. On a disk that has neither an exclusive rename nor hard links, join and extract can only look just before they rename.
 - A changed readback or file of the firmware is reported in place of any other error, even a refusal. If several have changed, the first that was opened is named.
 - If the reader of its pipe has gone, as after `| head`, verify counts its report as lost, and exits with 101. plan and split end quietly then, with 141.
-- sections.txt may be a named pipe, and then what's written to it isn't a change.
+- sections.txt may be a named pipe, or a link to one in its folder, and then what's written to it isn't a change.
 - If the name of split's output has more than 238 bytes, its hidden folder is named by a hash. A message may then give it only as `.partial-tree-…`, and the last look at the firmware comes before the images are synced.
 - Whether a link leads out of its folder doesn't depend on the command's other arguments. It's named as such even if it leads to nothing.
-- If a folder is given as a relative path through a link, such as `current`, a link in it may point to `$PWD/current/FILE`. One that points to some other `…/current/FILE` is refused. But if the folder has a FILE too, it gets the runtime's advice and `access is denied`, since the program isn't allowed to look up `$PWD`. So it does if the folder's path only might go through a link, as `build/fw` or `fw/.` might.
+- If a folder is given as a relative path through a link, such as `current`, a link in it may point to `$PWD/current/FILE`. Any other absolute link has to begin with the folder's real path, or with the absolute path that it was given as.
 - A bank's smallest run of whole pages and whole interleaves has to fit in memory, about three times over for verify. If it doesn't, the program stops with exit code 102, or the system kills it. That run is large if the interleave is huge, or doesn't line up with the pages: verify takes 6 GiB for eight 256 MiB chips with an interleave of `256M`. Chips that simply follow each other can each be given a bank, which avoids that.

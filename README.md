@@ -78,7 +78,9 @@ A partition never moves, and movable sections stay out of it. It may start or en
 
 **Careful:** a list of sections or bad blocks that's cut off in mid-line can be taken as whole, as when `U1 300` has become `U1 3`.
 
-**Links.** sections.txt, a section's file or a readback may be a link within its folder. One that leads out of it is refused, with exit code 2. So is a link that leaves its folder and comes back, such as `../firmware/root.bin`, unless it's sections.txt.
+**Links.** sections.txt, a section's file or a readback may be a link within its folder. One that leads out of it is refused, with exit code 2 and a line that says so. So is a link that leaves its folder and comes back, such as `../firmware/root.bin`, however the folder is spelled.
+
+Where the program can't see that a link leads out, it's still refused, but with a longer message: a paragraph of advice for programmers, and then the file's name and `access is denied`. That happens if the link is made just as the file is opened. It also happens if the folder is given as a relative path that might go through a link, such as `current`, `build/fw` or `fw/.`, the link points to some other `/…/current/FILE`, and the folder has a FILE too.
 
 ## What's proved
 These hold for every board, firmware and list of bad blocks, once they've been read from their files.
@@ -114,7 +116,7 @@ The main claims are on `Job`, `Job.new`, `Job.partition_is_exclusive`, `planner.
 - That movable sections go largest first to the lowest address, and that the search's limit is 22.
 - That each piece is as long as it can be.
 - That `--plan` accepts split's plan with the inputs that made it, and refuses it once a section has moved, on generated jobs.
-- Which links are refused, and what split says about a hidden folder that's in its way.
+- That no file is read through a link that leads out of its folder, which links work, and what split says about a hidden folder that's in its way.
 - The exit codes and all that's printed, including a partition's counts, the pins and the section's offset that are named for a fault, and the refusal of a section that's larger than the board.
 - That split saves each image under its chip's name, and that split, join and extract save all or nothing through kills, power cuts and disk errors. None replaces a file that a rival makes, at any point in the run.
 - That the processor's real vector instructions do what the code says. The scripts in test/ run the built program on 70 shapes of bank, and on boards of real size.

@@ -26,7 +26,7 @@ fn Watch.open(edit self, member: Member) -> io.File {
     fail invalid(member.path, Mistake { message: "{subject} a link that leads out of its folder" })
   }
 
-  file = io.open(member.path)
+  file = member.open()
   @files.push(Watched { member, when_opened: file.stat() })
   file
 }
@@ -66,21 +66,18 @@ pub fn load_board(path: Path) -> Board { parse_file(path, text => board_file.par
 pub fn load_job(board_path: Path, firmware: Path, bad_blocks_path: Path, edit watch: Watch) -> Job {
   board = load_board(board_path)
   bad = parse_file(bad_blocks_path, text => bad_blocks.parse(text, board))
-  entries = load_entries(firmware, edit watch)
+  entries = load_entries(list_in(firmware), edit watch)
   sections = entries.map(entry => load_section(firmware, entry, board.capacity(), bad, edit watch))
   Job(board, bad, sections)
 }
 
-fn list_in(firmware: Path) -> Path { "{firmware}/sections.txt" }
+fn list_in(firmware: Path) -> Member {
+  Member(firmware, "sections.txt", pipe_path: "{firmware}/sections.txt")
+}
 
-fn load_entries(firmware: Path, edit watch: Watch) -> List<Entry> {
-  path = list_in(firmware)
-
-  // The runtime judges a fixed name by where it ends up, unless the folder is given as `fw/.`.
-  may_leave_and_return = not path.encoded().contains("/./")
-  list = Member { folder: firmware, name: "sections.txt", path, may_leave_and_return }
-  text = watch.open(list).read_all().into_text() else fail io.error(path, :not_utf8)
-  section_list.parse(text) catch mistake { fail invalid(path, mistake) }
+fn load_entries(list: Member, edit watch: Watch) -> List<Entry> {
+  text = watch.open(list).read_all().into_text() else fail io.error(list.path, :not_utf8)
+  section_list.parse(text) catch mistake { fail invalid(list.path, mistake) }
 }
 
 fn load_section(
@@ -90,21 +87,20 @@ fn load_section(
   bad: [BadBlock],
   edit watch: Watch,
 ) -> Section {
-  (name, path) = (
-    firmware.relative_path_of(entry.file),
-    firmware.resolve_inside(entry.file),
-  ) catch _ {
+  member = Member.resolve(firmware, entry.file) catch _ {
     message = "{entry.file} isn't inside the firmware's folder"
-    fail invalid(list_in(firmware), Mistake { line: entry.line, message })
+    fail invalid(list_in(firmware).path, Mistake { line: entry.line, message })
   }
 
-  file = watch.open(Member { folder: firmware, name, path })
-  bytes = file.read_all(capacity) catch io.Error { reason: :too_large, .. } {
-    fail Refused { message: explain_too_large(path, entry, capacity, bad) }
+  bytes = watch.open(member).read_all(capacity) catch io.Error { reason: :too_large, .. } {
+    fail Refused { message: explain_too_large(member.path, entry, capacity, bad) }
   }
 
   // An empty file is far likelier to be a failed build than a section that anyone wants.
-  if bytes.is_empty() { fail invalid(path, Mistake { message: "the file is empty" }) }
+  if bytes.is_empty() {
+    fail invalid(member.path, Mistake { message: "the file is empty" })
+  }
+
   Section { name: entry.name, position: entry.position, bytes }
 }
 
@@ -141,12 +137,12 @@ pub type Readbacks { files: List<io.File> }
 
 pub fn open_readbacks(folder: Path, board: Board, edit watch: Watch) -> Readbacks {
   files = board.chips.map(chip => {
-    path: Path = "{folder}/{chip.file_name()}"
-    file = watch.open(Member { folder, name: chip.file_name(), path })
+    member = Member(folder, chip.file_name())
+    file = watch.open(member)
     stat = file.stat()
     if stat.size != board.image_size() {
       message = "expected the whole chip's {board.image_size()} bytes, but found {stat.size}"
-      fail invalid(path, Mistake { message })
+      fail invalid(member.path, Mistake { message })
     }
 
     file

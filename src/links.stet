@@ -1,23 +1,47 @@
-// Finds links that lead out of an input's folder. The runtime refuses to follow them too, but with
-// a paragraph of advice for programmers, so this follows them by hand, without looking outside.
+// Keeps an input inside its folder. It's the runtime that refuses a link that leads out, but with a
+// paragraph of advice for programmers. So that we can say it in a line, this also follows links by
+// hand, without looking outside.
 import file_details
 import io
 import system
 
 const most_links = 40  // Linux takes any more to be a loop.
 
-// A file that has to be inside `folder`, where it's called `name`, such as a/b.bin.
-pub data Member { folder: Path, name: Text, path: Path, may_leave_and_return: Bool = false }
-
-// Returns the link that leads it out of its folder, which may be a folder on the way to it.
-pub fn Member.link_out(self) -> Text? {
-  // If the way is blocked before it leaves, opening the file will say why.
-  link = try (first_link_out(@folder, @name) catch _ { none })
-  if @may_leave_and_return and @ends_up_inside() { none } else { link }
+// A file that has to be inside `folder`, where it's called `name`, such as a/b.bin. The runtime
+// follows no link in `path` that leaves the folder, even one that comes back.
+pub type Member {
+  pub readonly folder: Path,
+  pub readonly name: Text,
+  pub readonly path: Path,
+  pipe_path: Path? = none,
 }
 
-fn Member.ends_up_inside(self) -> Bool {
-  (below(io.real_path(@folder), io.real_path(@path)) is not none) catch _ { false }
+// The runtime confines the path because `name` is data. It wouldn't if it were written out here.
+// It opens no pipe by such a path, so a file that may be one needs a written-out `pipe_path` too.
+pub fn Member.new(folder: Path, name: Str, pipe_path: Path? = none) -> Member {
+  Member { folder, name, path: "{folder}/{name}", pipe_path }
+}
+
+// Takes a path that a user wrote, such as ./a/b.bin.
+pub fn Member.resolve(folder: Path, text: Str) -> Member {
+  Member { folder, name: folder.relative_path_of(text), path: folder.resolve_inside(text) }
+}
+
+pub fn Member.open(self) -> io.File {
+  io.open(@path) catch e {
+    if e.reason is not :not_file { fail e }
+    pipe = io.open(@pipe_path else fail e)
+
+    // That path isn't confined, so what it opened has to be what's inside the folder.
+    if io.stat(@path)?.is_same_file(pipe.stat()) != true { fail io.error(@path, :changed) }
+    pipe
+  }
+}
+
+// Returns the link that leads it out of its folder, which may be a folder on the way to it. If it
+// can't tell, or the way is blocked before it leaves, that's left for opening the file to find.
+pub fn Member.link_out(self) -> Text? {
+  first_link_out(@folder, @name) catch _ { none }
 }
 
 // If there's a `guess`, it's taken to be an absolute path of the folder.
@@ -34,11 +58,15 @@ fn first_link_out(folder: Path, name: Str, guess: Text? = none) -> Text? {
       }
 
       here = if reached.is_empty() { step } else { "{reached.join("/")}/{step}" }
-      match file_details.metadata(try folder.inside(here), follow: false)?.kind {
+      path = try folder.inside(here)
+      match file_details.metadata(path, follow: false)?.kind {
         some(:folder) => reached.push(step)
         some(:link) if links < most_links => {
           links += 1
-          target = target_of(folder, here)
+
+          // This works in a folder that can't be listed. It only reads, so although check guesses
+          // that it might edit, the limits mustn't be widened for it.
+          target = system.decode_file_name(file_details.link_target(path))
           if not target.starts_with("/") {
             ahead.append(steps_of(target).reversed())
             continue
@@ -58,10 +86,6 @@ fn first_link_out(folder: Path, name: Str, guess: Text? = none) -> Text? {
   }
 
   none
-}
-
-fn target_of(folder: Path, link: Str) -> Text {
-  system.decode_file_name(file_details.link_target_in(io.Folder.open_to_read(folder), link))
 }
 
 // Returns the rest of an absolute path, if it begins with that of the folder.

@@ -38,9 +38,19 @@ test "no link that the runtime would follow is said to lead out" {
       for k, rest in ["real", "fw/deep", "current/deep", "build/fw/deeper", "up/fw/real", "again"] {
         name = "link-{i}-{j}-{k}"
         link("fw/{name}", "{start}{rest}")
-        member = Member { folder, name, path: "{folder}/{name}" }
+        member = Member(folder, name)
         if member.link_out() is not none { expect io.open(member.path) fails _ }
       }
     }
   }
+}
+
+test "only the pipe that's inside the folder is opened by its other path" {
+  io.make_folders("fw")
+  file_details.make_pipe("fw/list", 0o666)
+  expect Member("fw", "list", pipe_path: "fw/list").open().stat().kind is :pipe
+
+  // This is what it would find if the pipe were swapped for a link, and then swapped back.
+  Fs.files["outside"] = []
+  expect Member("fw", "list", pipe_path: "outside").open() fails io.Error { reason: :changed, .. }
 }

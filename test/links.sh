@@ -97,6 +97,17 @@ mkfifo plan
 "$PROGRAM" verify board release bad images --plan plan 2> printed && exit 1
 [ "$(cat printed)" = 'chipsplit: release/boot.bin: it has changed since it was read' ]
 
+# sections.txt may be a link to a pipe, by the same rule.
+folder=release file=sections.txt
+mkfifo release/pipe
+echo boot > release/real
+for target in ../plan ../release/pipe; do check refused $target; done
+for target in pipe "$top/current/pipe"; do
+  timeout 60 sh -c "echo 'boot real at 0' > release/pipe" &
+  check works "$target" current
+done
+rm release/sections.txt
+
 echo 'boot up/outside at 0' > release/sections.txt
 "$PROGRAM" plan board release bad 2> printed && exit 1
 message='release/up/outside: release/up is a link that leads out of its folder'
