@@ -487,6 +487,49 @@ test "sections.txt isn't read from outside a folder that can't be listed" with s
   })
 }
 
+test "a folder's own files are used, and not their namesakes elsewhere" with scenarios {
+  files: List<(Str, [u8])> = [
+    ("board", "page-size 8\npages-per-block 1\nblocks 4\nbank\nchip U1\n"),
+    ("bad", "U1 none\n"),
+    ("current/boot.bin", "boot\n"),
+    ("current/list.txt", "boot boot.bin at 0\n"),
+    ("other/current/boot.bin", "other\n"),
+    ("other/current/list.txt", "boot boot.bin at 16\n"),
+  ]
+
+  scenarios.run(main, autostart: false, files: files, () => {
+    plan = "plan board current bad"
+    expect run_command(plan) == failure(2, "current/sections.txt: no such file or folder")
+
+    write_file("current/sections.txt", "boot ../other/current/boot.bin at 0\n")
+    message = "../other/current/boot.bin isn't inside the firmware's folder"
+    expect run_command(plan) == failure(2, "current/sections.txt:1: {message}")
+
+    write_file("current/sections.txt", "boot boot.bin at 8\n")
+    one_section = """
+      0x00000008-0x0000000c  fixed   boot  5 bytes
+      5 of 32 usable bytes are taken, with 0 bad blocks
+
+      """
+    expect run_command(plan) == CommandResult { stdout: one_section }
+    expect run_command("plan board current/. bad") == CommandResult { stdout: one_section }
+
+    write_file("bad", "U1 1\n")
+    write_file("current/sections.txt", "boot boot.bin at 0\ncfg etc/cfg.bin\n")
+    write_file("current/etc/cfg.bin", "config")
+    two_sections = """
+      0x00000000-0x00000004  fixed   boot  5 bytes
+      0x00000010-0x00000015  placed  cfg   6 bytes
+      11 of 24 usable bytes are taken, with 1 bad block
+
+      """
+    expect run_command("split board ./current/ bad --out images")
+      == CommandResult { stdout: two_sections }
+    expect run_command("verify board current bad images --plan images/plan.txt")
+      == CommandResult { stdout: "U1: ok\n" }
+  })
+}
+
 // Each kind of file that has to be inside its folder.
 fn any_member() -> (Str, Str) {
   each(("fw", "sections.txt"), ("fw", "kernel.bin"), ("out", "U2.bin"))
