@@ -5,35 +5,27 @@ import sim
 import server/scenarios {
   CommandResult, main_host, read_file, read_file_bytes, remove_file, run_command, write_file,
 }
+import ./end_to_end/samples { Sample }
 
-// A chip has 4 blocks of 2 pages, and a page has 2 bytes of data with a reserved one between them.
-const board_text = """
-  page-size 3
-  pages-per-block 2
-  blocks 4
-  reserve 1 at 1
-  bank interleave 1
-  chip U1
-  chip U2 wires 4 5 6 7 0 1 2 3
-  """
+const split_command = "split board fw bad --out out"
 
-const plan_text = """
-  0x00000000-0x00000002  fixed   boot    3 bytes
-  0x00000010-0x00000015  placed  kernel  6 bytes
-  9 of 28 usable bytes are taken, with 1 bad block
-
-  """
-
-fn with_job(scene: fn()) {
-  files: List<(Str, [u8])> = [
-    ("board", board_text),
-    ("bad", "U1 none\nU2 1\n"),
-    ("fw/sections.txt", "kernel kernel.bin align 2\nboot boot.bin at 0x0\n"),
-    ("fw/boot.bin", "ABC"),
-    ("fw/kernel.bin", "abcdef"),
-  ]
-
+fn with_files(files: [(Str, [u8])], scene: fn()) {
   scenarios.run(main, autostart: false, files: files, scene)
+}
+
+// The job's inputs are called board, fw and bad.
+fn with_inputs(job: Sample, scene: fn()) {
+  var files: List<(Str, [u8])> = [("board", job.board), ("bad", job.bad_blocks)]
+  for (path, text) in job.files { files.push((path, text)) }
+  with_files(files, scene)
+}
+
+// The job has also been split into a folder called out.
+fn with_images(job: Sample, scene: fn()) {
+  with_inputs(job, () => {
+    expect run_command(split_command) == CommandResult { stdout: job.plan }
+    scene()
+  })
 }
 
 fn failure(exit_code: Int, message: Str) -> CommandResult {
@@ -41,8 +33,8 @@ fn failure(exit_code: Int, message: Str) -> CommandResult {
 }
 
 test "plan moves a section past a bad block" with scenarios {
-  with_job(() => {
-    expect run_command("plan board fw bad") == CommandResult { stdout: plan_text }
+  with_inputs(samples.basic, () => {
+    expect run_command("plan board fw bad") == CommandResult { stdout: samples.basic.plan }
   })
 }
 
@@ -56,7 +48,7 @@ test "a refusal says why" with scenarios {
     ("a huge", "section a is larger than the whole board"),
   )
 
-  with_job(() => {
+  with_inputs(samples.basic, () => {
     write_file("fw/sections.txt", sections)
     write_file("fw/ten", "x".repeat(10))
     write_file("fw/huge", "x".repeat(33))
@@ -73,13 +65,11 @@ test "a mistake in an input names its file and line" with scenarios {
     ("fw/sections.txt", "a ../bad", "fw/sections.txt:1: ../bad isn't inside the firmware's folder"),
   )
 
-  with_job(() => {
+  with_inputs(samples.basic, () => {
     write_file(file, text)
     expect run_command("plan board fw bad") == failure(2, message)
   })
 }
-
-const split_command = "split board fw bad --out out"
 
 // A dot stands for an erased byte, and a star for a fill of 0xa5.
 fn bytes_of(picture: Str) -> List<u8> {
@@ -87,9 +77,9 @@ fn bytes_of(picture: Str) -> List<u8> {
 }
 
 test "split writes the plan and an image for each chip" with scenarios {
-  with_job(() => {
-    expect run_command(split_command) == CommandResult { stdout: plan_text }
-    expect read_file("out/plan.txt") == plan_text
+  with_inputs(samples.basic, () => {
+    expect run_command(split_command) == CommandResult { stdout: samples.basic.plan }
+    expect read_file("out/plan.txt") == samples.basic.plan
     expect read_file_bytes("out/U1.bin") == bytes_of("A.C.........a.ce........")
     expect read_file_bytes("out/U2.bin")
       == bytes_of("B...........b.df........").map(byte => byte.rotate_left(4))
@@ -97,7 +87,7 @@ test "split writes the plan and an image for each chip" with scenarios {
 }
 
 test "a refused job writes nothing" with scenarios {
-  with_job(() => {
+  with_inputs(samples.basic, () => {
     write_file("bad", "U1 0\nU2 none")
     expect run_command(split_command)
       == failure(3, "refused: fixed section boot lands in bad block 0 of U1")
@@ -106,7 +96,7 @@ test "a refused job writes nothing" with scenarios {
 }
 
 test "split leaves a folder that has files in it alone" with scenarios {
-  with_job(() => {
+  with_inputs(samples.basic, () => {
     expect run_command("split board fw bad --out fw")
       == failure(4, "can't save fw: it already exists")
     expect read_file("fw/boot.bin") == "ABC" and read_file_bytes("fw/U1.bin") is none
@@ -114,18 +104,18 @@ test "split leaves a folder that has files in it alone" with scenarios {
 }
 
 test "whatever fails, all of the images appear or none do" with scenarios {
-  with_job(() => scenarios.check_all_or_nothing(split_command))
+  with_inputs(samples.basic, () => scenarios.check_all_or_nothing(split_command))
 }
 
 test "two jobs that race for a folder don't mix their images" with scenarios {
-  with_job(() => {
+  with_inputs(samples.basic, () => {
     write_file("other", "U1 2\nU2 1")
     scenarios.check_concurrent(split_command, "split board fw other --out out", busy: ["busy"])
   })
 }
 
 test "split doesn't replace a file that appears in its folder while it runs" with scenarios {
-  with_job(() => {
+  with_inputs(samples.basic, () => {
     operation = each(1..=200)
     (split, rival_was_first) = sim.pause_at_file_operation(
       operation,
@@ -139,7 +129,7 @@ test "split doesn't replace a file that appears in its folder while it runs" wit
       expect split == failure(4, "can't save out: it already exists")
       expect read_file("out/U1.bin") == "rival" and read_file_bytes("out/U2.bin") is none
     } else {
-      expect split == CommandResult { stdout: plan_text }
+      expect split == CommandResult { stdout: samples.basic.plan }
     }
   })
 }
@@ -159,7 +149,7 @@ fn in_the_way(out: Str, hidden: Str) -> CommandResult {
 }
 
 test "split names another user's leftover, and says what to do" with scenarios {
-  with_job(() => {
+  with_inputs(samples.basic, () => {
     leave_hidden_folder(".partial-tree-of-out", 0o700)
     expect run_command(split_command) == in_the_way("out", ".partial-tree-of-out")
   })
@@ -175,7 +165,7 @@ test "after any leftover, split saves the images or names what to remove" with s
 
   (out, hidden) = places[each(0..places.size)]
   command = "split board fw bad --out {out}"
-  with_job(() => {
+  with_inputs(samples.basic, () => {
     leave_hidden_folder(hidden, each(0o700, 0o755, 0o770, 0o777), each(0, 1234))
     var split = run_command(command)
     if split.exit_code != 0 {
@@ -185,13 +175,13 @@ test "after any leftover, split saves the images or names what to remove" with s
       split = run_command(command)
     }
 
-    expect split == CommandResult { stdout: plan_text }
+    expect split == CommandResult { stdout: samples.basic.plan }
   })
 }
 
 test "a split that's still running keeps its work" with scenarios {
   operation = each(1..=200)
-  with_job(() => {
+  with_inputs(samples.basic, () => {
     (first, second) = sim.pause_at_file_operation(
       operation,
       1m,
@@ -202,7 +192,7 @@ test "a split that's still running keeps its work" with scenarios {
     if operation == 200 { expect second is none }  // So no operation was left out.
     if second is some(rival) and rival.stderr.contains("busy") {
       expect rival == in_the_way("out", ".partial-tree-of-out")
-      expect first == CommandResult { stdout: plan_text }
+      expect first == CommandResult { stdout: samples.basic.plan }
     }
 
     expect read_file_bytes("out/U1.bin") == bytes_of("A.C.........a.ce........")
@@ -213,24 +203,21 @@ const extract_command = "extract board fw bad out kernel --out flat"
 const memory_picture = "ABC.............abcdef.........."
 
 test "join gives back the firmware at its addresses" with scenarios {
-  with_job(() => {
-    expect run_command(split_command).exit_code == 0
+  with_images(samples.basic, () => {
     expect run_command("join board out --out flat") == CommandResult {}
     expect read_file_bytes("flat") == bytes_of(memory_picture)
   })
 }
 
 test "join doesn't replace a file" with scenarios {
-  with_job(() => {
-    expect run_command(split_command).exit_code == 0
+  with_images(samples.basic, () => {
     expect run_command("join board out --out out/U1.bin")
       == failure(4, "can't save out/U1.bin: it already exists")
   })
 }
 
 test "neither join nor extract replaces a file that appears while it runs" with scenarios {
-  with_job(() => {
-    expect run_command(split_command).exit_code == 0
+  with_images(samples.basic, () => {
     (command, picture) =
       each(("join board out --out flat", memory_picture), (extract_command, "abcdef"))
     operation = each(1..=70)
@@ -258,24 +245,19 @@ fn create_unless_taken(file: Str, text: Str) -> Bool {
 }
 
 test "of two joins that race for a file, one is refused" with scenarios {
-  with_job(() => {
-    expect run_command(split_command).exit_code == 0
-    write_file("other", board_text.replace("interleave 1", "interleave 2"))
+  with_images(samples.basic, () => {
+    write_file("other", samples.basic.board.replace("interleave 1", "interleave 2"))
     scenarios.check_concurrent("join board out --out flat", "join other out --out flat")
   })
 }
 
 test "whatever fails, join saves all of its file or none" with scenarios {
-  with_job(() => {
-    expect run_command(split_command).exit_code == 0
-    scenarios.check_all_or_nothing("join board out --out flat")
-  })
+  with_images(samples.basic, () => { scenarios.check_all_or_nothing("join board out --out flat") })
 }
 
 test "a readback of the wrong size is refused" with scenarios {
   size = each(0, 23, 25)
-  with_job(() => {
-    expect run_command(split_command).exit_code == 0
+  with_images(samples.basic, () => {
     write_file("out/U2.bin", "x".repeat(size))
     expect run_command(each("join board out --out flat", extract_command))
       == failure(2, "out/U2.bin: expected the whole chip's 24 bytes, but found {size}")
@@ -289,8 +271,7 @@ fn flip_bits(file: Str, offset: Int, bits: u8) {
 }
 
 test "verify ignores what's in bad blocks and reserved bytes" with scenarios {
-  with_job(() => {
-    expect run_command(split_command).exit_code == 0
+  with_images(samples.basic, () => {
     flip_bits("out/U1.bin", 1, 0xff)
     for offset in 6..12 { flip_bits("out/U2.bin", offset, 0xff) }
     expect run_command("verify board fw bad out") == CommandResult { stdout: "U1: ok\nU2: ok\n" }
@@ -316,8 +297,7 @@ test "verify traces a fault to the chip's own pin" with scenarios {
 
     """
 
-  with_job(() => {
-    expect run_command(split_command).exit_code == 0
+  with_images(samples.basic, () => {
     flip_bits("out/U1.bin", 2, 0x81)
     flip_bits("out/U1.bin", 9, 0x01)
     flip_bits("out/U2.bin", 14, 0x01)
@@ -331,8 +311,7 @@ test "verify traces a fault to the chip's own pin" with scenarios {
 }
 
 test "verify gives no verdict if its report is lost" with scenarios {
-  with_job(() => {
-    expect run_command(split_command).exit_code == 0
+  with_images(samples.basic, () => {
     flip_bits("out/U1.bin", 0, each(0x00, 0x01))
     process = scenarios.start_command("verify board fw bad out")
     process.close_output()
@@ -342,8 +321,7 @@ test "verify gives no verdict if its report is lost" with scenarios {
 }
 
 test "verify doesn't pass a mix of two faulty boards' readbacks" with scenarios {
-  with_job(() => {
-    expect run_command(split_command).exit_code == 0
+  with_images(samples.basic, () => {
     flip_bits("out/U2.bin", 0, 0x01)
     operation = each(1..=60)
     (verified, rival) = sim.pause_at_file_operation(
@@ -384,8 +362,7 @@ fn change_readback(file: Str, change: Change) {
 test "an answer is about the readbacks as they were at one moment" with scenarios {
   command = each("verify board fw bad out", "join board out --out flat", extract_command)
   (change, operation) = (each(Change.all), each(1..=70))
-  with_job(() => {
-    expect run_command(split_command).exit_code == 0
+  with_images(samples.basic, () => {
     before = answer_to(command)
     (during, rival) = sim.pause_at_file_operation(
       operation,
@@ -418,8 +395,7 @@ fn leads_out(link_name: Str) -> CommandResult {
 
 test "a link out of its folder is refused in one line" with scenarios {
   file = each("fw/kernel.bin", "fw/sections.txt", "out/U2.bin")
-  with_job(() => {
-    expect run_command(split_command).exit_code == 0
+  with_images(samples.basic, () => {
     write_file("outside", read_file_bytes(file) else panic("it's there"))
     link(system.any_path(file), "../outside")
     expect run_command("verify board fw bad out") == leads_out(file)
@@ -440,10 +416,10 @@ fn move_and_link(from: Path, to: Path, target: Path) {
 test "a link may name its folder by the link that the folder was given as" with scenarios {
   file = each("kernel.bin", "sections.txt")
   (folder, real) = each(("releases/fw", "real"), ("release", "fw/real"))
-  with_job(() => {
+  with_inputs(samples.basic, () => {
     move_and_link("fw", system.any_path(folder), system.any_path(folder))
     move_and_link("fw/{file}", system.any_path("fw/{real}"), system.any_path("/here/fw/{real}"))
-    expect run_command("plan board fw bad") == CommandResult { stdout: plan_text }
+    expect run_command("plan board fw bad") == CommandResult { stdout: samples.basic.plan }
   })
 }
 
@@ -458,8 +434,7 @@ fn has_saved() -> Bool { main_host().run_function(() => io.exists("flat")) }
 
 test "sections.txt isn't read from another folder that has the same name" with scenarios {
   command = firmware_commands[each(0..firmware_commands.size)].replace("FW", "current")
-  with_job(() => {
-    expect run_command(split_command).exit_code == 0
+  with_images(samples.basic, () => {
     link("current", "fw")
     write_file("fw/list.txt", "kernel kernel.bin at 0")
     write_file("other/current/list.txt", "kernel kernel.bin at 16")
@@ -477,8 +452,7 @@ fn set_mode(folder: Path, mode: Int) {
 
 test "sections.txt isn't read from outside a folder that can't be listed" with scenarios {
   command = firmware_commands[each(0..firmware_commands.size)].replace("FW", "fw")
-  with_job(() => {
-    expect run_command(split_command).exit_code == 0
+  with_images(samples.basic, () => {
     write_file("outside", "kernel kernel.bin at 16")
     link("fw/sections.txt", "../outside")
     set_mode("fw", unlisted)
@@ -497,7 +471,7 @@ test "a folder's own files are used, and not their namesakes elsewhere" with sce
     ("other/current/list.txt", "boot boot.bin at 16\n"),
   ]
 
-  scenarios.run(main, autostart: false, files: files, () => {
+  with_files(files, () => {
     plan = "plan board current bad"
     expect run_command(plan) == failure(2, "current/sections.txt: no such file or folder")
 
@@ -552,9 +526,7 @@ test "a link is followed just if it stays in its folder, however that's given" w
   ]
 
   mode = each(0o755, unlisted)
-  with_job(() => {
-    expect run_command(split_command).exit_code == 0
-
+  with_images(samples.basic, () => {
     // These are all sound, so a link that's followed passes.
     contents = read_file_bytes("{folder}/{file}") else panic("it's there")
     for name in ["real", "sub/real"] { write_file("{folder}/{name}", contents) }
@@ -582,8 +554,7 @@ test "nothing outside is opened, whenever a file becomes a link to it" with scen
   (folder, file) = any_member()
   path = "{folder}/{file}"
   operation = each(1..=70)
-  with_job(() => {
-    expect run_command(split_command).exit_code == 0
+  with_images(samples.basic, () => {
     contents = read_file_bytes(path) else panic("it's there")
     write_file("outside", contents)
     answers = ["../outside", "../nothing"].map(target => {
@@ -605,7 +576,7 @@ test "nothing outside is opened, whenever a file becomes a link to it" with scen
 const changed = "it has changed since it was read"
 
 test "split doesn't save a section that's still being written" with scenarios {
-  with_job(() => {
+  with_inputs(samples.basic, () => {
     write_file("fw/kernel.bin", "abc")
     (split, _) = sim.pause_at_file_operation(
       30,  // It has read the firmware by then.
@@ -621,9 +592,8 @@ test "split doesn't save a section that's still being written" with scenarios {
 
 test "neither split nor verify mixes two releases when the folder is switched" with scenarios {
   operation = each(1..=30)
-  with_job(() => {
+  with_images(samples.basic, () => {
     // out has the old release's kernel and the new one's boot.
-    expect run_command(split_command).exit_code == 0
     for (release, kernel, boot) in [("old", "abcdef", "OLD"), ("new", "uvwxyz", "ABC")] {
       write_file("{release}/sections.txt", read_file("fw/sections.txt") else panic("it's there"))
       write_file("{release}/kernel.bin", kernel)
@@ -706,15 +676,13 @@ test "every command stops if a file of the firmware changes before its answer" w
   )
 
   file = each("fw/sections.txt", "fw/kernel.bin", "fw/boot.bin")
-  with_job(() => {
-    expect run_command(split_command).exit_code == 0
+  with_images(samples.basic, () => {
     expect_change_is_noticed(command, last_steps, file, each(FirmwareChange.all))
   })
 }
 
 test "a change is noticed even while a slow disk syncs the output" with scenarios {
-  with_job(() => {
-    expect run_command(split_command).exit_code == 0
+  with_images(samples.basic, () => {
     scenarios.set_disk_fault(:slow(10s))
     process = scenarios.start_command(each("split board fw bad --out flat", extract_command))
     scenarios.wait(5s)
@@ -735,15 +703,14 @@ test "firmware that's being written isn't blamed on the job or the plan" with sc
     ("fw/kernel.bin", "x".repeat(33)),
   )
 
-  with_job(() => {
-    expect run_command(split_command).exit_code == 0
+  with_images(samples.basic, () => {
     write_file(file, text)
     expect_change_is_noticed(verify_with_plan, 1, file, :grown)
   })
 }
 
 test "a comment that ends in a lone CR doesn't hide a bad block" with scenarios {
-  with_job(() => {
+  with_inputs(samples.basic, () => {
     write_file("bad", "U1 none\nU2 1  # first scan\rU2 0\n")
     expect run_command("plan board fw bad")
       == failure(3, "refused: fixed section boot lands in bad block 0 of U2")
@@ -751,44 +718,11 @@ test "a comment that ends in a lone CR doesn't hide a bad block" with scenarios 
 }
 
 test "a # in a file's name doesn't make a fixed section movable" with scenarios {
-  with_job(() => {
+  with_inputs(samples.basic, () => {
     write_file("fw/boot.bin#2", "new")
     write_file("fw/sections.txt", "boot boot.bin#2 at 0x10\n")
     message = "a file's name can't have a #, and a comment after one needs a space before it"
     expect run_command("plan board fw bad") == failure(2, "fw/sections.txt:1: {message}")
-  })
-}
-
-// Splits a job into "out". Each block of its two chips has 8 addresses.
-fn with_saved_plan(scene: fn()) {
-  board = """
-    page-size 5
-    pages-per-block 1
-    blocks 4
-    reserve 1 at 4
-    bank
-    chip U1
-    chip U2 wires 1 2 3 4 5 6 7 0
-    """
-
-  plan = """
-    0x00000000-0x00000003  fixed   boot    4 bytes
-    0x00000008-0x0000000d  placed  kernel  6 bytes
-    10 of 32 usable bytes are taken, with 0 bad blocks
-
-    """
-
-  files: List<(Str, [u8])> = [
-    ("board", board),
-    ("bad", "U1 none\nU2 none\n"),
-    ("fw/sections.txt", "boot boot.bin at 0\nkernel kernel.bin align 8\n"),
-    ("fw/boot.bin", "BOOT"),
-    ("fw/kernel.bin", "kernel"),
-  ]
-
-  scenarios.run(main, autostart: false, files: files, () => {
-    expect run_command(split_command) == CommandResult { stdout: plan }
-    scene()
   })
 }
 
@@ -802,14 +736,14 @@ fn different_plan(details: Str) -> CommandResult {
 }
 
 test "verify accepts the saved plan, even with a new bad block that moves nothing" with scenarios {
-  with_saved_plan(() => {
+  with_images(samples.aligned, () => {
     write_file("bad", "U1 none\nU2 {each("none", "3")}\n")
     expect run_command(verify_with_plan) == CommandResult { stdout: "U1: ok\nU2: ok\n" }
   })
 }
 
 test "extract accepts the saved plan, even with a new bad block that moves nothing" with scenarios {
-  with_saved_plan(() => {
+  with_images(samples.aligned, () => {
     write_file("bad", "U1 none\nU2 {each("none", "3")}\n")
     expect run_command(extract_with_plan) == CommandResult {}
     expect read_file("flat") == "kernel"
@@ -837,7 +771,7 @@ test "a section that has moved, gone or been added stops verify and extract befo
     ),
   )
 
-  with_saved_plan(() => {
+  with_images(samples.aligned, () => {
     write_file(file, text)
     arguments = "board fw bad {each("out", "nowhere")} --plan out/plan.txt"
     expect run_command("verify {arguments}") == different_plan(details)
@@ -847,7 +781,7 @@ test "a section that has moved, gone or been added stops verify and extract befo
 }
 
 test "a plan with no section lines differs" with scenarios {
-  with_saved_plan(() => {
+  with_images(samples.aligned, () => {
     write_file("out/plan.txt", each("", "# {boot_line}\n10 of 32 usable bytes are taken\n"))
     expect run_command(verify_with_plan)
       == different_plan("it has no section where they give \"{boot_line}\"")
@@ -859,7 +793,7 @@ test "with a plan that matches, verify reports faults as it does without one" wi
     + "kernel+0x5 at address 0x0000000d\n"
 
   summary = "U1: ok\nU2: 1 wrong byte in block 1\n  D1: 0 read high, 1 read low\n"
-  with_saved_plan(() => {
+  with_images(samples.aligned, () => {
     write_file("fw/kernel.bin", "kernem")
     write_file("copied.txt", "# board 17\r\n{boot_line}\r\n\r\n{kernel_line} # checked\r\n")
     command = each("verify board fw bad out", "verify board fw bad out --plan copied.txt")
@@ -876,7 +810,7 @@ test "a plan that can't be read is an input error" with scenarios {
     ("out/U1.bin", "it isn't UTF-8 text"),
   )
 
-  with_saved_plan(() => {
+  with_images(samples.aligned, () => {
     expect run_command("verify board fw bad out --plan {file}") == failure(2, "{file}: {reason}")
     expect run_command("{extract_command} --plan {file}") == failure(2, "{file}: {reason}")
     expect read_file_bytes("flat") is none
@@ -885,7 +819,7 @@ test "a plan that can't be read is an input error" with scenarios {
 
 test "a job is refused whatever the plan is" with scenarios {
   file = each("out/plan.txt", "board", "missing.txt", "out", "out/U1.bin")
-  with_saved_plan(() => {
+  with_images(samples.aligned, () => {
     write_file("bad", "U1 none\nU2 0\n")
     expect run_command("{each("verify board fw bad out", extract_command)} --plan {file}")
       == failure(3, "refused: fixed section boot lands in bad block 0 of U2")
@@ -893,52 +827,9 @@ test "a job is refused whatever the plan is" with scenarios {
 }
 
 test "without --plan, verify ignores a plan.txt among the readbacks" with scenarios {
-  with_saved_plan(() => {
+  with_images(samples.aligned, () => {
     write_file("out/plan.txt", boot_line)
     expect run_command("verify board fw bad out") == CommandResult { stdout: "U1: ok\nU2: ok\n" }
-  })
-}
-
-// Splits a job with a partition into "out". Each block of its two chips has 8 addresses.
-fn with_partition(scene: fn()) {
-  board = """
-    page-size 5
-    pages-per-block 1
-    blocks 8
-    reserve 1 at 4
-    bank
-    chip U1
-    chip U2 wires 1 2 3 4 5 6 7 0
-    """
-
-  sections = """
-    boot boot.bin at 0
-    root root.bin partition 40 at 8 spare 12
-    cfg cfg.bin
-    """
-
-  plan = """
-    0x00000000-0x00000003  fixed   boot  4 bytes
-    0x00000008-0x0000000f  piece   root  8 bytes
-    0x00000018-0x0000001b  piece   root  4 bytes
-    0x00000030-0x00000035  placed  cfg   6 bytes
-    partition root at 0x00000008: 8 bytes skipped, 20 bytes left
-    22 of 60 usable bytes are taken, with 1 bad block
-
-    """
-
-  files: List<(Str, [u8])> = [
-    ("board", board),
-    ("bad", "U1 none\nU2 2\n"),
-    ("fw/sections.txt", sections),
-    ("fw/boot.bin", "BOOT"),
-    ("fw/cfg.bin", "config"),
-    ("fw/root.bin", "root-fs-v1.0"),
-  ]
-
-  scenarios.run(main, autostart: false, files: files, () => {
-    expect run_command(split_command) == CommandResult { stdout: plan }
-    scene()
   })
 }
 
@@ -952,7 +843,7 @@ test "a partition may start in a bad block, and have just its spare left" with s
 
     """
 
-  with_partition(() => {
+  with_images(samples.partitioned, () => {
     write_file("bad", "U1 1\nU2 1 4\n")
     expect run_command("plan board fw bad") == CommandResult { stdout: plan }
   })
@@ -973,7 +864,7 @@ test "a partition may cross banks, and blocks that end inside a stripe" with sce
     """
 
   banks = "bank interleave 3\nchip U1\nchip U2\nbank\nchip U3\n"
-  with_partition(() => {
+  with_images(samples.partitioned, () => {
     write_file("board", "page-size 4\npages-per-block 1\nblocks 3\n{banks}")
     write_file("bad", "U1 none\nU2 1\nU3 0\n")
     write_file("fw/sections.txt", "env env partition 2 at 34\nkernel kernel partition 32 at 2\n")
@@ -1016,7 +907,7 @@ test "a partition's refusal says why, and names the sections" with scenarios {
     ),
   )
 
-  with_partition(() => {
+  with_images(samples.partitioned, () => {
     write_file("bad", "{bad}\nU2 none")
     write_file("fw/sections.txt", sections)
     write_file("fw/huge", "x".repeat(65))
@@ -1029,7 +920,7 @@ test "verify gives a fault's offset in the file, and ignores the partition lines
     + "root+0x9 at address 0x00000019\n"
     + "U1: ok\nU2: 1 wrong byte in block 3\n  D2: 0 read high, 1 read low\n"
 
-  with_partition(() => {
+  with_images(samples.partitioned, () => {
     write_file("fw/root.bin", "root-fs-v3.0")
     write_file("bad", "U1 5\nU2 2\n")
     expect run_command(verify_with_plan) == CommandResult { exit_code: 1, stdout: report }
@@ -1038,7 +929,7 @@ test "verify gives a fault's offset in the file, and ignores the partition lines
 
 test "a piece that has moved stops verify, and extract of any section" with scenarios {
   command = each(verify_with_plan, "extract board fw bad out boot --out got --plan out/plan.txt")
-  with_partition(() => {
+  with_images(samples.partitioned, () => {
     write_file("bad", "U1 3\nU2 2\n")
     expect run_command(command) == different_plan(
       "it has \"0x00000018-0x0000001b piece root 4 bytes\" "
@@ -1052,7 +943,7 @@ test "a skipped byte has to be blank, unless its own block is bad" with scenario
     + "blank address 0x00000010\n"
     + "U1: 1 wrong byte in block 2\n  D0: 0 read high, 1 read low\nU2: ok\n"
 
-  with_partition(() => {
+  with_images(samples.partitioned, () => {
     for file in ["out/U1.bin", "out/U2.bin"] { flip_bits(file, 10, 0x01) }
     expect run_command(verify_with_plan) == CommandResult { exit_code: 1, stdout: report }
   })
@@ -1060,7 +951,7 @@ test "a skipped byte has to be blank, unless its own block is bad" with scenario
 
 test "extract saves what the chips hold, for any kind of section" with scenarios {
   (name, contents) = each(("root", "root-fs-v1.0"), ("boot", "BOOT"), ("cfg", "config"))
-  with_partition(() => {
+  with_images(samples.partitioned, () => {
     write_file("fw/root.bin", "root-fs-v3.0")
     expect run_command("extract board fw bad out {name} --out got") == CommandResult {}
     expect read_file("got") == contents
@@ -1072,7 +963,7 @@ test "extract saves what the chips hold, for any kind of section" with scenarios
 
 test "extract needs a section's name, but a refusal comes first" with scenarios {
   command = "extract board fw bad {each("out", "nowhere")} Root --out {each("got", "board")}"
-  with_partition(() => {
+  with_images(samples.partitioned, () => {
     expect run_command(command) == failure(2, "the firmware has no section named Root")
     write_file("bad", "U1 0\nU2 none\n")
     expect run_command(command)
@@ -1082,45 +973,14 @@ test "extract needs a section's name, but a refusal comes first" with scenarios 
 }
 
 test "whatever fails, extract saves all of its file or none" with scenarios {
-  with_partition(() => scenarios.check_all_or_nothing("extract board fw bad out root --out got"))
-}
-
-const filled_board = """
-  page-size 5
-  pages-per-block 1
-  blocks 4
-  reserve 1 at 4
-  fill 0xa5
-  bank
-  chip U1
-  chip U2 wires 1 2 3 4 5 6 7 0
-  """
-
-// Splits a job with a fill into "out". Each block of its two chips has 8 addresses.
-fn with_fill(scene: fn()) {
-  plan = """
-    0x00000000-0x00000003  fixed   boot  4 bytes
-    0x00000008-0x0000000d  placed  cfg   6 bytes
-    10 of 28 usable bytes are taken, with 1 bad block
-
-    """
-
-  files: List<(Str, [u8])> = [
-    ("board", filled_board),
-    ("bad", "U1 none\nU2 2\n"),
-    ("fw/sections.txt", "boot boot.bin at 0\ncfg cfg.bin align 8\n"),
-    ("fw/boot.bin", "BOOT"),
-    ("fw/cfg.bin", "config"),
-  ]
-
-  scenarios.run(main, autostart: false, files: files, () => {
-    expect run_command(split_command) == CommandResult { stdout: plan }
-    scene()
-  })
+  with_images(
+    samples.partitioned,
+    () => scenarios.check_all_or_nothing("extract board fw bad out root --out got"),
+  )
 }
 
 test "the fill goes through the wiring, but not into bad blocks or reserved bytes" with scenarios {
-  with_fill(() => {
+  with_images(samples.filled, () => {
     expect read_file_bytes("out/U1.bin") == bytes_of("BO**.cni*.****.****.")
     expect read_file_bytes("out/U2.bin")
       == bytes_of("OT**.ofg*......****.").map(byte => byte.rotate_left(1))
@@ -1151,8 +1011,8 @@ test "a changed fill gets past --plan, and shows as faults at blank addresses" w
 
     """
 
-  with_fill(() => {
-    write_file("board", filled_board.replace("fill 0xa5\n", "") + "\nfill 0\n")
+  with_images(samples.filled, () => {
+    write_file("board", samples.filled.board.replace("fill 0xa5\n", "") + "\nfill 0\n")
     expect run_command("{verify_with_plan} --limit 2")
       == CommandResult { exit_code: 1, stdout: listed + summary }
   })
@@ -1173,7 +1033,7 @@ test "verify expects the fill in a block that's no longer listed as bad" with sc
 
     """
 
-  with_fill(() => {
+  with_images(samples.filled, () => {
     write_file("bad", "U1 none\nU2 none\n")
     expect run_command("verify board fw bad out --limit 1")
       == CommandResult { exit_code: 1, stdout: listed + summary }
@@ -1182,7 +1042,7 @@ test "verify expects the fill in a block that's no longer listed as bad" with sc
 
 test "with --plan, extract doesn't save the fill in place of a section" with scenarios {
   rest = "out cfg --out got --plan out/plan.txt"
-  with_fill(() => {
+  with_images(samples.filled, () => {
     write_file("later", "U1 1\nU2 2\n")
     expect run_command("extract board fw later {rest}") == different_plan(
       "it has \"0x00000008-0x0000000d placed cfg 6 bytes\" "
@@ -1196,7 +1056,7 @@ test "with --plan, extract doesn't save the fill in place of a section" with sce
 }
 
 test "a partition stays erased after its file, and so do its skipped bytes" with scenarios {
-  with_fill(() => {
+  with_images(samples.filled, () => {
     write_file("fw/sections.txt", "cfg cfg.bin partition 24 at 4\n")
     expect run_command("split board fw bad --out new").exit_code == 0
     expect run_command("verify board fw bad new") == CommandResult { stdout: "U1: ok\nU2: ok\n" }
@@ -1205,34 +1065,8 @@ test "a partition stays erased after its file, and so do its skipped bytes" with
   })
 }
 
-// Splits a job into "out", whose partition covers the first 4 of its two chips' 5 blocks.
-fn with_filled_partition(scene: fn()) {
-  board = "page-size 4\npages-per-block 1\nblocks 5\nbank\nchip U1\nchip U2\n"
-  plan = """
-    0x00000000-0x00000005  piece   root  6 bytes
-    partition root at 0x00000000: 0 bytes skipped, 26 bytes left
-    6 of 40 usable bytes are taken, with 0 bad blocks
-
-    """
-
-  files: List<(Str, [u8])> = [
-    ("board", "fill 0xa5\n{board}"),
-    ("no-fill", board),
-    ("bad", "U1 none\nU2 none\n"),
-    ("fw/sections.txt", "root root.bin partition 32 at 0\n"),
-    ("fw/root.bin", "config"),
-    ("short/sections.txt", "root root.bin partition 20 at 0\n"),
-    ("short/root.bin", "config"),
-  ]
-
-  scenarios.run(main, autostart: false, files: files, () => {
-    expect run_command(split_command) == CommandResult { stdout: plan }
-    scene()
-  })
-}
-
 test "a new bad block in a partition's room gets no chip blamed" with scenarios {
-  with_filled_partition(() => {
+  with_images(samples.filled_partition, () => {
     write_file("bad", each("U1 none\nU2 2\n", "U1 1 4\nU2 2 3\n"))
     expect run_command(verify_with_plan) == CommandResult { stdout: "U1: ok\nU2: ok\n" }
 
@@ -1265,8 +1099,11 @@ test "the fill begins where a partition ends, even in a skipped block" with scen
     "U1 block 3 page 0 byte 0 (offset 0x0000000c): {change} 0x00000018\n",
   ]
 
-  with_filled_partition(() => {
+  with_images(samples.filled_partition, () => {
     write_file("bad", "U1 none\nU2 2\n")
+    write_file("no-fill", samples.filled_partition.board.replace("fill 0xa5\n", ""))
+    write_file("short/sections.txt", "root root.bin partition 20 at 0\n")
+    write_file("short/root.bin", "config")
     expect run_command("split board short bad --out out2") == CommandResult { stdout: plan }
     expect read_file_bytes("out2/U1.bin") == bytes_of("cni.......**********")
     expect read_file_bytes("out2/U2.bin") == bytes_of("ofg.........********")
