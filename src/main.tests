@@ -1,10 +1,10 @@
 // These run the real main on a simulated machine.
 import file_details
 import io
-import sim
 import server/scenarios {
   CommandResult, main_host, read_file, read_file_bytes, remove_file, run_command, write_file,
 }
+import ./end_to_end/meddling { Change, change_file, each_pause, pauses_in }
 import ./end_to_end/samples { Sample }
 
 const split_command = "split board fw bad --out out"
@@ -116,15 +116,9 @@ test "two jobs that race for a folder don't mix their images" with scenarios {
 
 test "split doesn't replace a file that appears in its folder while it runs" with scenarios {
   with_inputs(samples.basic, () => {
-    operation = each(1..=200)
-    (split, rival_was_first) = sim.pause_at_file_operation(
-      operation,
-      1m,
-      () => run_command(split_command),
-      _ => create_unless_taken("out/U1.bin", "rival"),
-    )
+    (split, rival_was_first) = each_pause(split_command)
+      .run(() => run_command(split_command), () => create_unless_taken("out/U1.bin", "rival"))
 
-    if operation == 200 { expect rival_was_first is none }  // So no operation was left out.
     if rival_was_first == true {
       expect split == failure(4, "can't save out: it already exists")
       expect read_file("out/U1.bin") == "rival" and read_file_bytes("out/U2.bin") is none
@@ -180,16 +174,10 @@ test "after any leftover, split saves the images or names what to remove" with s
 }
 
 test "a split that's still running keeps its work" with scenarios {
-  operation = each(1..=200)
   with_inputs(samples.basic, () => {
-    (first, second) = sim.pause_at_file_operation(
-      operation,
-      1m,
-      () => run_command(split_command),
-      _ => run_command(split_command),
-    )
+    (first, second) = each_pause(split_command)
+      .run(() => run_command(split_command), () => run_command(split_command))
 
-    if operation == 200 { expect second is none }  // So no operation was left out.
     if second is some(rival) and rival.stderr.contains("busy") {
       expect rival == in_the_way("out", ".partial-tree-of-out")
       expect first == CommandResult { stdout: samples.basic.plan }
@@ -220,15 +208,9 @@ test "neither join nor extract replaces a file that appears while it runs" with 
   with_images(samples.basic, () => {
     (command, picture) =
       each(("join board out --out flat", memory_picture), (extract_command, "abcdef"))
-    operation = each(1..=70)
-    (joined, rival_was_first) = sim.pause_at_file_operation(
-      operation,
-      1m,
-      () => run_command(command),
-      _ => create_unless_taken("flat", "rival"),
-    )
+    (joined, rival_was_first) = each_pause(command)
+      .run(() => run_command(command), () => create_unless_taken("flat", "rival"))
 
-    if operation == 70 { expect rival_was_first is none }  // So no operation was left out.
     if rival_was_first == true {
       expect joined == failure(4, "can't save flat: it already exists")
       expect read_file("flat") == "rival"
@@ -323,61 +305,48 @@ test "verify gives no verdict if its report is lost" with scenarios {
 test "verify doesn't pass a mix of two faulty boards' readbacks" with scenarios {
   with_images(samples.basic, () => {
     flip_bits("out/U2.bin", 0, 0x01)
-    operation = each(1..=60)
-    (verified, rival) = sim.pause_at_file_operation(
-      operation,
-      1m,
-      () => run_command("verify board fw bad out"),
-      _ => {
+    command = "verify board fw bad out"
+    (verified, _) = each_pause(command).run(
+      () => run_command(command),
+      () => {
         // The next board's readbacks arrive, and its fault is on the other chip.
         flip_bits("out/U1.bin", 0, 0x01)
         flip_bits("out/U2.bin", 0, 0x01)
       },
     )
 
-    if operation == 60 { expect rival is none }  // So no operation was left out.
     expect verified.exit_code is 1 | 2
   })
 }
 
-// Returns what a command printed and what it saved, and clears the way to run it again.
-fn answer_to(command: Str) -> (CommandResult, List<u8>?) {
-  answer = (run_command(command), read_file_bytes("flat"))
-  if answer.1 is not none { remove_file("flat") }
-  answer
-}
-
-type Change = overwritten | replaced | cut_short | removed
-
-fn change_readback(file: Str, change: Change) {
-  inverted = (read_file_bytes(file) else panic("split wrote the file")).map(byte => ~byte)
-  if change is :replaced | :removed { remove_file(file) }
-  match change {
-    :overwritten | :replaced => write_file(file, inverted)
-    :cut_short => write_file(file, inverted[..5])
-    :removed => {}
-  }
+// Returns what a command printed and what it saved. OUT in the command stands for `out`, a new
+// name.
+fn answer_to(command: Str, out: Str) -> (CommandResult, List<u8>?) {
+  printed = run_command(command.replace("OUT", out))
+  (printed, read_file_bytes("{out}/U1.bin") else read_file_bytes(out))
 }
 
 test "an answer is about the readbacks as they were at one moment" with scenarios {
-  command = each("verify board fw bad out", "join board out --out flat", extract_command)
-  (change, operation) = (each(Change.all), each(1..=70))
+  command = each(
+    "verify board fw bad out",
+    "join board out --out OUT",
+    "extract board fw bad out kernel --out OUT",
+  )
+
+  change: Change = each(:overwritten, :replaced, :cut_short, :removed)
   with_images(samples.basic, () => {
-    before = answer_to(command)
-    (during, rival) = sim.pause_at_file_operation(
-      operation,
-      1m,
-      () => answer_to(command),
-      _ => for file in ["out/U1.bin", "out/U2.bin"] { change_readback(file, change) },
+    before = answer_to(command, "before")
+    (during, rival) = each_pause(command).run(
+      () => answer_to(command, "during"),
+      () => for file in ["out/U1.bin", "out/U2.bin"] { change_file(file, change) },
     )
 
-    if operation == 70 { expect rival is none }  // So no operation was left out.
     (printed, saved) = during
     is_refused = rival is not none
       and printed == CommandResult { exit_code: 2, stderr: printed.stderr }
       and printed.stderr.starts_with("chipsplit: out/U")
       and saved is none
-    expect during == before or during == answer_to(command) or is_refused
+    expect during == before or during == answer_to(command, "after") or is_refused
   })
 }
 
@@ -553,22 +522,20 @@ test "a link is followed just if it stays in its folder, however that's given" w
 test "nothing outside is opened, whenever a file becomes a link to it" with scenarios {
   (folder, file) = any_member()
   path = "{folder}/{file}"
-  operation = each(1..=70)
+  command = "verify board fw bad out"
+  pause = each_pause(command)
   with_images(samples.basic, () => {
     contents = read_file_bytes(path) else panic("it's there")
     write_file("outside", contents)
     answers = ["../outside", "../nothing"].map(target => {
       main_host().run_function(() => io.remove(system.any_path(path)))
       write_file(path, contents)
-      sim.pause_at_file_operation(
-        operation,
-        1m,
-        () => run_command("verify board fw bad out"),
-        _ => link(system.any_path(path), system.any_path(target)),
+      pause.run(
+        () => run_command(command),
+        () => link(system.any_path(path), system.any_path(target)),
       )
     })
 
-    if operation == 70 { expect answers[0].1 is none }  // So no operation was left out.
     expect answers[0].0 == answers[1].0
   })
 }
@@ -576,14 +543,12 @@ test "nothing outside is opened, whenever a file becomes a link to it" with scen
 const changed = "it has changed since it was read"
 
 test "split doesn't save a section that's still being written" with scenarios {
+  operations_to_load = 29  // It has read the firmware after this many file operations.
   with_inputs(samples.basic, () => {
     write_file("fw/kernel.bin", "abc")
-    (split, _) = sim.pause_at_file_operation(
-      30,  // It has read the firmware by then.
-      1m,
-      () => run_command(split_command),
-      _ => write_file("fw/kernel.bin", "abcdef"),
-    )
+    pause = pauses_in(split_command)[operations_to_load]
+    (split, _) =
+      pause.run(() => run_command(split_command), () => write_file("fw/kernel.bin", "abcdef"))
 
     expect split == failure(2, "fw/kernel.bin: {changed}")
     expect read_file("out/plan.txt") is none
@@ -591,7 +556,6 @@ test "split doesn't save a section that's still being written" with scenarios {
 }
 
 test "neither split nor verify mixes two releases when the folder is switched" with scenarios {
-  operation = each(1..=30)
   with_images(samples.basic, () => {
     // out has the old release's kernel and the new one's boot.
     for (release, kernel, boot) in [("old", "abcdef", "OLD"), ("new", "uvwxyz", "ABC")] {
@@ -602,57 +566,26 @@ test "neither split nor verify mixes two releases when the folder is switched" w
 
     link("current", "old")
     command = each("split board current bad --out again", "verify board current bad out")
-    (answer, _) = sim.pause_at_file_operation(
-      operation,
-      1m,
-      () => run_command(command),
-      _ => link("current", "new"),
-    )
-
+    (answer, _) = each_pause(command).run(() => run_command(command), () => link("current", "new"))
     expect answer.stdout != "U1: ok\nU2: ok\n"
     expect read_file_bytes("again/U1.bin") != read_file_bytes("out/U1.bin")
   })
 }
 
-type FirmwareChange = rewritten | grown | shrunk | swapped_for_a_copy | deleted
-
-// Each of these leaves a sound sections.txt sound.
-fn change_firmware(file: Str, change: FirmwareChange) {
-  text = read_file(file) else panic("the firmware has the file")
-  if change is :swapped_for_a_copy | :deleted { remove_file(file) }
-  match change {
-    :rewritten => write_file(file, text.replace("0x0", "0x1").replace("c", "z").replace("C", "Z"))
-    :grown => write_file(file, "{text}\n")
-    :shrunk => write_file(file, text.first_bytes(text.size - 1))
-    :swapped_for_a_copy => write_file(file, text)
-    :deleted => {}
-  }
-}
-
-// Returns what a command printed and what it saved, with OUT standing for a new name.
-fn answer_with_output(command: Str, out: Str) -> (CommandResult, List<u8>?) {
-  printed = run_command(command.replace("OUT", out))
-  (printed, read_file_bytes("{out}/U1.bin") else read_file_bytes(out))
-}
-
 // Changes the file before each of the command's file operations in turn. Until the file is opened,
 // the answer is about its new contents. From then on the command has to stop, apart from during its
 // `last_steps`, in which it takes its last look at the files and gives any output its name.
-fn expect_change_is_noticed(command: Str, last_steps: Int, file: Str, change: FirmwareChange) {
+fn expect_change_is_noticed(command: Str, last_steps: Int, file: Str, change: Change) {
   original = read_file(file) else panic("the firmware has the file")
-  before = answer_with_output(command, "before")
-  change_firmware(file, change)
-  after = answer_with_output(command, "after")
+  before = answer_to(command, "before")
+  change_file(file, change)
+  after = answer_to(command, "after")
 
   var refusals = 0, misses = 0
-  for operation in 1..1000 {
+  for i, pause in pauses_in(command) {
     write_file(file, original)
-    (during, rival) = sim.pause_at_file_operation(
-      operation,
-      1m,
-      () => answer_with_output(command, "during{operation}"),
-      _ => change_firmware(file, change),
-    )
+    (during, rival) =
+      pause.run(() => answer_to(command, "during{i}"), () => change_file(file, change))
 
     if rival is none { break }
     if during == (failure(2, "{file}: {changed}"), none) {
@@ -668,17 +601,24 @@ fn expect_change_is_noticed(command: Str, last_steps: Int, file: Str, change: Fi
 }
 
 test "every command stops if a file of the firmware changes before its answer" with scenarios {
+  // The last look takes one step for each file, in the order that they were opened. So once it has
+  // passed sections.txt, it has the two sections left, and the two readbacks if there are any.
+  (sections, readbacks) = (2, 2)
+
+  // After that, std takes this many steps to name an output and sync it. These were measured, so
+  // another release of Stet may change them.
+  (naming_a_folder, naming_a_file) = (48, 7)
+
   (command, last_steps) = each(
-    ("plan board fw bad", 2),
-    ("split board fw bad --out OUT", 50),
-    ("verify board fw bad out --plan out/plan.txt", 4),
-    ("extract board fw bad out kernel --out OUT", 11),
+    ("plan board fw bad", sections),
+    ("split board fw bad --out OUT", sections + naming_a_folder),
+    ("verify board fw bad out --plan out/plan.txt", sections + readbacks),
+    ("extract board fw bad out kernel --out OUT", sections + readbacks + naming_a_file),
   )
 
   file = each("fw/sections.txt", "fw/kernel.bin", "fw/boot.bin")
-  with_images(samples.basic, () => {
-    expect_change_is_noticed(command, last_steps, file, each(FirmwareChange.all))
-  })
+  change: Change = each(:overwritten, :grown, :shrunk, :swapped_for_a_copy, :removed)
+  with_images(samples.basic, () => expect_change_is_noticed(command, last_steps, file, change))
 }
 
 test "a change is noticed even while a slow disk syncs the output" with scenarios {
@@ -686,7 +626,7 @@ test "a change is noticed even while a slow disk syncs the output" with scenario
     scenarios.set_disk_fault(:slow(10s))
     process = scenarios.start_command(each("split board fw bad --out flat", extract_command))
     scenarios.wait(5s)
-    change_firmware("fw/boot.bin", :grown)
+    change_file("fw/boot.bin", :grown)
     scenarios.set_disk_fault(:ok)
     expect process.wait_for_exit(1m) == 2 and process.stdout() == ""
     expect process.stderr() == "chipsplit: fw/boot.bin: {changed}\n"
@@ -705,7 +645,9 @@ test "firmware that's being written isn't blamed on the job or the plan" with sc
 
   with_images(samples.basic, () => {
     write_file(file, text)
-    expect_change_is_noticed(verify_with_plan, 1, file, :grown)
+
+    // Each of these jobs fails with at most one more file open, which the last look has left.
+    expect_change_is_noticed(verify_with_plan, last_steps: 1, file: file, change: :grown)
   })
 }
 
