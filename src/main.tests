@@ -1,193 +1,56 @@
-// These run the real main on a simulated machine.
+// What the tests in end_to_end/ share. They run the real main on a simulated machine.
 import file_details
 import io
 import server/scenarios {
-  CommandResult, main_host, read_file, read_file_bytes, remove_file, run_command, write_file,
+  CommandResult, main_host, read_file, read_file_bytes, run_command, write_file,
 }
-import ./end_to_end/meddling { Change, change_file, each_pause, pauses_in }
+import ./end_to_end/meddling {
+  Change, change_file, create_unless_taken, each_pause, link, pauses_in,
+}
 import ./end_to_end/samples { Sample }
 
-const split_command = "split board fw bad --out out"
+pub const split_command = "split board fw bad --out out"
+pub const extract_command = "extract board fw bad out kernel --out flat"
+pub const verify_with_plan = "verify board fw bad out --plan out/plan.txt"
 
-fn with_files(files: [(Str, [u8])], scene: fn()) {
+pub fn with_files(files: [(Str, [u8])], scene: fn()) {
   scenarios.run(main, autostart: false, files: files, scene)
 }
 
 // The job's inputs are called board, fw and bad.
-fn with_inputs(job: Sample, scene: fn()) {
+pub fn with_inputs(job: Sample, scene: fn()) {
   var files: List<(Str, [u8])> = [("board", job.board), ("bad", job.bad_blocks)]
   for (path, text) in job.files { files.push((path, text)) }
   with_files(files, scene)
 }
 
 // The job has also been split into a folder called out.
-fn with_images(job: Sample, scene: fn()) {
+pub fn with_images(job: Sample, scene: fn()) {
   with_inputs(job, () => {
     expect run_command(split_command) == CommandResult { stdout: job.plan }
     scene()
   })
 }
 
-fn failure(exit_code: Int, message: Str) -> CommandResult {
+pub fn failure(exit_code: Int, message: Str) -> CommandResult {
   CommandResult { exit_code, stderr: "chipsplit: {message}\n" }
 }
 
-test "plan moves a section past a bad block" with scenarios {
-  with_inputs(samples.basic, () => {
-    expect run_command("plan board fw bad") == CommandResult { stdout: samples.basic.plan }
-  })
-}
-
-test "a refusal says why" with scenarios {
-  (sections, reason) = each(
-    ("a boot.bin at 7", "fixed section a lands in bad block 1 of U2"),
-    ("a boot.bin at 30", "fixed section a goes past the board's last address, 0x0000001f"),
-    ("a boot.bin at 0\nb boot.bin at 2", "fixed sections a and b overlap"),
-    ("a ten align 32", "there's no room for section a"),
-    ("a ten\nb ten", "there's room for each section, but not for all of them together"),
-    ("a huge", "section a is larger than the whole board"),
-  )
-
-  with_inputs(samples.basic, () => {
-    write_file("fw/sections.txt", sections)
-    write_file("fw/ten", "x".repeat(10))
-    write_file("fw/huge", "x".repeat(33))
-    expect run_command("plan board fw bad") == failure(3, "refused: {reason}")
-  })
-}
-
-test "a mistake in an input names its file and line" with scenarios {
-  (file, text, message) = each(
-    ("board", "\nblocks", "board:2: expected blocks COUNT"),
-    ("bad", "U1 4", "bad:1: a chip's blocks go from 0 to 3"),
-    ("fw/boot.bin", "", "fw/boot.bin: the file is empty"),
-    ("fw/sections.txt", "a gone", "fw/gone: no such file or folder"),
-    ("fw/sections.txt", "a ../bad", "fw/sections.txt:1: ../bad isn't inside the firmware's folder"),
-  )
-
-  with_inputs(samples.basic, () => {
-    write_file(file, text)
-    expect run_command("plan board fw bad") == failure(2, message)
-  })
+pub fn different_plan(details: Str) -> CommandResult {
+  failure(2, "out/plan.txt: the inputs give a different plan: {details}")
 }
 
 // A dot stands for an erased byte, and a star for a fill of 0xa5.
-fn bytes_of(picture: Str) -> List<u8> {
+pub fn bytes_of(picture: Str) -> List<u8> {
   picture.bytes.map(c => if c == '.' { 0xff } else if c == '*' { 0xa5 } else { c })
 }
 
-test "split writes the plan and an image for each chip" with scenarios {
-  with_inputs(samples.basic, () => {
-    expect run_command(split_command) == CommandResult { stdout: samples.basic.plan }
-    expect read_file("out/plan.txt") == samples.basic.plan
-    expect read_file_bytes("out/U1.bin") == bytes_of("A.C.........a.ce........")
-    expect read_file_bytes("out/U2.bin")
-      == bytes_of("B...........b.df........").map(byte => byte.rotate_left(4))
-  })
+pub fn flip_bits(file: Str, offset: Int, bits: u8) {
+  var bytes = read_file_bytes(file) else panic("split wrote the file")
+  bytes[offset] ^= bits
+  write_file(file, bytes)
 }
 
-test "a refused job writes nothing" with scenarios {
-  with_inputs(samples.basic, () => {
-    write_file("bad", "U1 0\nU2 none")
-    expect run_command(split_command)
-      == failure(3, "refused: fixed section boot lands in bad block 0 of U1")
-    expect read_file("out/plan.txt") is none and read_file_bytes("out/U1.bin") is none
-  })
-}
-
-test "split leaves a folder that has files in it alone" with scenarios {
-  with_inputs(samples.basic, () => {
-    expect run_command("split board fw bad --out fw")
-      == failure(4, "can't save fw: it already exists")
-    expect read_file("fw/boot.bin") == "ABC" and read_file_bytes("fw/U1.bin") is none
-  })
-}
-
-test "whatever fails, all of the images appear or none do" with scenarios {
-  with_inputs(samples.basic, () => scenarios.check_all_or_nothing(split_command))
-}
-
-test "two jobs that race for a folder don't mix their images" with scenarios {
-  with_inputs(samples.basic, () => {
-    write_file("other", "U1 2\nU2 1")
-    scenarios.check_concurrent(split_command, "split board fw other --out out", busy: ["busy"])
-  })
-}
-
-test "split doesn't replace a file that appears in its folder while it runs" with scenarios {
-  with_inputs(samples.basic, () => {
-    (split, rival_was_first) = each_pause(split_command)
-      .run(() => run_command(split_command), () => create_unless_taken("out/U1.bin", "rival"))
-
-    if rival_was_first == true {
-      expect split == failure(4, "can't save out: it already exists")
-      expect read_file("out/U1.bin") == "rival" and read_file_bytes("out/U2.bin") is none
-    } else {
-      expect split == CommandResult { stdout: samples.basic.plan }
-    }
-  })
-}
-
-// Leaves what a user's interrupted split would. The program runs as user 0.
-fn leave_hidden_folder(folder: Path, mode: Int, user: Int = 1234) {
-  write_file("{folder}/.partial-tree-1/U1.bin", "theirs")
-  main_host().run_function(() => {
-    file_details.chmod(folder, mode)
-    file_details.chown(folder, user, none)
-  })
-}
-
-fn in_the_way(out: Str, hidden: Str) -> CommandResult {
-  advice = "remove it if no other split is running"
-  failure(4, "can't save {out}: it's busy, as the hidden folder {hidden} is in the way: {advice}")
-}
-
-test "split names another user's leftover, and says what to do" with scenarios {
-  with_inputs(samples.basic, () => {
-    leave_hidden_folder(".partial-tree-of-out", 0o700)
-    expect run_command(split_command) == in_the_way("out", ".partial-tree-of-out")
-  })
-}
-
-test "after any leftover, split saves the images or names what to remove" with scenarios {
-  places: List<(Str, Path)> = [
-    ("out", ".partial-tree-of-out"),
-    ("out//", ".partial-tree-of-out"),
-    ("./out", "./.partial-tree-of-out"),
-    ("lot/7/out/", "lot/7/.partial-tree-of-out"),
-  ]
-
-  (out, hidden) = places[each(0..places.size)]
-  command = "split board fw bad --out {out}"
-  with_inputs(samples.basic, () => {
-    leave_hidden_folder(hidden, each(0o700, 0o755, 0o770, 0o777), each(0, 1234))
-    var split = run_command(command)
-    if split.exit_code != 0 {
-      expect split == in_the_way(out, hidden.display())
-      expect read_file("{hidden}/.partial-tree-1/U1.bin") == "theirs"
-      main_host().run_function(() => io.remove_tree(hidden))
-      split = run_command(command)
-    }
-
-    expect split == CommandResult { stdout: samples.basic.plan }
-  })
-}
-
-test "a split that's still running keeps its work" with scenarios {
-  with_inputs(samples.basic, () => {
-    (first, second) = each_pause(split_command)
-      .run(() => run_command(split_command), () => run_command(split_command))
-
-    if second is some(rival) and rival.stderr.contains("busy") {
-      expect rival == in_the_way("out", ".partial-tree-of-out")
-      expect first == CommandResult { stdout: samples.basic.plan }
-    }
-
-    expect read_file_bytes("out/U1.bin") == bytes_of("A.C.........a.ce........")
-  })
-}
-
-const extract_command = "extract board fw bad out kernel --out flat"
 const memory_picture = "ABC.............abcdef.........."
 
 test "join gives back the firmware at its addresses" with scenarios {
@@ -220,12 +83,6 @@ test "neither join nor extract replaces a file that appears while it runs" with 
   })
 }
 
-fn create_unless_taken(file: Str, text: Str) -> Bool {
-  is_free = read_file_bytes(file) is none
-  if is_free { write_file(file, text) }
-  is_free
-}
-
 test "of two joins that race for a file, one is refused" with scenarios {
   with_images(samples.basic, () => {
     write_file("other", samples.basic.board.replace("interleave 1", "interleave 2"))
@@ -244,12 +101,6 @@ test "a readback of the wrong size is refused" with scenarios {
     expect run_command(each("join board out --out flat", extract_command))
       == failure(2, "out/U2.bin: expected the whole chip's 24 bytes, but found {size}")
   })
-}
-
-fn flip_bits(file: Str, offset: Int, bits: u8) {
-  var bytes = read_file_bytes(file) else panic("split wrote the file")
-  bytes[offset] ^= bits
-  write_file(file, bytes)
 }
 
 test "verify ignores what's in bad blocks and reserved bytes" with scenarios {
@@ -347,14 +198,6 @@ test "an answer is about the readbacks as they were at one moment" with scenario
       and printed.stderr.starts_with("chipsplit: out/U")
       and saved is none
     expect during == before or during == answer_to(command, "after") or is_refused
-  })
-}
-
-// Makes `at` a link, in place of any file or link that's there.
-fn link(at: Path, target: Path) {
-  main_host().run_function(() => {
-    io.remove(at)
-    file_details.make_symlink(target, at)
   })
 }
 
@@ -651,31 +494,9 @@ test "firmware that's being written isn't blamed on the job or the plan" with sc
   })
 }
 
-test "a comment that ends in a lone CR doesn't hide a bad block" with scenarios {
-  with_inputs(samples.basic, () => {
-    write_file("bad", "U1 none\nU2 1  # first scan\rU2 0\n")
-    expect run_command("plan board fw bad")
-      == failure(3, "refused: fixed section boot lands in bad block 0 of U2")
-  })
-}
-
-test "a # in a file's name doesn't make a fixed section movable" with scenarios {
-  with_inputs(samples.basic, () => {
-    write_file("fw/boot.bin#2", "new")
-    write_file("fw/sections.txt", "boot boot.bin#2 at 0x10\n")
-    message = "a file's name can't have a #, and a comment after one needs a space before it"
-    expect run_command("plan board fw bad") == failure(2, "fw/sections.txt:1: {message}")
-  })
-}
-
-const verify_with_plan = "verify board fw bad out --plan out/plan.txt"
 const extract_with_plan = "{extract_command} --plan out/plan.txt"
 const boot_line = "0x00000000-0x00000003 fixed boot 4 bytes"
 const kernel_line = "0x00000008-0x0000000d placed kernel 6 bytes"
-
-fn different_plan(details: Str) -> CommandResult {
-  failure(2, "out/plan.txt: the inputs give a different plan: {details}")
-}
 
 test "verify accepts the saved plan, even with a new bad block that moves nothing" with scenarios {
   with_images(samples.aligned, () => {

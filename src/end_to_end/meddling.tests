@@ -1,6 +1,8 @@
 // Ways for a test to act as another program would, while a command is running.
+import file_details
+import io
 import sim
-import server/scenarios { read_file, read_file_bytes, remove_file, write_file }
+import server/scenarios { main_host, read_file_bytes, remove_file, write_file }
 
 // A point just before one of a command's file operations.
 pub type Pause { operation: Int, is_past_the_end: Bool }
@@ -58,4 +60,18 @@ pub fn change_file(file: Str, change: Change) {
     :cut_short => write_file(file, other[..5])
     :removed => {}
   }
+}
+
+pub fn create_unless_taken(file: Str, text: Str) -> Bool {
+  is_free = read_file_bytes(file) is none
+  if is_free { write_file(file, text) }
+  is_free
+}
+
+// Makes `at` a link, in place of any file or link that's there.
+pub fn link(at: Path, target: Path) {
+  main_host().run_function(() => {
+    io.remove(at)
+    file_details.make_symlink(target, at)
+  })
 }
