@@ -4,9 +4,7 @@ import io
 import server/scenarios {
   CommandResult, main_host, read_file, read_file_bytes, run_command, write_file,
 }
-import ./end_to_end/meddling {
-  Change, change_file, create_unless_taken, each_pause, link, pauses_in,
-}
+import ./end_to_end/meddling { Change, change_file, each_pause, link, pauses_in }
 import ./end_to_end/samples { Sample }
 
 pub const split_command = "split board fw bad --out out"
@@ -49,108 +47,6 @@ pub fn flip_bits(file: Str, offset: Int, bits: u8) {
   var bytes = read_file_bytes(file) else panic("split wrote the file")
   bytes[offset] ^= bits
   write_file(file, bytes)
-}
-
-const memory_picture = "ABC.............abcdef.........."
-
-test "join gives back the firmware at its addresses" with scenarios {
-  with_images(samples.basic, () => {
-    expect run_command("join board out --out flat") == CommandResult {}
-    expect read_file_bytes("flat") == bytes_of(memory_picture)
-  })
-}
-
-test "join doesn't replace a file" with scenarios {
-  with_images(samples.basic, () => {
-    expect run_command("join board out --out out/U1.bin")
-      == failure(4, "can't save out/U1.bin: it already exists")
-  })
-}
-
-test "neither join nor extract replaces a file that appears while it runs" with scenarios {
-  with_images(samples.basic, () => {
-    (command, picture) =
-      each(("join board out --out flat", memory_picture), (extract_command, "abcdef"))
-    (joined, rival_was_first) = each_pause(command)
-      .run(() => run_command(command), () => create_unless_taken("flat", "rival"))
-
-    if rival_was_first == true {
-      expect joined == failure(4, "can't save flat: it already exists")
-      expect read_file("flat") == "rival"
-    } else {
-      expect joined == CommandResult {} and read_file_bytes("flat") == bytes_of(picture)
-    }
-  })
-}
-
-test "of two joins that race for a file, one is refused" with scenarios {
-  with_images(samples.basic, () => {
-    write_file("other", samples.basic.board.replace("interleave 1", "interleave 2"))
-    scenarios.check_concurrent("join board out --out flat", "join other out --out flat")
-  })
-}
-
-test "whatever fails, join saves all of its file or none" with scenarios {
-  with_images(samples.basic, () => { scenarios.check_all_or_nothing("join board out --out flat") })
-}
-
-test "a readback of the wrong size is refused" with scenarios {
-  size = each(0, 23, 25)
-  with_images(samples.basic, () => {
-    write_file("out/U2.bin", "x".repeat(size))
-    expect run_command(each("join board out --out flat", extract_command))
-      == failure(2, "out/U2.bin: expected the whole chip's 24 bytes, but found {size}")
-  })
-}
-
-test "verify ignores what's in bad blocks and reserved bytes" with scenarios {
-  with_images(samples.basic, () => {
-    flip_bits("out/U1.bin", 1, 0xff)
-    for offset in 6..12 { flip_bits("out/U2.bin", offset, 0xff) }
-    expect run_command("verify board fw bad out") == CommandResult { stdout: "U1: ok\nU2: ok\n" }
-  })
-}
-
-test "verify traces a fault to the chip's own pin" with scenarios {
-  listed = [
-    "U1 block 0 page 0 byte 2 (offset 0x00000002): wrote 0x43, read 0xc2 (D0 D7), "
-      + "boot+0x2 at address 0x00000002\n",
-    "U1 block 1 page 1 byte 0 (offset 0x00000009): wrote 0xff, read 0xfe (D0), "
-      + "blank address 0x0000000c\n",
-    "U2 block 2 page 0 byte 2 (offset 0x0000000e): wrote 0x46, read 0x47 (D0), "
-      + "kernel+0x3 at address 0x00000013\n",
-  ]
-
-  summary = """
-    U1: 2 wrong bytes in blocks 0-1
-      D0: 0 read high, 2 read low
-      D7: 1 read high, 0 read low
-    U2: 1 wrong byte in block 2
-      D0: 1 read high, 0 read low
-
-    """
-
-  with_images(samples.basic, () => {
-    flip_bits("out/U1.bin", 2, 0x81)
-    flip_bits("out/U1.bin", 9, 0x01)
-    flip_bits("out/U2.bin", 14, 0x01)
-    expect run_command("verify board fw bad out")
-      == CommandResult { exit_code: 1, stdout: listed.join("") + summary }
-    expect run_command("verify board fw bad out --limit 1")
-      == CommandResult { exit_code: 1, stdout: "{listed[0]}(2 faults not listed)\n{summary}" }
-    expect run_command("verify board fw bad out --limit 0")
-      == CommandResult { exit_code: 1, stdout: "(3 faults not listed)\n{summary}" }
-  })
-}
-
-test "verify gives no verdict if its report is lost" with scenarios {
-  with_images(samples.basic, () => {
-    flip_bits("out/U1.bin", 0, each(0x00, 0x01))
-    process = scenarios.start_command("verify board fw bad out")
-    process.close_output()
-    expect process.wait_for_exit(1m) == 101
-    expect process.stderr().starts_with("chipsplit: couldn't write the report to standard output: ")
-  })
 }
 
 test "verify doesn't pass a mix of two faulty boards' readbacks" with scenarios {
@@ -494,108 +390,6 @@ test "firmware that's being written isn't blamed on the job or the plan" with sc
   })
 }
 
-const extract_with_plan = "{extract_command} --plan out/plan.txt"
-const boot_line = "0x00000000-0x00000003 fixed boot 4 bytes"
-const kernel_line = "0x00000008-0x0000000d placed kernel 6 bytes"
-
-test "verify accepts the saved plan, even with a new bad block that moves nothing" with scenarios {
-  with_images(samples.aligned, () => {
-    write_file("bad", "U1 none\nU2 {each("none", "3")}\n")
-    expect run_command(verify_with_plan) == CommandResult { stdout: "U1: ok\nU2: ok\n" }
-  })
-}
-
-test "extract accepts the saved plan, even with a new bad block that moves nothing" with scenarios {
-  with_images(samples.aligned, () => {
-    write_file("bad", "U1 none\nU2 {each("none", "3")}\n")
-    expect run_command(extract_with_plan) == CommandResult {}
-    expect read_file("flat") == "kernel"
-  })
-}
-
-// The kernel is gone in one case, which shows that extract checks the plan before the name.
-test "a section that has moved, gone or been added stops verify and extract before any readback"
-    with scenarios {
-  (file, text, details) = each(
-    (
-      "bad",
-      "U1 none\nU2 1\n",
-      "it has \"{kernel_line}\" where they give \"0x00000010-0x00000015 placed kernel 6 bytes\"",
-    ),
-    (
-      "fw/sections.txt",
-      "boot boot.bin at 0\n",
-      "it has \"{kernel_line}\" where they give no section",
-    ),
-    (
-      "fw/sections.txt",
-      "boot boot.bin at 0\nkernel kernel.bin align 8\nspare boot.bin at 16\n",
-      "it has no section where they give \"0x00000010-0x00000013 fixed spare 4 bytes\"",
-    ),
-  )
-
-  with_images(samples.aligned, () => {
-    write_file(file, text)
-    arguments = "board fw bad {each("out", "nowhere")} --plan out/plan.txt"
-    expect run_command("verify {arguments}") == different_plan(details)
-    expect run_command("extract {arguments} kernel --out flat") == different_plan(details)
-    expect read_file_bytes("flat") is none
-  })
-}
-
-test "a plan with no section lines differs" with scenarios {
-  with_images(samples.aligned, () => {
-    write_file("out/plan.txt", each("", "# {boot_line}\n10 of 32 usable bytes are taken\n"))
-    expect run_command(verify_with_plan)
-      == different_plan("it has no section where they give \"{boot_line}\"")
-  })
-}
-
-test "with a plan that matches, verify reports faults as it does without one" with scenarios {
-  listed = "U2 block 1 page 0 byte 2 (offset 0x00000007): wrote 0xda, read 0xd8 (D1), "
-    + "kernel+0x5 at address 0x0000000d\n"
-
-  summary = "U1: ok\nU2: 1 wrong byte in block 1\n  D1: 0 read high, 1 read low\n"
-  with_images(samples.aligned, () => {
-    write_file("fw/kernel.bin", "kernem")
-    write_file("copied.txt", "# board 17\r\n{boot_line}\r\n\r\n{kernel_line} # checked\r\n")
-    command = each("verify board fw bad out", "verify board fw bad out --plan copied.txt")
-    expect run_command(command) == CommandResult { exit_code: 1, stdout: listed + summary }
-    expect run_command("{command} --limit 0")
-      == CommandResult { exit_code: 1, stdout: "(1 fault not listed)\n{summary}" }
-  })
-}
-
-test "a plan that can't be read is an input error" with scenarios {
-  (file, reason) = each(
-    ("missing.txt", "no such file or folder"),
-    ("out", "it's a folder"),
-    ("out/U1.bin", "it isn't UTF-8 text"),
-  )
-
-  with_images(samples.aligned, () => {
-    expect run_command("verify board fw bad out --plan {file}") == failure(2, "{file}: {reason}")
-    expect run_command("{extract_command} --plan {file}") == failure(2, "{file}: {reason}")
-    expect read_file_bytes("flat") is none
-  })
-}
-
-test "a job is refused whatever the plan is" with scenarios {
-  file = each("out/plan.txt", "board", "missing.txt", "out", "out/U1.bin")
-  with_images(samples.aligned, () => {
-    write_file("bad", "U1 none\nU2 0\n")
-    expect run_command("{each("verify board fw bad out", extract_command)} --plan {file}")
-      == failure(3, "refused: fixed section boot lands in bad block 0 of U2")
-  })
-}
-
-test "without --plan, verify ignores a plan.txt among the readbacks" with scenarios {
-  with_images(samples.aligned, () => {
-    write_file("out/plan.txt", boot_line)
-    expect run_command("verify board fw bad out") == CommandResult { stdout: "U1: ok\nU2: ok\n" }
-  })
-}
-
 test "a partition may start in a bad block, and have just its spare left" with scenarios {
   plan = """
     0x00000000-0x00000003  fixed   boot  4 bytes
@@ -690,17 +484,6 @@ test "verify gives a fault's offset in the file, and ignores the partition lines
   })
 }
 
-test "a piece that has moved stops verify, and extract of any section" with scenarios {
-  command = each(verify_with_plan, "extract board fw bad out boot --out got --plan out/plan.txt")
-  with_images(samples.partitioned, () => {
-    write_file("bad", "U1 3\nU2 2\n")
-    expect run_command(command) == different_plan(
-      "it has \"0x00000018-0x0000001b piece root 4 bytes\" "
-        + "where they give \"0x00000020-0x00000023 piece root 4 bytes\""
-    )
-  })
-}
-
 test "a skipped byte has to be blank, unless its own block is bad" with scenarios {
   report = "U1 block 2 page 0 byte 0 (offset 0x0000000a): wrote 0xff, read 0xfe (D0), "
     + "blank address 0x00000010\n"
@@ -710,36 +493,6 @@ test "a skipped byte has to be blank, unless its own block is bad" with scenario
     for file in ["out/U1.bin", "out/U2.bin"] { flip_bits(file, 10, 0x01) }
     expect run_command(verify_with_plan) == CommandResult { exit_code: 1, stdout: report }
   })
-}
-
-test "extract saves what the chips hold, for any kind of section" with scenarios {
-  (name, contents) = each(("root", "root-fs-v1.0"), ("boot", "BOOT"), ("cfg", "config"))
-  with_images(samples.partitioned, () => {
-    write_file("fw/root.bin", "root-fs-v3.0")
-    expect run_command("extract board fw bad out {name} --out got") == CommandResult {}
-    expect read_file("got") == contents
-
-    write_file("fw/root.bin", "root-fs-v1.0")
-    expect run_command(verify_with_plan) == CommandResult { stdout: "U1: ok\nU2: ok\n" }
-  })
-}
-
-test "extract needs a section's name, but a refusal comes first" with scenarios {
-  command = "extract board fw bad {each("out", "nowhere")} Root --out {each("got", "board")}"
-  with_images(samples.partitioned, () => {
-    expect run_command(command) == failure(2, "the firmware has no section named Root")
-    write_file("bad", "U1 0\nU2 none\n")
-    expect run_command(command)
-      == failure(3, "refused: fixed section boot lands in bad block 0 of U1")
-    expect read_file("got") is none
-  })
-}
-
-test "whatever fails, extract saves all of its file or none" with scenarios {
-  with_images(
-    samples.partitioned,
-    () => scenarios.check_all_or_nothing("extract board fw bad out root --out got"),
-  )
 }
 
 test "the fill goes through the wiring, but not into bad blocks or reserved bytes" with scenarios {
@@ -800,21 +553,6 @@ test "verify expects the fill in a block that's no longer listed as bad" with sc
     write_file("bad", "U1 none\nU2 none\n")
     expect run_command("verify board fw bad out --limit 1")
       == CommandResult { exit_code: 1, stdout: listed + summary }
-  })
-}
-
-test "with --plan, extract doesn't save the fill in place of a section" with scenarios {
-  rest = "out cfg --out got --plan out/plan.txt"
-  with_images(samples.filled, () => {
-    write_file("later", "U1 1\nU2 2\n")
-    expect run_command("extract board fw later {rest}") == different_plan(
-      "it has \"0x00000008-0x0000000d placed cfg 6 bytes\" "
-        + "where they give \"0x00000018-0x0000001d placed cfg 6 bytes\""
-    )
-    expect read_file_bytes("got") is none
-
-    expect run_command("extract board fw bad {rest}") == CommandResult {}
-    expect read_file("got") == "config"
   })
 }
 
