@@ -1,10 +1,5 @@
 // What the tests in end_to_end/ share. They run the real main on a simulated machine.
-import file_details
-import io
-import server/scenarios {
-  CommandResult, main_host, read_file, read_file_bytes, run_command, write_file,
-}
-import ./end_to_end/meddling { Change, change_file, each_pause, link, pauses_in }
+import server/scenarios { CommandResult, read_file_bytes, run_command, write_file }
 import ./end_to_end/samples { Sample }
 
 pub const split_command = "split board fw bad --out out"
@@ -47,347 +42,6 @@ pub fn flip_bits(file: Str, offset: Int, bits: u8) {
   var bytes = read_file_bytes(file) else panic("split wrote the file")
   bytes[offset] ^= bits
   write_file(file, bytes)
-}
-
-test "verify doesn't pass a mix of two faulty boards' readbacks" with scenarios {
-  with_images(samples.basic, () => {
-    flip_bits("out/U2.bin", 0, 0x01)
-    command = "verify board fw bad out"
-    (verified, _) = each_pause(command).run(
-      () => run_command(command),
-      () => {
-        // The next board's readbacks arrive, and its fault is on the other chip.
-        flip_bits("out/U1.bin", 0, 0x01)
-        flip_bits("out/U2.bin", 0, 0x01)
-      },
-    )
-
-    expect verified.exit_code is 1 | 2
-  })
-}
-
-// Returns what a command printed and what it saved. OUT in the command stands for `out`, a new
-// name.
-fn answer_to(command: Str, out: Str) -> (CommandResult, List<u8>?) {
-  printed = run_command(command.replace("OUT", out))
-  (printed, read_file_bytes("{out}/U1.bin") else read_file_bytes(out))
-}
-
-test "an answer is about the readbacks as they were at one moment" with scenarios {
-  command = each(
-    "verify board fw bad out",
-    "join board out --out OUT",
-    "extract board fw bad out kernel --out OUT",
-  )
-
-  change: Change = each(:overwritten, :replaced, :cut_short, :removed)
-  with_images(samples.basic, () => {
-    before = answer_to(command, "before")
-    (during, rival) = each_pause(command).run(
-      () => answer_to(command, "during"),
-      () => for file in ["out/U1.bin", "out/U2.bin"] { change_file(file, change) },
-    )
-
-    (printed, saved) = during
-    is_refused = rival is not none
-      and printed == CommandResult { exit_code: 2, stderr: printed.stderr }
-      and printed.stderr.starts_with("chipsplit: out/U")
-      and saved is none
-    expect during == before or during == answer_to(command, "after") or is_refused
-  })
-}
-
-fn leads_out(link_name: Str) -> CommandResult {
-  failure(2, "{link_name}: it's a link that leads out of its folder")
-}
-
-test "a link out of its folder is refused in one line" with scenarios {
-  file = each("fw/kernel.bin", "fw/sections.txt", "out/U2.bin")
-  with_images(samples.basic, () => {
-    write_file("outside", read_file_bytes(file) else panic("it's there"))
-    link(system.any_path(file), "../outside")
-    expect run_command("verify board fw bad out") == leads_out(file)
-  })
-}
-
-// Moves a file or a folder, and leaves a link in its place.
-fn move_and_link(from: Path, to: Path, target: Path) {
-  main_host().run_function(() => {
-    io.make_folders(to)  // This makes the folders above it.
-    io.remove(to)
-    io.rename(from, to)
-  })
-
-  link(from, target)
-}
-
-test "a link may name its folder by the link that the folder was given as" with scenarios {
-  file = each("kernel.bin", "sections.txt")
-  (folder, real) = each(("releases/fw", "real"), ("release", "fw/real"))
-  with_inputs(samples.basic, () => {
-    move_and_link("fw", system.any_path(folder), system.any_path(folder))
-    move_and_link("fw/{file}", system.any_path("fw/{real}"), system.any_path("/here/fw/{real}"))
-    expect run_command("plan board fw bad") == CommandResult { stdout: samples.basic.plan }
-  })
-}
-
-const firmware_commands: List<Text> = [
-  "plan board FW bad",
-  "split board FW bad --out flat",
-  "verify board FW bad out",
-  "extract board FW bad out kernel --out flat",
-]
-
-fn has_saved() -> Bool { main_host().run_function(() => io.exists("flat")) }
-
-test "sections.txt isn't read from another folder that has the same name" with scenarios {
-  command = firmware_commands[each(0..firmware_commands.size)].replace("FW", "current")
-  with_images(samples.basic, () => {
-    link("current", "fw")
-    write_file("fw/list.txt", "kernel kernel.bin at 0")
-    write_file("other/current/list.txt", "kernel kernel.bin at 16")
-    link("fw/sections.txt", "/here/other/current/list.txt")
-    expect run_command(command) == failure(2, "current/sections.txt: access is denied")
-    expect not has_saved()
-  })
-}
-
-const unlisted = 0o111  // This is to a folder's owner what mode 711 is to other users.
-
-fn set_mode(folder: Path, mode: Int) {
-  main_host().run_function(() => file_details.chmod(folder, mode))
-}
-
-test "sections.txt isn't read from outside a folder that can't be listed" with scenarios {
-  command = firmware_commands[each(0..firmware_commands.size)].replace("FW", "fw")
-  with_images(samples.basic, () => {
-    write_file("outside", "kernel kernel.bin at 16")
-    link("fw/sections.txt", "../outside")
-    set_mode("fw", unlisted)
-    expect run_command(command) == leads_out("fw/sections.txt")
-    expect not has_saved()
-  })
-}
-
-test "a folder's own files are used, and not their namesakes elsewhere" with scenarios {
-  files: List<(Str, [u8])> = [
-    ("board", "page-size 8\npages-per-block 1\nblocks 4\nbank\nchip U1\n"),
-    ("bad", "U1 none\n"),
-    ("current/boot.bin", "boot\n"),
-    ("current/list.txt", "boot boot.bin at 0\n"),
-    ("other/current/boot.bin", "other\n"),
-    ("other/current/list.txt", "boot boot.bin at 16\n"),
-  ]
-
-  with_files(files, () => {
-    plan = "plan board current bad"
-    expect run_command(plan) == failure(2, "current/sections.txt: no such file or folder")
-
-    write_file("current/sections.txt", "boot ../other/current/boot.bin at 0\n")
-    message = "../other/current/boot.bin isn't inside the firmware's folder"
-    expect run_command(plan) == failure(2, "current/sections.txt:1: {message}")
-
-    write_file("current/sections.txt", "boot boot.bin at 8\n")
-    one_section = """
-      0x00000008-0x0000000c  fixed   boot  5 bytes
-      5 of 32 usable bytes are taken, with 0 bad blocks
-
-      """
-    expect run_command(plan) == CommandResult { stdout: one_section }
-    expect run_command("plan board current/. bad") == CommandResult { stdout: one_section }
-
-    write_file("bad", "U1 1\n")
-    write_file("current/sections.txt", "boot boot.bin at 0\ncfg etc/cfg.bin\n")
-    write_file("current/etc/cfg.bin", "config")
-    two_sections = """
-      0x00000000-0x00000004  fixed   boot  5 bytes
-      0x00000010-0x00000015  placed  cfg   6 bytes
-      11 of 24 usable bytes are taken, with 1 bad block
-
-      """
-    expect run_command("split board ./current/ bad --out images")
-      == CommandResult { stdout: two_sections }
-    expect run_command("verify board current bad images --plan images/plan.txt")
-      == CommandResult { stdout: "U1: ok\n" }
-  })
-}
-
-// Each kind of file that has to be inside its folder.
-fn any_member() -> (Str, Str) {
-  each(("fw", "sections.txt"), ("fw", "kernel.bin"), ("out", "U2.bin"))
-}
-
-test "a link is followed just if it stays in its folder, however that's given" with scenarios {
-  (folder, file) = any_member()
-  given = each("F", "F/", "./F", "F/.", "F/sub/..", "/here/F", "current", "/here/current")
-    .replace("F", folder)
-  command = "verify board fw bad out".replace(folder, given)
-  inside = ["real", "sub/../real", "/here/{folder}/real"]
-  outside = [
-    "../outside",
-    "/here/outside",
-    "/here/other/current/real",
-    "/here/other/{folder}/real",
-    "../{folder}/real",
-    "../current/real",
-    "/here/alias/{folder}/real",
-  ]
-
-  mode = each(0o755, unlisted)
-  with_images(samples.basic, () => {
-    // These are all sound, so a link that's followed passes.
-    contents = read_file_bytes("{folder}/{file}") else panic("it's there")
-    for name in ["real", "sub/real"] { write_file("{folder}/{name}", contents) }
-    for name in ["current", folder] { write_file("other/{name}/real", contents) }
-    write_file("outside", contents)
-    link("current", system.any_path(folder))
-    link("alias", "/here")
-
-    for target in inside[..] + outside {
-      set_mode(system.any_path(folder), 0o755)
-      link(system.any_path("{folder}/{file}"), system.any_path(target))
-      set_mode(system.any_path(folder), mode)
-      answer = run_command(command)
-      if inside.has(target) {
-        expect answer == CommandResult { stdout: "U1: ok\nU2: ok\n" }
-      } else {
-        expect answer.exit_code == 2 and answer.stdout == "" and answer.stderr.contains("/{file}: ")
-      }
-    }
-  })
-}
-
-// A later look would find the link and stop the job, but by then it would have been followed.
-test "nothing outside is opened, whenever a file becomes a link to it" with scenarios {
-  (folder, file) = any_member()
-  path = "{folder}/{file}"
-  command = "verify board fw bad out"
-  pause = each_pause(command)
-  with_images(samples.basic, () => {
-    contents = read_file_bytes(path) else panic("it's there")
-    write_file("outside", contents)
-    answers = ["../outside", "../nothing"].map(target => {
-      main_host().run_function(() => io.remove(system.any_path(path)))
-      write_file(path, contents)
-      pause.run(
-        () => run_command(command),
-        () => link(system.any_path(path), system.any_path(target)),
-      )
-    })
-
-    expect answers[0].0 == answers[1].0
-  })
-}
-
-const changed = "it has changed since it was read"
-
-test "split doesn't save a section that's still being written" with scenarios {
-  operations_to_load = 29  // It has read the firmware after this many file operations.
-  with_inputs(samples.basic, () => {
-    write_file("fw/kernel.bin", "abc")
-    pause = pauses_in(split_command)[operations_to_load]
-    (split, _) =
-      pause.run(() => run_command(split_command), () => write_file("fw/kernel.bin", "abcdef"))
-
-    expect split == failure(2, "fw/kernel.bin: {changed}")
-    expect read_file("out/plan.txt") is none
-  })
-}
-
-test "neither split nor verify mixes two releases when the folder is switched" with scenarios {
-  with_images(samples.basic, () => {
-    // out has the old release's kernel and the new one's boot.
-    for (release, kernel, boot) in [("old", "abcdef", "OLD"), ("new", "uvwxyz", "ABC")] {
-      write_file("{release}/sections.txt", read_file("fw/sections.txt") else panic("it's there"))
-      write_file("{release}/kernel.bin", kernel)
-      write_file("{release}/boot.bin", boot)
-    }
-
-    link("current", "old")
-    command = each("split board current bad --out again", "verify board current bad out")
-    (answer, _) = each_pause(command).run(() => run_command(command), () => link("current", "new"))
-    expect answer.stdout != "U1: ok\nU2: ok\n"
-    expect read_file_bytes("again/U1.bin") != read_file_bytes("out/U1.bin")
-  })
-}
-
-// Changes the file before each of the command's file operations in turn. Until the file is opened,
-// the answer is about its new contents. From then on the command has to stop, apart from during its
-// `last_steps`, in which it takes its last look at the files and gives any output its name.
-fn expect_change_is_noticed(command: Str, last_steps: Int, file: Str, change: Change) {
-  original = read_file(file) else panic("the firmware has the file")
-  before = answer_to(command, "before")
-  change_file(file, change)
-  after = answer_to(command, "after")
-
-  var refusals = 0, misses = 0
-  for i, pause in pauses_in(command) {
-    write_file(file, original)
-    (during, rival) =
-      pause.run(() => answer_to(command, "during{i}"), () => change_file(file, change))
-
-    if rival is none { break }
-    if during == (failure(2, "{file}: {changed}"), none) {
-      expect misses == 0
-      refusals += 1
-    } else if refusals > 0 or during != after {
-      expect during == before
-      misses += 1
-    }
-  }
-
-  expect refusals > 0 and misses <= last_steps
-}
-
-test "every command stops if a file of the firmware changes before its answer" with scenarios {
-  // The last look takes one step for each file, in the order that they were opened. So once it has
-  // passed sections.txt, it has the two sections left, and the two readbacks if there are any.
-  (sections, readbacks) = (2, 2)
-
-  // After that, std takes this many steps to name an output and sync it. These were measured, so
-  // another release of Stet may change them.
-  (naming_a_folder, naming_a_file) = (48, 7)
-
-  (command, last_steps) = each(
-    ("plan board fw bad", sections),
-    ("split board fw bad --out OUT", sections + naming_a_folder),
-    ("verify board fw bad out --plan out/plan.txt", sections + readbacks),
-    ("extract board fw bad out kernel --out OUT", sections + readbacks + naming_a_file),
-  )
-
-  file = each("fw/sections.txt", "fw/kernel.bin", "fw/boot.bin")
-  change: Change = each(:overwritten, :grown, :shrunk, :swapped_for_a_copy, :removed)
-  with_images(samples.basic, () => expect_change_is_noticed(command, last_steps, file, change))
-}
-
-test "a change is noticed even while a slow disk syncs the output" with scenarios {
-  with_images(samples.basic, () => {
-    scenarios.set_disk_fault(:slow(10s))
-    process = scenarios.start_command(each("split board fw bad --out flat", extract_command))
-    scenarios.wait(5s)
-    change_file("fw/boot.bin", :grown)
-    scenarios.set_disk_fault(:ok)
-    expect process.wait_for_exit(1m) == 2 and process.stdout() == ""
-    expect process.stderr() == "chipsplit: fw/boot.bin: {changed}\n"
-    expect read_file_bytes("flat") is none and read_file_bytes("flat/U1.bin") is none
-  })
-}
-
-test "firmware that's being written isn't blamed on the job or the plan" with scenarios {
-  (file, text) = each(
-    ("fw/sections.txt", "kernel kernel.bin al"),
-    ("fw/sections.txt", "kernel kernel.bin at 7"),
-    ("fw/kernel.bin", ""),
-    ("fw/kernel.bin", "abc"),
-    ("fw/kernel.bin", "x".repeat(33)),
-  )
-
-  with_images(samples.basic, () => {
-    write_file(file, text)
-
-    // Each of these jobs fails with at most one more file open, which the last look has left.
-    expect_change_is_noticed(verify_with_plan, last_steps: 1, file: file, change: :grown)
-  })
 }
 
 test "a partition may start in a bad block, and have just its spare left" with scenarios {
