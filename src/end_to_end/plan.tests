@@ -1,11 +1,34 @@
 // What plan prints, and how it reports a refusal or a mistake in an input.
 import server/scenarios { CommandResult, run_command, write_file }
-import ../main { failure, with_inputs }
+import ../main { failure, with_files, with_inputs }
 import ./samples
 
 test "plan moves a section past a bad block" with scenarios {
   with_inputs(samples.basic, () => {
     expect run_command("plan board fw bad") == CommandResult { stdout: samples.basic.plan }
+  })
+}
+
+test "plan finds an arrangement where largest first leaves a section out" with scenarios {
+  files: List<(Str, [u8])> = [
+    ("board", "page-size 1\npages-per-block 1\nblocks 0xa\nbank\nchip U1\n"),
+    ("bad", "U1 5\n"),
+    ("fw/sections.txt", "kernel kernel.bin align 1\ncfg cfg.bin align 1\nmac mac.bin align 8\n"),
+    ("fw/kernel.bin", "kern"),
+    ("fw/cfg.bin", "cfg"),
+    ("fw/mac.bin", "ma"),
+  ]
+
+  plan = """
+    0x00000000-0x00000001  placed  mac     2 bytes
+    0x00000002-0x00000004  placed  cfg     3 bytes
+    0x00000006-0x00000009  placed  kernel  4 bytes
+    9 of 9 usable bytes are taken, with 1 bad block
+
+    """
+
+  with_files(files, () => {
+    expect run_command("plan board fw bad") == CommandResult { stdout: plan }
   })
 }
 

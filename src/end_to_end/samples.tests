@@ -113,3 +113,30 @@ pub const filled_partition = Sample {
 
     """,
 }
+
+// The second section begins in a bank of two chips, and ends in a bank of one.
+pub const two_banks = Sample {
+  board: """
+    page-size 5
+    pages-per-block 1
+    blocks 0x2
+    reserve 1 at 2
+    bank interleave 2
+    chip U1 wires 0 1 2 3 4 5 6 7
+    chip U2 wires 7 6 5 4 3 2 1 0
+    bank interleave 1
+    chip U3 wires 1 2 3 4 5 6 7 0
+    """,
+  bad_blocks: "U1 none\nU2 none\nU3 none\n",
+  files: [
+    ("fw/sections.txt", "boot boot.bin at 0\ncfg cfg.bin at 14\n"),
+    ("fw/boot.bin", "BOOT"),
+    ("fw/cfg.bin", "config"),
+  ],
+  plan: """
+    0x00000000-0x00000003  fixed   boot  4 bytes
+    0x0000000e-0x00000013  fixed   cfg   6 bytes
+    10 of 24 usable bytes are taken, with 0 bad blocks
+
+    """,
+}
