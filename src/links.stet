@@ -28,14 +28,15 @@ pub fn Member.resolve(folder: Path, text: Str) -> Member {
 }
 
 pub fn Member.open(self) -> io.File {
-  io.open(@path) catch e {
-    if e.reason is not :not_file { fail e }
-    pipe = io.open(@pipe_path else fail e)
+  pipe_path = @pipe_path else return io.open(@path)
 
-    // That path isn't confined, so what it opened has to be what's inside the folder.
-    if io.stat(@path)?.is_same_file(pipe.stat()) != true { fail io.error(@path, :changed) }
-    pipe
-  }
+  // This has to look first. Trying to open a pipe would wake its writer, and then lose its lines.
+  if io.stat(@path)?.kind is none | some(:file | :folder) { return io.open(@path) }
+  pipe = io.open(pipe_path)
+
+  // That path isn't confined, so what it opened has to be what's inside the folder.
+  if io.stat(@path)?.is_same_file(pipe.stat()) != true { fail io.error(@path, :changed) }
+  pipe
 }
 
 // Returns the link that leads it out of its folder, which may be a folder on the way to it. If it

@@ -54,3 +54,12 @@ test "only the pipe that's inside the folder is opened by its other path" {
   Fs.files["outside"] = []
   expect Member("fw", "list", pipe_path: "outside").open() fails io.Error { reason: :changed, .. }
 }
+
+// A writer that's waiting goes ahead at the first open, and its lines are lost if that's closed.
+test "a pipe is opened just once" {
+  io.make_folders("fw")
+  file_details.make_pipe("fw/list", 0o666)
+  before = Disk.open.calls.size
+  _ = Member("fw", "list", pipe_path: "fw/list").open()
+  expect Disk.open.calls.size == before + 1
+}
