@@ -2,7 +2,7 @@
 import ./bad_blocks { BadBlock }
 import ./board { Board }
 import ./packing
-import ./partition { count_good, good_between, is_filled, is_skipped }
+import ./partition { count_good, good_between, is_laid_out, is_skipped }
 import ./piece { Piece }
 import ./planner { Position, Refusal, Request }
 import ./span { Span, is_in }
@@ -45,7 +45,7 @@ spec fn Section.has_pieces(self, pieces: [Piece], span: Span, bad: [BadBlock]) -
   piece.are_whole(pieces, @bytes.size)
     and (every each in pieces { span.covers(each.span) })
     and if @position is :partition(_) {
-      is_filled(span, pieces, @bytes.size, bad)
+      is_laid_out(span, pieces, @bytes.size, bad)
     } else {
       pieces == [Piece { offset: 0, span }]
     }
@@ -95,7 +95,7 @@ pub fn Job.new(
   pieces = List.filled_by(sections.size, i => sections[i].pieces_in(spans[i], bad_blocks))
   prove every i, section in sections { are_usable(pieces[i], board, bad_blocks) } by {
     if section.position is :partition(_) {
-      filled_pieces_are_usable(spans[i], pieces[i], section.bytes.size, board, bad_blocks)
+      laid_out_pieces_are_usable(spans[i], pieces[i], section.bytes.size, board, bad_blocks)
     }
   }
 
@@ -131,7 +131,7 @@ fn Section.pieces_in(self, span: Span, bad: [BadBlock]) -> List<Piece> {
 
   claim @has_pieces(result, span, bad)
 
-  if @position is :partition(_) { return partition.fill(span, @bytes.size, bad) }
+  if @position is :partition(_) { return partition.lay_out(span, @bytes.size, bad) }
   [Piece { offset: 0, span }]
 }
 

@@ -208,10 +208,10 @@ fn save_from_readbacks(
   folder: Path,
   out: Path,
   edit watch: Watch,
-  fill: fn(Readbacks, fn([u8]) fails io.Error) fails Invalid | io.Error,
+  write: fn(Readbacks, fn([u8]) fails io.Error) fails Invalid | io.Error,
 ) {
   readbacks = inputs.open_readbacks(folder, board, edit watch)
-  save_new_with(out, watch, add => fill(readbacks, add)) catch io.Error(e) {
+  save_new_with(out, watch, add => write(readbacks, add)) catch io.Error(e) {
     fail NotSaved { message: "{out.display()}: {e.reason}" }
   }
 }
@@ -221,7 +221,7 @@ fn save_from_readbacks(
 fn save_new_with(
   path: Path,
   watch: Watch,
-  fill: fn(fn([u8]) fails io.Error) fails Invalid | io.Error,
+  write: fn(fn([u8]) fails io.Error) fails Invalid | io.Error,
 ) {
   // This look only saves writing a large file for nothing.
   if io.exists(path) { fail io.error(path, :exists) }
@@ -230,7 +230,7 @@ fn save_new_with(
   file_details.with_parent(path, (folder, name) => {
     file_changes.with_uncommitted_file_in(folder, name, options, pending => {
       var size = 0
-      fill(bytes => {
+      write(bytes => {
         pending.file.write_at(size, bytes) catch reason { fail io.error(path, reason) }
         size += bytes.size
       })

@@ -34,7 +34,7 @@ pub spec fn good_between(start: Int, end: Int, bad: [BadBlock]) -> Int {
 }
 
 // The section's bytes are at the span's first `size` good addresses, in order.
-pub spec fn is_filled(span: Span, pieces: [Piece], size: Int, bad: [BadBlock]) -> Bool {
+pub spec fn is_laid_out(span: Span, pieces: [Piece], size: Int, bad: [BadBlock]) -> Bool {
   opaque
   (every piece in pieces {
     every address in piece.span.start..piece.span.end {
@@ -49,14 +49,15 @@ pub spec fn is_filled(span: Span, pieces: [Piece], size: Int, bad: [BadBlock]) -
     }
 }
 
-pub fn fill(span: Span, size: Size, bad: [BadBlock]) -> List<Piece> {
+// Returns the pieces of a section of this size, in a partition that has these addresses.
+pub fn lay_out(span: Span, size: Size, bad: [BadBlock]) -> List<Piece> {
   proved require size <= good_between(span.start, span.end, bad)
-  claim piece.are_whole(result, size) and is_filled(span, result, size, bad)
+  claim piece.are_whole(result, size) and is_laid_out(span, result, size, bad)
   claim every each in result { span.covers(each.span) }
 
   runs = good_runs(span, bad)
-  pieces = piece.fill(runs, size)
-  proof filled_runs_fill_the_span(span, runs, pieces, size, bad)
+  pieces = piece.cut(runs, size)
+  proof cut_runs_are_laid_out(span, runs, pieces, size, bad)
   pieces
 }
 

@@ -28,8 +28,8 @@ pub spec fn address_of(pieces: [Piece], offset: Int) -> Int {
   piece.span.start + offset - piece.offset
 }
 
-// Each piece begins its run, and fills it unless the section ends there.
-pub spec fn fill_in_order(pieces: [Piece], runs: [Span], size: Int) -> Bool {
+// Each piece begins its run, and takes all of it unless the section ends there.
+pub spec fn follow_runs(pieces: [Piece], runs: [Span], size: Int) -> Bool {
   pieces.size <= runs.size and size <= size_of(runs[..pieces.size]) and every i, piece in pieces {
     piece.offset == size_of(runs[..i])
       and piece.span.start == runs[i].start
@@ -37,15 +37,15 @@ pub spec fn fill_in_order(pieces: [Piece], runs: [Span], size: Int) -> Bool {
   }
 }
 
-// Cuts a section of this size into pieces that fill the runs in order.
-pub fn fill(runs: [Span], size: Size) -> List<Piece> {
+// Cuts a section of this size into pieces that take up the runs in order.
+pub fn cut(runs: [Span], size: Size) -> List<Piece> {
   proved require are_in_order(runs) and size <= size_of(runs)
-  claim are_whole(result, size) and fill_in_order(result, runs, size)
+  claim are_whole(result, size) and follow_runs(result, runs, size)
 
   var pieces = List<Piece>(), offset: Size = 0
   for done, run in runs {
     invariant pieces.size == done and offset == min(size_of(runs[..done]), size)
-    invariant are_whole(pieces, offset) and fill_in_order(pieces, runs, offset)
+    invariant are_whole(pieces, offset) and follow_runs(pieces, runs, offset)
 
     if offset == size { break }
     taken = min(run.size(), size - offset)

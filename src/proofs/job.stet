@@ -39,7 +39,7 @@ pub proof fn Job.partition_has_its_bytes(self, section: Size, address: Size) {
   claim if @is_bad(address) { is_skipped(address, @bad_blocks) }
 }
 
-proof fn filled_pieces_are_usable(
+proof fn laid_out_pieces_are_usable(
   span: Span,
   pieces: [Piece],
   size: Int,
@@ -47,7 +47,7 @@ proof fn filled_pieces_are_usable(
   bad: [BadBlock],
 ) {
   require every block in bad { block.is_on(board) }, span.end <= board.address_count()
-  require is_filled(span, pieces, size, bad), every each in pieces { span.covers(each.span) }
+  require is_laid_out(span, pieces, size, bad), every each in pieces { span.covers(each.span) }
   claim are_usable(pieces, board, bad)
 
   partition.bad_blocks_are_skipped(board, bad)

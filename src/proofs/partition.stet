@@ -68,15 +68,15 @@ proof fn count_over(first: Int, start: Int, end: Int, bad: [BadBlock]) {
   if start < end { count_over(first, start, end - 1, bad) }
 }
 
-proof fn filled_runs_fill_the_span(
+proof fn cut_runs_are_laid_out(
   span: Span,
   runs: [Span],
   pieces: [Piece],
   size: Int,
   bad: [BadBlock],
 ) {
-  require are_good_runs(runs, span, bad), piece.fill_in_order(pieces, runs, size)
-  claim is_filled(span, pieces, size, bad)
+  require are_good_runs(runs, span, bad), piece.follow_runs(pieces, runs, size)
+  claim is_laid_out(span, pieces, size, bad)
 
   prove every n, each in pieces {
     every address in each.span.start..each.span.end {
