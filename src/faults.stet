@@ -124,9 +124,7 @@ pub fn find<E>(
 }
 
 // A bad block counts as just what the job expects there, so it never has a fault.
-fn ignored_in(job: Job) -> Ignored {
-  Ignored { blocks: job.bad_blocks, kept_erased: job.kept_erased }
-}
+fn ignored_in(job: Job) -> Ignored { Ignored { blocks: job.bad_blocks, blanks: job.blanks } }
 
 // Adds the faults in a window. `earlier` is what was seen at the addresses below it.
 fn Findings.compare(

@@ -1,5 +1,6 @@
 // A job is one firmware, placed on one set of chips.
 import ./bad_blocks { BadBlock }
+import ./blanks { Blanks }
 import ./board { Board }
 import ./packing
 import ./partition { count_good, good_between, is_laid_out, is_skipped }
@@ -21,7 +22,7 @@ pub type Job {
   pub readonly sections: List<Section>,
   pub readonly spans: List<Span>,
   pub readonly pieces: List<List<Piece>>,
-  pub readonly kept_erased: List<Span>,  // The addresses that the fill has to stay out of.
+  pub readonly blanks: Blanks,
 }
   claim @spans.size == @sections.size == @pieces.size
   // A partition is where it's listed. Any other section is whole, and at its fixed address or else
@@ -38,7 +39,7 @@ pub type Job {
   claim planner.are_apart(@spans) and every span in @spans { span.end <= @board.address_count() }
   claim every i, section in @sections { section.has_pieces(@pieces[i], @spans[i], @bad_blocks) }
   claim every pieces in @pieces { are_usable(pieces, @board, @bad_blocks) }
-  claim @board.fill == erased or are_partitions(@kept_erased, @sections)
+  claim @blanks.fill == @board.fill and are_partitions(@blanks.partitions, @sections)
 
 // The pieces have the whole section, inside its span. Only a partition's section skips.
 spec fn Section.has_pieces(self, pieces: [Piece], span: Span, bad: [BadBlock]) -> Bool {
@@ -99,16 +100,12 @@ pub fn Job.new(
     }
   }
 
-  kept_erased = spans_to_keep_erased(board.fill, sections)
-  Job { board, bad_blocks, sections, spans, pieces, kept_erased }
+  blanks = Blanks { fill: board.fill, partitions: partitions_in(sections) }
+  Job { board, bad_blocks, sections, spans, pieces, blanks }
 }
 
-// The fill stays out of the whole of each partition, so that where it goes doesn't depend on which
-// blocks are bad.
-fn spans_to_keep_erased(fill: u8, sections: [Section]) -> List<Span> {
-  claim fill == erased or are_partitions(result, sections)
-
-  if fill == erased { return [] }
+fn partitions_in(sections: [Section]) -> List<Span> {
+  claim are_partitions(result, sections)
 
   var spans = List<Span>()
   for section in sections {
@@ -242,7 +239,7 @@ pub fn Job.with_contents(self, addresses: Span, edit scratch: List<u8>, look: fn
 fn Job.assemble(self, addresses: Span, edit scratch: List<u8>) {
   claim @are_contents(addresses, scratch)
 
-  @lay_blanks(addresses, edit scratch)
+  @blanks.lay(addresses, edit scratch)
   for i, span in @spans {
     if not span.overlaps(addresses) { continue }
     for done, piece in @pieces[i] {
@@ -250,30 +247,13 @@ fn Job.assemble(self, addresses: Span, edit scratch: List<u8>) {
         address = addresses.start + at
         is_copied = is_in(@spans[..i], address)
           or any n in 0..done { @pieces[i][n].span.has(address) }
-        byte == if is_copied { @byte_at(address) } else { @blank_at(address) }
+        byte == if is_copied { @byte_at(address) } else { @blanks.at(address) }
       }
 
       overlap = piece.span.overlap(addresses) else continue
       bytes = @part(i, piece, overlap)
       scratch[overlap.start - addresses.start..][..bytes.size].copy_from(bytes)
     }
-  }
-}
-
-// What the board should read at an address if no section has a byte there.
-pub spec fn Job.blank_at(self, address: Int) -> u8 {
-  if is_in(@kept_erased, address) { erased } else { @board.fill }
-}
-
-fn Job.lay_blanks(self, addresses: Span, edit scratch: List<u8>) {
-  claim scratch.size == addresses.size()
-  claim every at, byte in scratch { byte == @blank_at(addresses.start + at) }
-
-  scratch.clear()
-  scratch.grow_to(addresses.size(), @board.fill)
-  for span in @kept_erased {
-    overlap = span.overlap(addresses) else continue
-    scratch[overlap.start - addresses.start..][..overlap.size()].fill(erased)
   }
 }
 

@@ -1,12 +1,12 @@
 // Recombines what was read from the chips into what the board would see.
 import ./bad_blocks { BadBlock, have_index }
+import ./blanks { Blanks }
 import ./board { Board, Window, usual_window_size }
 import ./buffers { resize }
 import ./job { Job }
-import ./lane { exact_address }
 import ./page
 import ./piece { size_before }
-import ./span { Count, Span, is_in }
+import ./span { Count, Span }
 import ./wiring { erased }
 
 part proofs/readback
@@ -18,18 +18,15 @@ pub spec fn came_from(readbacks: [List<u8>]) -> Bool {
   }
 }
 
-// Blocks that count as blank, whatever they hold. That's erased at the addresses in `kept_erased`,
-// and the board's fill at any other.
-pub data Ignored { blocks: List<BadBlock> = [], kept_erased: List<Span> = [] }
+// Blocks that count as blank, whatever they hold.
+pub data Ignored { blocks: [BadBlock], blanks: read Blanks }
 
-spec fn Ignored.blank_at(self, board: Board, address: Int) -> u8 {
-  if is_in(@kept_erased, address) { erased } else { board.fill }
-}
+const nothing_ignored = Ignored { blocks: [], blanks: Blanks { fill: erased, partitions: [] } }
 
 // What the board reads at an address, if the `ignored` blocks count as blank.
 pub spec fn byte_at(board: Board, ignored: Ignored, readbacks: [List<u8>], address: Int) -> u8? {
   is_ignored = have_index(ignored.blocks, board.chip_at(address), board.index_at(address))
-  if is_ignored { ignored.blank_at(board, address) } else { board.read(readbacks, address) }
+  if is_ignored { ignored.blanks.at(address) } else { board.read(readbacks, address) }
 }
 
 // These are the bytes that the board reads from address `start` on.
@@ -65,7 +62,7 @@ pub fn join<E>(
   var recombiner = Recombiner(), address: Size = 0
   while address < board.capacity() {
     window = board.window_at(address, window_size)
-    recombiner.read(board, Ignored {}, window, fetch)
+    recombiner.read(board, nothing_ignored, window, fetch)
     address = add_piece(address, recombiner.stripes, add)
   }
 }
@@ -119,7 +116,7 @@ pub fn extract<E>(
       } else {
         window = board.window_at(held.end, window_size)
         held = window.addresses
-        if address < held.end { recombiner.read(board, Ignored {}, window, fetch) }
+        if address < held.end { recombiner.read(board, nothing_ignored, window, fetch) }
       }
     }
   }
@@ -128,7 +125,7 @@ pub fn extract<E>(
 spec fn has_read(board: Board, addresses: Span, bytes: [u8]) -> Bool {
   every readbacks: List<List<u8>> {
     if came_from(readbacks) {
-      are_read(board, Ignored {}, readbacks, addresses.start, bytes)
+      are_read(board, nothing_ignored, readbacks, addresses.start, bytes)
     }
   }
 }
@@ -208,41 +205,18 @@ fn read_share<E>(
   fetch_part(chip, window.offsets.start, edit pages, fetch)
   board.page.gather(pages, edit share)
   board.chips[chip].wiring.all_to_bus(edit share)
-  ignored.blank_out(board, chip, window.indexes, edit share)
+  ignored.blanks.lay_over(
+    ignored.blocks,
+    chip,
+    board.chips[chip].lane(),
+    window.indexes,
+    edit share,
+  )
 
   prove every i in 0..share.size {
     board.page.offset_at(window.indexes.start + i) == window.offsets.start + board.page.offset_at(i)
   } by {
     page.indexes_repeat(board.page, window.indexes.start / board.page.data_size, i)
-  }
-}
-
-// `share` has a chip's bytes at these indexes. Makes those that are in an ignored block blank.
-fn Ignored.blank_out(self, board: Board, chip: Size, indexes: Span, edit share: [u8]) {
-  require chip < board.chips.size, share.size == indexes.size() > 0
-  claim every i in 0..share.size {
-    share[i]
-      == if have_index(@blocks, chip, indexes.start + i) {
-        @blank_at(board, board.chips[chip].address_of(indexes.start + i))
-      } else {
-        (old share)[i]
-      }
-  }
-
-  bad_blocks.overwrite(@blocks, chip, indexes, edit share, board.fill)
-  lane = board.chips[chip].lane()
-  extent = lane.extent(indexes)
-  for done, span in @kept_erased {
-    invariant every i in 0..share.size {
-      address = exact_address(lane, indexes.start + i)
-      blank = if is_in(@kept_erased[..done], address) { erased } else { board.fill }
-      share[i] == if have_index(@blocks, chip, indexes.start + i) { blank } else { (old share)[i] }
-    }
-
-    if not span.overlaps(extent) { continue }
-    part = lane.indexes_at(span).overlap(indexes) else continue
-    edit bytes = share[part.start - indexes.start..][..part.size()]
-    bad_blocks.overwrite(@blocks, chip, part, edit bytes, erased)
   }
 }
 

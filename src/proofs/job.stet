@@ -18,7 +18,7 @@ pub proof fn Job.bad_blocks_are_blank(self, chip: Int, offset: Int) {
   spec index = @board.page.index_at(offset)
   spec address = @board.chips[chip].address_of(index)
   claim @is_usable(chip, offset) != bad_blocks.have_index(@bad_blocks, chip, index)
-  claim @is_usable(chip, offset) or @byte_at(address) == @blank_at(address)
+  claim @is_usable(chip, offset) or @byte_at(address) == @blanks.at(address)
 
   @board.blocks_agree(offset)
   partition.bad_blocks_are_skipped(@board, @bad_blocks)

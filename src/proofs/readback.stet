@@ -9,7 +9,7 @@ spec fn chip_byte(
   index: Int,
 ) -> u8? {
   if have_index(ignored.blocks, chip, index) {
-    return ignored.blank_at(board, (try board.chips.get(chip)).address_of(index))
+    return ignored.blanks.at((try board.chips.get(chip)).address_of(index))
   }
 
   stored = try (try readbacks.get(chip)).get(board.page.offset_at(index))
