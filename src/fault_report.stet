@@ -1,6 +1,7 @@
 // Describes faults for the person who has to find them on the bench.
+import ./addresses { hex }
 import ./faults { Fault, Findings, Tally }
-import ./job { Job, hex }
+import ./job { Job }
 import ./wiring { has_bit }
 
 pub fn text(findings: Findings, job: Job) -> Text {

@@ -7,6 +7,7 @@ import ./job { Job, Refused, Section, explain_shortage }
 import ./lines { Mistake }
 import ./links { Member }
 import ./partition { count_good }
+import ./plan_report
 import ./saved_plan
 import ./section_list { Entry }
 
@@ -120,7 +121,7 @@ fn explain_too_large(path: Path, entry: Entry, capacity: Size, bad: [BadBlock]) 
 pub fn check_plan(path: Path, job: Job) {
   claim succeeds == has_read_plan_of(job, path)
 
-  if saved_plan.first_difference(io.read_text(path), job.plan_text()) is some(difference) {
+  if saved_plan.first_difference(io.read_text(path), plan_report.text(job)) is some(difference) {
     fail invalid(path, Mistake { message: difference.message() })
   }
 }
@@ -128,7 +129,7 @@ pub fn check_plan(path: Path, job: Job) {
 // The file has been read, and its section lines were those of this job's plan.
 pub spec fn has_read_plan_of(job: Job, path: Path) -> Bool {
   any io.read_text(from, _) returned text {
-    from == path and saved_plan.have_same_sections(text, job.plan_text())
+    from == path and saved_plan.have_same_sections(text, plan_report.text(job))
   }
 }
 

@@ -1,9 +1,10 @@
 // A job is one firmware, placed on one set of chips.
+import ./addresses { hex }
 import ./bad_blocks { BadBlock }
 import ./blanks { Blanks }
 import ./board { Board }
 import ./packing
-import ./partition { count_good, good_between, is_laid_out, is_skipped }
+import ./partition { good_between, is_laid_out, is_skipped }
 import ./piece { Piece }
 import ./planner { Position, Refusal, Request }
 import ./span { Span, is_in }
@@ -264,40 +265,3 @@ fn Job.part(self, section: Size, piece: Piece, addresses: Span) -> [u8] {
 
   @sections[section].bytes[piece.offset_of(addresses.start)..][..addresses.size()]
 }
-
-// Lists the sections' pieces in order of address, and then the partitions.
-pub fn Job.plan_text(self) -> Text {
-  width = @sections.map(section => section.name.size).max() else 0
-  var text = "", partitions = ""
-  for i in List.filled_by(@spans.size, i => i).sorted_by(i => @spans[i].start) {
-    section = @sections[i]
-    for piece in @pieces[i] {
-      span = piece.span
-      text.add("{hex(span.start)}-{hex(span.end - 1)}  {kind_of(section.position)}  ")
-      text.add("{section.name.pad_end(width)}  {span.size().with_noun("byte", "bytes")}\n")
-    }
-
-    if section.position is :partition(_) { partitions.add(@partition_line(section, @spans[i])) }
-  }
-
-  text.add(partitions)
-  used = @sections.sum(section => section.bytes.size)
-  usable = @board.capacity() - @bad_blocks.size * @board.block_capacity()
-  bad = @bad_blocks.size.with_noun("bad block", "bad blocks")
-  text + "{used.with_commas()} of {usable.with_commas()} usable bytes are taken, with {bad}\n"
-}
-
-table kind_of(position: Position) -> Str {
-  :fixed(_)     => "fixed "
-  :movable(_)   => "placed"
-  :partition(_) => "piece "
-}
-
-fn Job.partition_line(self, section: Section, span: Span) -> Text {
-  good = count_good(span, @bad_blocks)
-  skipped = (span.size() - good).with_noun("byte", "bytes")
-  left = (good - section.bytes.size).with_noun("byte", "bytes")
-  "partition {section.name} at {hex(span.start)}: {skipped} skipped, {left} left\n"
-}
-
-pub fn hex(address: Size) -> Text { "0x{address.hex(8)}" }

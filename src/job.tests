@@ -6,6 +6,7 @@ import ./helpers { noise }
 import ./image
 import ./model { Model, any_model }
 import ./partition { Partition }
+import ./plan_report
 import ./readback
 import ./saved_plan
 
@@ -90,7 +91,7 @@ test "a fill doesn't change the plan, and verify passes its images" (_run: u32) 
   model = any_model()
   job = any_job(model)
   without_fill = Model { ..model, board_text: model.board_text.replace("fill", "# fill") }
-  expect make_job(without_fill, job.sections).plan_text() == job.plan_text()
+  expect plan_report.text(make_job(without_fill, job.sections)) == plan_report.text(job)
 
   images = images_of(job)
   findings = faults.find(job, 1, any_window_size(), (chip, offset, edit bytes) => {
@@ -255,10 +256,10 @@ fn places_in(job: Job) -> Map<Text, (List<Piece>, Bool, Bool)> {
 test "a job's plan is accepted by just the jobs with the same sections in place" (_run: u32) {
   model = any_model()
   job = any_job(model)
-  saved = job.plan_text()
-  expect saved_plan.first_difference(saved, make_job(model, job.sections).plan_text()) is none
+  saved = plan_report.text(job)
+  expect saved_plan.first_difference(saved, plan_report.text(make_job(model, job.sections))) is none
 
   later = any_change_to(job, model)
-  is_accepted = saved_plan.first_difference(saved, later.plan_text()) is none
+  is_accepted = saved_plan.first_difference(saved, plan_report.text(later)) is none
   expect is_accepted == (places_in(later) == places_in(job))
 }

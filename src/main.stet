@@ -12,6 +12,7 @@ import ./hidden_folder
 import ./image
 import ./inputs { Invalid, Readbacks, Watch }
 import ./job { Job, Refused }
+import ./plan_report
 import ./readback
 
 // Only these two write files. They're tested through crashes and races.
@@ -110,12 +111,12 @@ fn run(command: Command, edit watch: Watch) -> Exit {
     :plan(board, firmware, bad_blocks) => {
       job = inputs.load_job(board.path(), firmware.path(), bad_blocks.path(), edit watch)
       watch.check_unchanged()
-      print_lines(job.plan_text())
+      print_lines(plan_report.text(job))
     }
     :split(board, firmware, bad_blocks, options) => {
       job = inputs.load_job(board.path(), firmware.path(), bad_blocks.path(), edit watch)
       save_images(job, options.out.path(), watch)
-      print_lines(job.plan_text())
+      print_lines(plan_report.text(job))
     }
     :verify(board, firmware, bad_blocks, readbacks, options) => {
       job = inputs.load_job(board.path(), firmware.path(), bad_blocks.path(), edit watch)
@@ -144,7 +145,7 @@ fn save_images(job: Job, folder: Path, watch: Watch) {
   }
 
   file_trees.save_tree_with(folder, options, (edit tree) => {
-    tree.add_file("plan.txt", add => add(job.plan_text()))
+    tree.add_file("plan.txt", add => add(plan_report.text(job)))
     for i, chip in job.board.chips {
       tree.add_file(chip.file_name(), add => image.render(job, i, (_, piece) => add(piece)))
     }
