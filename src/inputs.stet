@@ -3,12 +3,13 @@ import io
 import ./bad_blocks { BadBlock }
 import ./board { Board }
 import ./board_file
-import ./job { Job, Refused, Section, explain_shortage }
+import ./job { Job }
 import ./lines { Mistake }
 import ./links { Member }
-import ./partition { count_good }
 import ./plan_report
+import ./refusals { Refused }
 import ./saved_plan
+import ./section { Section }
 import ./section_list { Entry }
 
 // An input that can't be used. The message names the file.
@@ -94,7 +95,8 @@ fn load_section(
   }
 
   bytes = watch.open(member).read_all(capacity) catch io.Error { reason: :too_large, .. } {
-    fail Refused { message: explain_too_large(member.path, entry, capacity, bad) }
+    message = refusals.explain_too_large(entry, capacity, bad, () => io.stat(member.path)?.size)
+    fail Refused { message }
   }
 
   // An empty file is far likelier to be a failed build than a section that anyone wants.
@@ -103,18 +105,6 @@ fn load_section(
   }
 
   Section { name: entry.name, position: entry.position, bytes }
-}
-
-fn explain_too_large(path: Path, entry: Entry, capacity: Size, bad: [BadBlock]) -> Text {
-  message = "section {entry.name} is larger than the whole board"
-  if entry.position is :partition(partition)
-      and partition.is_within(capacity)
-      and io.stat(path) is some(stat)
-      and stat.size.checked_add(partition.spare) is some(needed) {
-    return "{message}: {explain_shortage(entry.name, count_good(partition.span(), bad), needed)}"
-  }
-
-  message
 }
 
 // Fails unless the saved plan has the sections where this job puts them.

@@ -1,20 +1,16 @@
 // A job is one firmware, placed on one set of chips.
-import ./addresses { hex }
 import ./bad_blocks { BadBlock }
 import ./blanks { Blanks }
 import ./board { Board }
-import ./packing
 import ./partition { good_between, is_laid_out, is_skipped }
 import ./piece { Piece }
-import ./planner { Position, Refusal, Request }
+import ./planner { Request }
+import ./refusals { Refused }
+import ./section { Section }
 import ./span { Span, is_in }
 import ./wiring { erased }
 
 part proofs/job
-
-pub data Section { name: Text, position: Position, bytes: List<u8> } where bytes.size > 0
-
-pub data Refused { message: Text }
 
 // Section i has the addresses `spans[i]` to itself, and its bytes are in `pieces[i]`, in order.
 pub type Job {
@@ -41,17 +37,6 @@ pub type Job {
   claim every i, section in @sections { section.has_pieces(@pieces[i], @spans[i], @bad_blocks) }
   claim every pieces in @pieces { are_usable(pieces, @board, @bad_blocks) }
   claim @blanks.fill == @board.fill and are_partitions(@blanks.partitions, @sections)
-
-// The pieces have the whole section, inside its span. Only a partition's section skips.
-spec fn Section.has_pieces(self, pieces: [Piece], span: Span, bad: [BadBlock]) -> Bool {
-  piece.are_whole(pieces, @bytes.size)
-    and (every each in pieces { span.covers(each.span) })
-    and if @position is :partition(_) {
-      is_laid_out(span, pieces, @bytes.size, bad)
-    } else {
-      pieces == [Piece { offset: 0, span }]
-    }
-}
 
 // None of the pieces has a byte of a bad block.
 spec fn are_usable(pieces: [Piece], board: Board, bad: [BadBlock]) -> Bool {
@@ -91,7 +76,7 @@ pub fn Job.new(
   }
 
   spans = planner.plan(requests_for(sections), board.capacity(), bad_blocks) catch refusal {
-    fail Refused { message: explain(refusal, board, sections) }
+    fail Refused { message: refusals.explain(refusal, board, sections) }
   }
 
   pieces = List.filled_by(sections.size, i => sections[i].pieces_in(spans[i], bad_blocks))
@@ -118,51 +103,6 @@ fn partitions_in(sections: [Section]) -> List<Span> {
 
 fn requests_for(sections: [Section]) -> List<Request> {
   sections.map(each => Request { size: each.bytes.size, position: each.position })
-}
-
-fn Section.pieces_in(self, span: Span, bad: [BadBlock]) -> List<Piece> {
-  proved require if @position is :partition(_) {
-    @bytes.size <= good_between(span.start, span.end, bad)
-  } else {
-    @bytes.size == span.size()
-  }
-
-  claim @has_pieces(result, span, bad)
-
-  if @position is :partition(_) { return partition.lay_out(span, @bytes.size, bad) }
-  [Piece { offset: 0, span }]
-}
-
-fn explain(refusal: Refusal, board: Board, sections: [Section]) -> Text {
-  match refusal {
-    :past_end(i) => {
-      last = hex(board.capacity() - 1)
-      "{immovable_name(sections[i])} goes past the board's last address, {last}"
-    }
-    :on_bad_block(i, block) => {
-      chip = board.chips[block.chip]
-      "fixed section {sections[i].name} lands in bad block {block.number} of {chip.name}"
-    }
-    :overlap(i, other) if sections[i].position is :partition(_) =>
-      "{immovable_name(sections[i])} and {immovable_name(sections[other])} overlap"
-    :overlap(i, other) => "fixed sections {sections[other].name} and {sections[i].name} overlap"
-    :too_few_good(i, good, needed) => explain_shortage(sections[i].name, good, needed)
-    :no_room(i) => "there's no room for section {sections[i].name}"
-    :no_arrangement => "there's room for each section, but not for all of them together"
-    :too_many_to_search => {
-      "the sections don't fit largest first, and other orders are only tried for up to "
-        + "{packing.max_items} movable ones: give some of them fixed addresses"
-    }
-  }
-}
-
-fn immovable_name(section: Section) -> Text {
-  kind = if section.position is :partition(_) { "partition" } else { "fixed section" }
-  "{kind} {section.name}"
-}
-
-pub fn explain_shortage(name: Str, good: Int, needed: Int) -> Text {
-  "partition {name} has {good.with_noun("good byte")}, but needs {needed.with_noun("good byte")}"
 }
 
 // What the board should read at an address: a section's byte, or else an erased one in a

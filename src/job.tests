@@ -31,7 +31,7 @@ fn any_job(model: Model) -> Job {
   }
 
   for i in 0..4 {
-    position: Position = if Sim.below(3) == 2 {
+    position: planner.Position = if Sim.below(3) == 2 {
       :fixed(Sim.below(model.cells.size))
     } else {
       :movable(1 + Sim.below(8))

@@ -11,9 +11,10 @@ import ./faults
 import ./hidden_folder
 import ./image
 import ./inputs { Invalid, Readbacks, Watch }
-import ./job { Job, Refused }
+import ./job { Job }
 import ./plan_report
 import ./readback
+import ./refusals { Refused }
 
 // Only these two write files. They're tested through crashes and races.
 claim never uses files except [files.read, save_images, save_new_with]

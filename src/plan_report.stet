@@ -1,9 +1,10 @@
 // Describes a job's plan, as plan and split print it and as plan.txt has it.
 import ./addresses { hex }
 import ./bad_blocks { BadBlock }
-import ./job { Job, Section }
+import ./job { Job }
 import ./partition { count_good }
 import ./planner { Position }
+import ./section { Section }
 import ./span { Span }
 
 // Lists the sections' pieces in order of address, and then the partitions.
