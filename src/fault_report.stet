@@ -2,6 +2,7 @@
 import ./addresses { hex }
 import ./faults { Fault, Findings, Tally }
 import ./job { Job }
+import ./span { Span }
 import ./wiring { has_bit }
 
 pub fn text(findings: Findings, job: Job) -> Text {
@@ -32,8 +33,7 @@ fn describe_fault(fault: Fault, job: Job) -> Text {
 }
 
 fn describe_address(address: Size, job: Job) -> Text {
-  if job.spans.find_where(span => span.has(address)) is some(i)
-      and job.pieces[i].first_where(each => each.span.has(address)) is some(piece) {
+  if job.piece_with(Span { start: address, end: address + 1 }) is some((i, piece)) {
     "{job.sections[i].name}+0x{piece.offset_of(address).hex(1)} at address {hex(address)}"
   } else {
     "blank address {hex(address)}"

@@ -165,11 +165,16 @@ pub spec fn Job.are_contents(self, addresses: Span, bytes: [u8]) -> Bool {
     and every at in 0..bytes.size { bytes[at] == @byte_at(addresses.start + at) }
 }
 
+// Returns the piece that has all of these addresses, and its section's place in `sections`.
+pub fn Job.piece_with(self, addresses: Span) -> (Size, Piece)? {
+  i = try @spans.find_where(span => span.covers(addresses))
+  (i, try @pieces[i].first_where(each => each.span.covers(addresses)))
+}
+
 // Shows `look` what the board should read at these addresses. That's only copied, to `scratch`, if
 // it isn't all in one piece.
 pub fn Job.with_contents(self, addresses: Span, edit scratch: List<u8>, look: fn([u8])) {
-  if @spans.find_where(span => span.covers(addresses)) is some(i)
-      and @pieces[i].first_where(each => each.span.covers(addresses)) is some(piece) {
+  if @piece_with(addresses) is some((i, piece)) {
     look(@part(i, piece, addresses))
   } else {
     @assemble(addresses, edit scratch)
