@@ -99,7 +99,7 @@ These hold for every board, firmware and list of bad blocks, once they've been r
 - **--plan.** Unless the file's section lines are word for word those of the job's plan, verify and extract stop with an error: they open no readback, print no report and save nothing. The comparison accepts lines that do match. That those lines give the sections' true addresses is only tested.
 - **Bad blocks.** Every listed block counts as bad, at the right addresses, and no other block does.
 
-The main claims are on `Job`, `Job.new`, `Job.partition_is_exclusive`, `planner.plan`, `image.whole` and the four lemmas above `image.render`, `faults.find`, `faults.images_have_no_faults`, `faults.new_bad_blocks_blame_no_chip`, `verify`, `run`, `inputs.check_plan`, `readback.join`, `readback.extract` and `bad_blocks.parse`. Most lemmas are in src/proofs.
+The main claims are on `Job`, `Job.new`, `Job.partition_is_exclusive`, `planner.plan`, `image.whole` and the four lemmas above `image.render`, `faults.find`, `faults.images_have_no_faults`, `faults.new_bad_blocks_blame_no_chip`, `verify`, `run`, `saved_plan.check`, `readback.join`, `readback.extract` and `bad_blocks.parse`. Most lemmas are in src/proofs.
 
 ### Where the proofs stop
 - They're about runs that finish. Overflows and indexes are checked at run time where they aren't proved, and stop the program, as running out of memory does. That a command accepts sound files, and doesn't stop with an error, is only tested.

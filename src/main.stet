@@ -10,11 +10,15 @@ import ./fault_report
 import ./faults
 import ./hidden_folder
 import ./image
-import ./inputs { Invalid, Readbacks, Watch }
+import ./inputs
+import ./invalid { Invalid }
 import ./job { Job }
 import ./plan_report
 import ./readback
+import ./readback_files { Readbacks }
 import ./refusals { Refused }
+import ./saved_plan
+import ./watch { Watch, has_found_no_change }
 
 // Only these two write files. They're tested through crashes and races.
 claim never uses files except [files.read, save_images, save_new_with]
@@ -82,7 +86,7 @@ fn run(command: Command, edit watch: Watch) -> Exit {
   // Given a plan, it only verifies a job that has the same sections.
   claim before verify(job, _, _, _) {
     if command is :verify(_, _, _, _, options) and options.plan is some(file) {
-      inputs.has_read_plan_of(job, file.path())
+      saved_plan.has_read_plan_of(job, file.path())
     }
   }
 
@@ -90,7 +94,7 @@ fn run(command: Command, edit watch: Watch) -> Exit {
   claim if command is :verify(_, _, _, _, _) {
     verify called
       or (fails
-        and inputs.open_readbacks never called
+        and readback_files.open never called
         and Console.print never called
         and io.write_stdout never called)
   }
@@ -98,14 +102,14 @@ fn run(command: Command, edit watch: Watch) -> Exit {
   // Given a plan, extract only opens readbacks or saves once it has found the same sections there.
   claim before save_section(job, _, _, _, _) {
     if command is :extract(_, _, _, _, _, options) and options.plan is some(file) {
-      inputs.has_read_plan_of(job, file.path())
+      saved_plan.has_read_plan_of(job, file.path())
     }
   }
 
   claim if command is :extract(_, _, _, _, _, _) {
     save_images never called
       and (save_section called
-        or (fails and inputs.open_readbacks never called and save_new_with never called))
+        or (fails and readback_files.open never called and save_new_with never called))
   }
 
   match command {
@@ -121,7 +125,7 @@ fn run(command: Command, edit watch: Watch) -> Exit {
     }
     :verify(board, firmware, bad_blocks, readbacks, options) => {
       job = inputs.load_job(board.path(), firmware.path(), bad_blocks.path(), edit watch)
-      if options.plan is some(file) { inputs.check_plan(file.path(), job) }
+      if options.plan is some(file) { saved_plan.check(file.path(), job) }
       return verify(job, readbacks.path(), options.limit, edit watch)
     }
     :join(board, readbacks, options) => {
@@ -129,7 +133,7 @@ fn run(command: Command, edit watch: Watch) -> Exit {
     }
     :extract(board, firmware, bad_blocks, readbacks, name, options) => {
       job = inputs.load_job(board.path(), firmware.path(), bad_blocks.path(), edit watch)
-      if options.plan is some(file) { inputs.check_plan(file.path(), job) }
+      if options.plan is some(file) { saved_plan.check(file.path(), job) }
       save_section(job, name, readbacks.path(), options.out.path(), edit watch)
     }
   }
@@ -166,7 +170,7 @@ fn save_images(job: Job, folder: Path, watch: Watch) {
 }
 
 fn verify(job: Job, folder: Path, limit: Size, edit watch: Watch) -> Exit {
-  claim before io.write_stdout(_) { inputs.has_found_no_change() }
+  claim before io.write_stdout(_) { has_found_no_change() }
 
   // It only gives a verdict once the whole report has been written.
   claim if succeeds {
@@ -181,7 +185,7 @@ fn verify(job: Job, folder: Path, limit: Size, edit watch: Watch) -> Exit {
     }
   }
 
-  readbacks = inputs.open_readbacks(folder, job.board, edit watch)
+  readbacks = readback_files.open(folder, job.board, edit watch)
   findings =
     faults.find(job, limit, (chip, at, edit bytes) => readbacks.fetch(chip, at, edit bytes))
   text = fault_report.text(findings, job)
@@ -212,7 +216,7 @@ fn save_from_readbacks(
   edit watch: Watch,
   write: fn(Readbacks, fn([u8]) fails io.Error) fails Invalid | io.Error,
 ) {
-  readbacks = inputs.open_readbacks(folder, board, edit watch)
+  readbacks = readback_files.open(folder, board, edit watch)
   save_new_with(out, watch, add => write(readbacks, add)) catch io.Error(e) {
     fail NotSaved { message: "{out.display()}: {e.reason}" }
   }
