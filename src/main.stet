@@ -1,23 +1,17 @@
 import cli
-import error
-import file_changes
-import file_details
-import file_trees
 import io
 import system
-import ./board { Board }
 import ./fault_report
 import ./faults
-import ./hidden_folder
-import ./image
 import ./inputs
 import ./invalid { Invalid }
 import ./job { Job }
 import ./plan_report
 import ./readback
-import ./readback_files { Readbacks }
+import ./readback_files
 import ./refusals { Refused }
 import ./saved_plan
+import ./saving { NotSaved, save_images, save_joined, save_new_with, save_section }
 import ./watch { Watch, has_found_no_change }
 
 // Only these two write files. They're tested through crashes and races.
@@ -79,7 +73,6 @@ table Exit     | code: u8 {
   report_lost  | 101
 }
 
-type NotSaved { message: Text }
 type ReportLost { message: Text }
 
 fn run(command: Command, edit watch: Watch) -> Exit {
@@ -141,34 +134,6 @@ fn run(command: Command, edit watch: Watch) -> Exit {
   :success
 }
 
-// The folder appears whole or not at all, so that nobody programs a board from a mix of two jobs.
-fn save_images(job: Job, folder: Path, watch: Watch) {
-  options = system.TreeOptions {
-    max_total_bytes: Size.largest(),
-    mode: 0o666,
-    allow_empty_target: true,
-  }
-
-  file_trees.save_tree_with(folder, options, (edit tree) => {
-    tree.add_file("plan.txt", add => add(plan_report.text(job)))
-    for i, chip in job.board.chips {
-      tree.add_file(chip.file_name(), add => image.render(job, i, (_, piece) => add(piece)))
-    }
-
-    // Syncing can take seconds, so it's done before the last look, and not left until after it.
-    hidden_folder.sync(folder) catch e { fail e.error() }
-    watch.check_unchanged()
-  }) catch error.Error(e) {
-    reason = if hidden_folder.in_the_way(folder, e) is some(hidden) {
-      "it's busy, as the hidden folder {hidden} is in the way: remove it if no other split is running"
-    } else {
-      "{e.reason}"
-    }
-
-    fail NotSaved { message: "{folder.display()}: {reason}" }
-  }
-}
-
 fn verify(job: Job, folder: Path, limit: Size, edit watch: Watch) -> Exit {
   claim before io.write_stdout(_) { has_found_no_change() }
 
@@ -192,61 +157,6 @@ fn verify(job: Job, folder: Path, limit: Size, edit watch: Watch) -> Exit {
   watch.check_unchanged()
   io.write_stdout(text) catch e { fail ReportLost { message: e.unquoted() } }
   if findings.count() == 0 { :success } else { :faults_found }
-}
-
-fn save_joined(board: Board, folder: Path, out: Path, edit watch: Watch) {
-  save_from_readbacks(board, folder, out, edit watch, (readbacks, add) => {
-    readback.join(board, (chip, at, edit bytes) => readbacks.fetch(chip, at, edit bytes), add)
-  })
-}
-
-fn save_section(job: Job, name: Str, folder: Path, out: Path, edit watch: Watch) {
-  i = job.sections.find_where(each => each.name == name)
-    else fail Invalid { message: "the firmware has no section named {name}" }
-
-  save_from_readbacks(job.board, folder, out, edit watch, (readbacks, add) => {
-    readback.extract(job, i, (chip, at, edit bytes) => readbacks.fetch(chip, at, edit bytes), add)
-  })
-}
-
-fn save_from_readbacks(
-  board: Board,
-  folder: Path,
-  out: Path,
-  edit watch: Watch,
-  write: fn(Readbacks, fn([u8]) fails io.Error) fails Invalid | io.Error,
-) {
-  readbacks = readback_files.open(folder, board, edit watch)
-  save_new_with(out, watch, add => write(readbacks, add)) catch io.Error(e) {
-    fail NotSaved { message: "{out.display()}: {e.reason}" }
-  }
-}
-
-// The file appears whole or not at all. The rename that names it fails if the name is taken, so it
-// can't replace an input, or a file that another program made while this one was being written.
-fn save_new_with(
-  path: Path,
-  watch: Watch,
-  write: fn(fn([u8]) fails io.Error) fails Invalid | io.Error,
-) {
-  // This look only saves writing a large file for nothing.
-  if io.exists(path) { fail io.error(path, :exists) }
-
-  options = file_changes.SaveOptions { mode: 0o666, overwrite: :nothing }
-  file_details.with_parent(path, (folder, name) => {
-    file_changes.with_uncommitted_file_in(folder, name, options, pending => {
-      var size = 0
-      write(bytes => {
-        pending.file.write_at(size, bytes) catch reason { fail io.error(path, reason) }
-        size += bytes.size
-      })
-
-      // As in save_images, the slow sync comes before the last look.
-      pending.file.sync() catch reason { fail io.error(path, reason) }
-      watch.check_unchanged()
-      pending.commit()
-    })
-  })
 }
 
 fn print_lines(text: Str) { Console.print(text.trim_suffix("\n")) }
