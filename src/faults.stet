@@ -4,7 +4,7 @@ import ./board { Board, Window, usual_window_size }
 import ./image
 import ./job { Job }
 import ./page
-import ./readback { Ignored, came_from }
+import ./readback { Ignored, Source, came_from }
 import ./span { Count, Span }
 import ./wiring
 
@@ -78,11 +78,11 @@ spec fn Findings.lists_all(self, job: Job, readbacks: [List<u8>]) -> Bool {
 }
 
 // Counts every fault, and lists the `limit` that have the lowest addresses.
-pub fn find<E>(
+pub fn find(
   job: Job,
   limit: Size,
+  source: any Source,
   window_size: Count = usual_window_size,
-  fetch: fn(Size, Size, edit [u8]) fails E,
 ) -> Findings {
   claim every readbacks: List<List<u8>> {
     if succeeds and came_from(readbacks) { result.are_true(job, readbacks, limit) }
@@ -106,7 +106,7 @@ pub fn find<E>(
     }
 
     window = job.board.window_at(address, window_size)
-    recombiner.read(job.board, ignored, window, fetch)
+    recombiner.read(job.board, ignored, window, source)
     findings.compare(job, window, recombiner.stripes, limit, edit scratch, proof_only(memory))
     spec memory += recombiner.stripes
     address = window.addresses.end

@@ -7,8 +7,16 @@ import ./image
 import ./model { Model, any_model }
 import ./partition { Partition }
 import ./plan_report
-import ./readback
+import ./readback { Source }
 import ./saved_plan
+
+data InMemory { chips: [List<u8>] }
+
+InMemory is Source {
+  fn fetch(self, chip: Size, offset: Size, edit bytes: [u8]) {
+    bytes.copy_from(@chips[chip][offset..offset + bytes.size])
+  }
+}
 
 fn make_job(model: Model, take sections: List<Section>) -> Job {
   board = board_file.parse(model.board_text)
@@ -94,9 +102,7 @@ test "a fill doesn't change the plan, and verify passes its images" (_run: u32) 
   expect plan_report.text(make_job(without_fill, job.sections)) == plan_report.text(job)
 
   images = images_of(job)
-  findings = faults.find(job, 1, any_window_size(), (chip, offset, edit bytes) => {
-    bytes.copy_from(images[chip][offset..offset + bytes.size])
-  })
+  findings = faults.find(job, 1, InMemory { chips: images }, any_window_size())
 
   expect findings.count() == 0
 }
@@ -110,9 +116,7 @@ test "a new bad block that moves no section gets no chip blamed" (_run: u32) {
     later = make_job(model, job.sections) catch Refused(_) { return }
     if later.pieces != job.pieces { return }
 
-    findings = faults.find(later, 1, any_window_size(), (chip, offset, edit bytes) => {
-      bytes.copy_from(images[chip][offset..offset + bytes.size])
-    })
+    findings = faults.find(later, 1, InMemory { chips: images }, any_window_size())
 
     expect findings.first_faults == []
   }
@@ -124,8 +128,8 @@ test "join reads any readbacks as the board would, bad blocks and all" (_run: u3
   var memory = List<u8>()
   readback.join(
     board_file.parse(model.board_text),
+    InMemory { chips: readbacks },
     any_window_size(),
-    (chip, offset, edit bytes) => bytes.copy_from(readbacks[chip][offset..offset + bytes.size]),
     piece => memory.extend(piece),
   )
 
@@ -141,8 +145,8 @@ test "extract reads any readbacks at a section's addresses, in order" (_run: u32
     readback.extract(
       job,
       i,
+      InMemory { chips: readbacks },
       any_window_size(),
-      (chip, offset, edit bytes) => bytes.copy_from(readbacks[chip][offset..offset + bytes.size]),
       bytes => extracted.extend(bytes),
     )
 
@@ -206,9 +210,7 @@ test "every damaged byte that matters is found, and nothing else is" (_run: u32)
     }
   }
 
-  findings = faults.find(job, 30, any_window_size(), (chip, offset, edit bytes) => {
-    bytes.copy_from(readbacks[chip][offset..offset + bytes.size])
-  })
+  findings = faults.find(job, 30, InMemory { chips: readbacks }, any_window_size())
 
   expect findings.first_faults == expected
   for chip, tally in findings.by_chip {

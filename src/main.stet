@@ -151,8 +151,7 @@ fn verify(job: Job, folder: Path, limit: Size, edit watch: Watch) -> Exit {
   }
 
   readbacks = readback_files.open(folder, job.board, edit watch)
-  findings =
-    faults.find(job, limit, (chip, at, edit bytes) => readbacks.fetch(chip, at, edit bytes))
+  findings = faults.find(job, limit, readbacks)
   text = fault_report.text(findings, job)
   watch.check_unchanged()
   io.write_stdout(text) catch e { fail ReportLost { message: e.unquoted() } }

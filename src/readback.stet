@@ -11,6 +11,14 @@ import ./wiring { erased }
 
 part proofs/readback
 
+// Where the chips' readbacks are kept. A chip goes by its place in the board's list.
+pub trait Source {
+  type Failure
+
+  // Sets `bytes` to the part of a chip's readback that begins at this offset.
+  fetch(self, chip: Size, offset: Size, edit bytes: [u8]) fails Self.Failure
+}
+
 // Every fetch so far gave the bytes that these readbacks have there.
 pub spec fn came_from(readbacks: [List<u8>]) -> Bool {
   every fetch_part(chip, offset, bytes, _) returned _ {
@@ -43,8 +51,8 @@ pub spec fn are_read(
 // Passes `add` the bytes at all of the board's addresses, in order and a piece at a time.
 pub fn join<E>(
   board: Board,
+  source: any Source,
   window_size: Count = usual_window_size,
-  fetch: fn(Size, Size, edit [u8]) fails E,
   add: fn([u8]) fails E,
 ) {
   claim before add_piece(address, bytes, _) {
@@ -62,7 +70,7 @@ pub fn join<E>(
   var recombiner = Recombiner(), address: Size = 0
   while address < board.capacity() {
     window = board.window_at(address, window_size)
-    recombiner.read(board, nothing_ignored, window, fetch)
+    recombiner.read(board, nothing_ignored, window, source)
     address = add_piece(address, recombiner.stripes, add)
   }
 }
@@ -72,8 +80,8 @@ pub fn join<E>(
 pub fn extract<E>(
   job: Job,
   section: Size,
+  source: any Source,
   window_size: Count = usual_window_size,
-  fetch: fn(Size, Size, edit [u8]) fails E,
   add: fn([u8]) fails E,
 ) {
   require section < job.sections.size
@@ -116,7 +124,7 @@ pub fn extract<E>(
       } else {
         window = board.window_at(held.end, window_size)
         held = window.addresses
-        if address < held.end { recombiner.read(board, nothing_ignored, window, fetch) }
+        if address < held.end { recombiner.read(board, nothing_ignored, window, source) }
       }
     }
   }
@@ -146,14 +154,13 @@ pub type Recombiner { pages: List<u8>, shares: List<u8>, pub readonly stripes: L
 
 pub fn Recombiner.new() -> Recombiner { Recombiner { pages: [], shares: [], stripes: [] } }
 
-// Sets `stripes` to the bytes at a window's addresses. `fetch(chip, offset, edit bytes)` gets part
-// of a readback.
-pub fn Recombiner.read<E>(
+// Sets `stripes` to the bytes at a window's addresses.
+pub fn Recombiner.read(
   edit self,
   board: Board,
   ignored: Ignored,
   window: Window,
-  fetch: fn(Size, Size, edit [u8]) fails E,
+  source: any Source,
 ) {
   proved require board.is_window(window) and board.has_bank(window.bank)
   claim if succeeds { @stripes.size == window.addresses.size() }
@@ -176,7 +183,7 @@ pub fn Recombiner.read<E>(
     }
 
     edit share = @shares[position * share_size..][..share_size]
-    read_share(board, ignored, first + position, window, edit @pages, edit share, fetch)
+    read_share(board, ignored, first + position, window, edit @pages, edit share, source)
   }
 
   window.bank.join(@shares, edit @stripes)
@@ -184,14 +191,14 @@ pub fn Recombiner.read<E>(
 }
 
 // Sets `share` to what the board reads from one chip in a window.
-fn read_share<E>(
+fn read_share(
   board: Board,
   ignored: Ignored,
   chip: Size,
   window: Window,
   edit pages: [u8],
   edit share: [u8],
-  fetch: fn(Size, Size, edit [u8]) fails E,
+  source: any Source,
 ) {
   proved require board.is_window(window) and share.size == window.indexes.size()
   claim every readbacks: List<List<u8>> {
@@ -202,7 +209,7 @@ fn read_share<E>(
     }
   }
 
-  fetch_part(chip, window.offsets.start, edit pages, fetch)
+  fetch_part(chip, window.offsets.start, edit pages, source)
   board.page.gather(pages, edit share)
   board.chips[chip].wiring.all_to_bus(edit share)
   ignored.blanks.lay_over(
@@ -220,12 +227,7 @@ fn read_share<E>(
   }
 }
 
-// Every fetch goes through here, since a claim can't name the calls of a parameter.
-fn fetch_part<E>(
-  chip: Size,
-  offset: Size,
-  edit bytes: [u8],
-  fetch: fn(Size, Size, edit [u8]) fails E,
-) {
-  fetch(chip, offset, edit bytes)
+// Every fetch goes through here, since a claim can't name the calls of a trait's member.
+fn fetch_part(chip: Size, offset: Size, edit bytes: [u8], source: any Source) {
+  source.fetch(chip, offset, edit bytes)
 }

@@ -4,6 +4,7 @@ import ./board { Board }
 import ./invalid { Invalid }
 import ./lines { Mistake }
 import ./links { Member }
+import ./readback { Source }
 import ./watch { Watch }
 
 // A file for each of a board's chips, in order.
@@ -25,15 +26,17 @@ pub fn open(folder: Path, board: Board, edit watch: Watch) -> Readbacks {
   Readbacks { files }
 }
 
-pub fn Readbacks.fetch(self, chip: Size, offset: Size, edit bytes: [u8]) fails Invalid {
-  claim never uses files except [files.read]
-  claim every contents: List<u8> {
-    if succeeds and io.holds(@files[chip].name, contents) {
-      bytes.is_empty() or appears_at(contents, bytes, offset)
+pub Readbacks is Source {
+  fn fetch(self, chip: Size, offset: Size, edit bytes: [u8]) fails Invalid {
+    claim never uses files except [files.read]
+    claim every contents: List<u8> {
+      if succeeds and io.holds(@files[chip].name, contents) {
+        bytes.is_empty() or appears_at(contents, bytes, offset)
+      }
     }
-  }
 
-  file = @files[chip]
-  size = file.read_at(offset, edit bytes) catch e { fail Invalid { message: e.unquoted() } }
-  if size < bytes.size { fail Invalid { message: file.error(:changed).unquoted() } }
+    file = @files[chip]
+    size = file.read_at(offset, edit bytes) catch e { fail Invalid { message: e.unquoted() } }
+    if size < bytes.size { fail Invalid { message: file.error(:changed).unquoted() } }
+  }
 }

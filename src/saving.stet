@@ -47,7 +47,7 @@ pub fn save_images(job: Job, folder: Path, watch: Watch) {
 
 pub fn save_joined(board: Board, folder: Path, out: Path, edit watch: Watch) {
   save_from_readbacks(board, folder, out, edit watch, (readbacks, add) => {
-    readback.join(board, (chip, at, edit bytes) => readbacks.fetch(chip, at, edit bytes), add)
+    readback.join(board, readbacks, add)
   })
 }
 
@@ -56,7 +56,7 @@ pub fn save_section(job: Job, name: Str, folder: Path, out: Path, edit watch: Wa
     else fail Invalid { message: "the firmware has no section named {name}" }
 
   save_from_readbacks(job.board, folder, out, edit watch, (readbacks, add) => {
-    readback.extract(job, i, (chip, at, edit bytes) => readbacks.fetch(chip, at, edit bytes), add)
+    readback.extract(job, i, readbacks, add)
   })
 }
 
