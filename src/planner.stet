@@ -1,4 +1,5 @@
-// Chooses an address for every section.
+// Chooses an address for every section. Fixed sections and partitions are *immovable*, and the
+// movable sections are placed around them.
 import ./bad_blocks { BadBlock }
 import ./lane { exact_address }
 import ./packing { Item }
@@ -37,7 +38,7 @@ pub fn plan(requests: [Request], capacity: Size, bad: [BadBlock]) -> List<Span> 
 
   // A fixed address or a partition is blamed only when it really can't be used.
   claim if fails :past_end(_) | :on_bad_block(_, _) | :overlap(_, _) | :too_few_good(_, _, _) {
-    not (can_be_fixed(requests, capacity, bad) and partitions_fit(requests, capacity, bad))
+    not (fixed_sections_fit(requests, capacity, bad) and partitions_fit(requests, capacity, bad))
   }
 
   // A lack of room is blamed only when no plan is possible.
@@ -50,8 +51,8 @@ pub fn plan(requests: [Request], capacity: Size, bad: [BadBlock]) -> List<Span> 
   }
 
   check_partitions(requests, capacity, bad)
-  fixed = place_fixed(requests, capacity, bad)
-  gaps = find_gaps(fixed, capacity, bad)
+  immovable = place_immovable(requests, capacity, bad)
+  gaps = find_gaps(immovable, capacity, bad)
   prove every spans: List<Span> {
     if is_possible(spans, requests, capacity, bad) {
       is_arrangement(starts_of(spans), requests, gaps)
@@ -60,11 +61,11 @@ pub fn plan(requests: [Request], capacity: Size, bad: [BadBlock]) -> List<Span> 
 
   // Large sections are the hardest to fit, so they choose first, unless that leaves one out.
   largest_first = requests.map(request => -request.size)
-  if place_movable(requests, largest_first, fixed, gaps) is some(spans) { return spans }
+  if place_movable(requests, largest_first, immovable, gaps) is some(spans) { return spans }
 
   // In a packing's own order, each section lands no higher than it does in that packing. So the
   // next one's place there is still free.
-  placed = place_movable(requests, search(requests, gaps), fixed, gaps)
+  placed = place_movable(requests, search(requests, gaps), immovable, gaps)
   prove placed is not none  // So the panic can't happen.
   placed else panic("a packing's order fits")
 }
@@ -99,13 +100,14 @@ fn Request.insists_on_part_of(self, span: Span) -> Bool {
   start < span.end and span.start < start + size
 }
 
-// Places the fixed sections and the partitions.
-fn place_fixed(requests: [Request], capacity: Size, bad: [BadBlock]) -> List<Span> fails Refusal {
+// Returns a span for each request, in which the movable ones are still unplaced.
+fn place_immovable(requests: [Request], capacity: Size, bad: [BadBlock]) -> List<Span>
+    fails Refusal {
   proved require partitions_fit(requests, capacity, bad)
-  claim succeeds == can_be_fixed(requests, capacity, bad)
+  claim succeeds == fixed_sections_fit(requests, capacity, bad)
   claim succeeds or fails :past_end(_) | :on_bad_block(_, _) | :overlap(_, _)
   claim if succeeds {
-    keeps_fixed_addresses(result, requests)
+    has_immovables_in_place(result, requests)
       and is_safe(result, requests, capacity, bad)
       and every i, request in requests {
         request.position is not :movable(_) or result[i] == unplaced
@@ -203,21 +205,26 @@ fn search(requests: [Request], gaps: [Span]) -> List<Int> fails Refusal {
 }
 
 // Gives each movable section the lowest place that's left, in order of rank.
-fn place_movable(requests: [Request], ranks: [Int], fixed: [Span], room: [Span]) -> List<Span>? {
-  proved require keeps_fixed_addresses(fixed, requests) and are_apart(fixed)
-  proved require are_in_order(room) and every gap in room { is_clear_of(gap, fixed) }
+fn place_movable(
+  requests: [Request],
+  ranks: [Int],
+  immovable: [Span],
+  room: [Span],
+) -> List<Span>? {
+  proved require has_immovables_in_place(immovable, requests) and are_apart(immovable)
+  proved require are_in_order(room) and every gap in room { is_clear_of(gap, immovable) }
   claim if is_arrangement(ranks, requests, room) { result is not none }
   claim if result is some(spans) {
     spans.size == requests.size and are_apart(spans) and every i, span in spans {
-      satisfies(span, requests[i]) and (span == fixed[i] or is_within(span, room))
+      satisfies(span, requests[i]) and (span == immovable[i] or is_within(span, room))
     }
   }
 
-  var spans = copy fixed, gaps = copy room
+  var spans = copy immovable, gaps = copy room
   order = List.filled_by(requests.size, i => i).sorted_by(i => ranks[i])
   for done, section in order {
     invariant every gap in gaps { is_clear_of(gap, spans) and is_within(gap, room) }
-    invariant every i, span in spans { span == fixed[i] or is_within(span, room) }
+    invariant every i, span in spans { span == immovable[i] or is_within(span, room) }
     invariant every i, request in requests {
       if request.position is not :movable(_) or order[..done].has(i) {
         satisfies(spans[i], request)
@@ -328,14 +335,15 @@ spec fn is_clear_of(gap: Span, taken: [Span]) -> Bool {
   every span in taken { not gap.overlaps(span) }
 }
 
-spec fn keeps_fixed_addresses(spans: [Span], requests: [Request]) -> Bool {
+spec fn has_immovables_in_place(spans: [Span], requests: [Request]) -> Bool {
   spans.size == requests.size and every i, request in requests {
     if request.position is not :movable(_) { satisfies(spans[i], request) }
   }
 }
 
-// Every fixed address is usable, and no two fixed sections want the same byte.
-spec fn can_be_fixed(requests: [Request], capacity: Int, bad: [BadBlock]) -> Bool {
+// Every fixed address is usable, and no two fixed sections want the same byte. This leaves the
+// partitions to `partitions_fit`.
+spec fn fixed_sections_fit(requests: [Request], capacity: Int, bad: [BadBlock]) -> Bool {
   every i, request in requests {
     if request.position is :fixed(start) {
       is_usable(start, start + request.size, capacity, bad) and every j in 0..i {
