@@ -39,78 +39,51 @@ pub fn Member.open(self) -> io.File {
   pipe
 }
 
-// Returns the link that leads it out of its folder, which may be a folder on the way to it. If it
-// can't tell, or the way is blocked before it leaves, that's left for opening the file to find.
-pub fn Member.link_out(self) -> Text? {
-  first_link_out(@folder, @name) catch _ { none }
+// Where the links on the way to a member lead.
+pub type Route =
+  | stays_inside
+  | leads_out(link: Text)  // The link is the member itself, or a folder on the way to it.
+  | unknown                // That's left for opening the file to find.
+
+pub fn Member.route(self) -> Route {
+  match @walk(@folder.display()) catch _ { Ending.unreadable } {
+    :inside => :stays_inside
+    :above(link) => :leads_out(link)
+    :elsewhere(link, target) => @route_by_guessing(link, target) catch _ { :unknown }
+    :nowhere(_) | :unreadable => :unknown
+  }
 }
 
-// If there's a `guess`, it's taken to be an absolute path of the folder.
-fn first_link_out(folder: Path, name: Str, guess: Text? = none) -> Text? {
-  var reached = List<Text>(), links = 0
-  own_steps = steps_of(name)
-  for done, own_step in own_steps {
-    link = own_steps[..=done].join("/")
-    var ahead: List<Text> = [own_step]  // The next step is last.
-    while ahead.pop() is some(step) {
-      if step == ".." {
-        if reached.pop() is none { return link }
-        continue
-      }
-
-      here = if reached.is_empty() { step } else { "{reached.join("/")}/{step}" }
-      path = try folder.inside(here)
-      match file_details.metadata(path, follow: false)?.kind {
-        some(:folder) => reached.push(step)
-        some(:link) if links < most_links => {
-          links += 1
-
-          // This works in a folder that can't be listed. It only reads, so although check guesses
-          // that it might edit, the limits mustn't be widened for it.
-          target = system.decode_file_name(file_details.link_target(path))
-          if not target.starts_with("/") {
-            ahead.append(steps_of(target).reversed())
-            continue
-          }
-
-          known =
-            below(io.real_path(folder), target) else below(guess else folder.display(), target)
-          if known is none and guess is none { return guess_link_out(folder, name, link, target) }
-          steps = known else return link
-          ahead.append(steps.reversed())
-          reached.clear()
-        }
-        none | some(:link) if guess is not none => return link  // The guess led nowhere.
-        else => return none
+// If the folder is given as a link such as `current`, the runtime also follows a link to
+// $PWD/current/FILE. So a `link` that seems to lead elsewhere only counts as leading out if no
+// guess at the folder's path brings it to a file inside.
+fn Member.route_by_guessing(self, link: Str, target: Str) -> Route {
+  var furthest = Text(link)
+  for guess in guesses_at(@folder, target) {
+    match @walk(guess) {
+      // The guess may be wrong, so the runtime has to decide.
+      :inside | :unreadable => return :unknown
+      :above(last) | :elsewhere(last, _) | :nowhere(last) => if last.size > furthest.size {
+        furthest = last
       }
     }
   }
 
-  none
+  :leads_out(furthest)
 }
 
-// Returns the rest of an absolute path, if it begins with that of the folder.
-fn below(folder: Str, path: Str) -> List<Text>? {
-  (start, steps) = (steps_of(folder), steps_of(path))
-  if not folder.starts_with("/") or steps.first_items(start.size) != start { return none }
-  steps[start.size..]
-}
-
-// If the folder is given as a link such as `current`, the runtime also follows a link to
-// $PWD/current/FILE. Our limits don't let us look up $PWD, so each start of `target` that ends with
-// the folder's name is tried. If one of them stays inside, the runtime has to decide.
-fn guess_link_out(folder: Path, name: Str, link: Str, target: Str) -> Text? {
-  if not may_need_guess(folder) { return link }
+// Our limits don't let us look up $PWD, so this returns each start of an absolute `target` that
+// ends with the folder's path as it was given.
+fn guesses_at(folder: Path, target: Str) -> List<Text> {
+  if not may_need_guess(folder) { return [] }
 
   (given, steps) = (steps_of(folder.display()), steps_of(target))
-  var furthest = Text(link)
+  var guesses = List<Text>()
   for end in 0..=steps.size {
-    if steps[..end].last_items(given.size) != given { continue }
-    found = try first_link_out(folder, name, "/{steps[..end].join("/")}")
-    if found.size > furthest.size { furthest = found }
+    if steps[..end].last_items(given.size) == given { guesses.push("/{steps[..end].join("/")}") }
   }
 
-  furthest
+  guesses
 }
 
 // Whether the path is relative, and may go through a link. We can only look at its last name.
@@ -121,6 +94,64 @@ fn may_need_guess(folder: Path) -> Bool {
   names.size > 1
     or folder.name() is none
     or file_details.metadata(folder, follow: false)?.kind is some(:link)
+}
+
+// Where a walk from the folder ends. `link` is as much of the member's name as it had taken by
+// then.
+type Ending =
+  | inside
+  | above(link: Text)                    // A .. climbed out of the folder.
+  | elsewhere(link: Text, target: Text)  // An absolute target didn't begin with the folder's path.
+  | nowhere(link: Text)                  // A name was missing, or the links were a loop.
+  | unreadable                           // A name couldn't be looked up.
+
+// Follows the member's name a step at a time. An absolute target leads back to the folder if it
+// begins with the folder's real path, or with `other_path`.
+fn Member.walk(self, other_path: Str) -> Ending {
+  var reached = List<Text>(), links = 0
+  own_steps = steps_of(@name)
+  for done, own_step in own_steps {
+    link = own_steps[..=done].join("/")
+    var ahead: List<Text> = [own_step]  // The next step is last.
+    while ahead.pop() is some(step) {
+      if step == ".." {
+        if reached.pop() is none { return :above(link) }
+        continue
+      }
+
+      here = if reached.is_empty() { step } else { "{reached.join("/")}/{step}" }
+      path = @folder.inside(here) else return :unreadable
+      match file_details.metadata(path, follow: false)?.kind {
+        some(:folder) => reached.push(step)
+        some(:link) if links < most_links => {
+          links += 1
+          target = target_of(path)
+          if target.starts_with("/") {
+            rest = below(io.real_path(@folder), target) else below(other_path, target)
+            ahead.append((rest else return :elsewhere(link, target)).reversed())
+            reached.clear()
+          } else {
+            ahead.append(steps_of(target).reversed())
+          }
+        }
+        none | some(:link) => return :nowhere(link)
+        else => return :inside  // It's a file, so the walk can go no further.
+      }
+    }
+  }
+
+  :inside
+}
+
+// Unlike `link_target_in`, this call works in a folder that can't be listed. It only reads, so
+// although stet guesses that it might edit, the limits mustn't be widened for it.
+fn target_of(link: Path) -> Text { system.decode_file_name(file_details.link_target(link)) }
+
+// Returns the rest of an absolute path, if it begins with that of the folder.
+fn below(folder: Str, path: Str) -> List<Text>? {
+  (start, steps) = (steps_of(folder), steps_of(path))
+  if not folder.starts_with("/") or steps.first_items(start.size) != start { return none }
+  steps[start.size..]
 }
 
 fn steps_of(path: Str) -> List<Text> {

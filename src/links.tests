@@ -39,10 +39,27 @@ test "no link that the runtime would follow is said to lead out" {
         name = "link-{i}-{j}-{k}"
         link("fw/{name}", "{start}{rest}")
         member = Member(folder, name)
-        if member.link_out() is not none { expect io.open(member.path) fails _ }
+        if member.route() is :leads_out(_) { expect io.open(member.path) fails _ }
       }
     }
   }
+}
+
+test "a link that stays inside is told from one that can't be judged" {
+  make_folder()
+  (target, route) = each(
+    ("real", Route.stays_inside),
+    ("/here/disk/build/fw/real", Route.stays_inside),
+    ("../real", Route.leads_out("link")),
+    ("/other/real", Route.leads_out("link")),
+    ("/other/current/nothing", Route.leads_out("link")),
+    ("/other/current/real", Route.unknown),
+    ("nothing", Route.unknown),
+    ("link", Route.unknown),
+  )
+
+  link("fw/link", target)
+  expect Member("current", "link").route() == route
 }
 
 test "only the pipe that's inside the folder is opened by its other path" {

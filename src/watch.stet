@@ -12,7 +12,7 @@ type Watched { member: Member, when_opened: io.Stat }
 pub fn Watch.new() -> Watch { Watch { files: [] } }
 
 pub fn Watch.open(edit self, member: Member) -> io.File {
-  if member.link_out() is some(link) {
+  if member.route() is :leads_out(link) {
     subject = if link == member.name { "it's" } else { "{member.folder.display()}/{link} is" }
     fail Invalid(member.path, Mistake { message: "{subject} a link that leads out of its folder" })
   }
@@ -27,7 +27,7 @@ pub fn Watch.open(edit self, member: Member) -> io.File {
 pub fn Watch.check_unchanged(self) fails Invalid {
   // A file may have been replaced by a link that can't be followed.
   for file in @files {
-    if file.member.link_out() is not none { fail file.changed() }
+    if file.member.route() is :leads_out(_) { fail file.changed() }
   }
 
   for file in @files {
