@@ -5,8 +5,7 @@ import io
 import system
 import unix { FileInfo }
 
-// Every such folder's name begins with `common_prefix`. It's usually `prefix` and the output's
-// name.
+// Its name always begins with `common_prefix`, and is usually `prefix` and the output's name.
 const common_prefix = ".partial-tree-"
 const prefix = "{common_prefix}of-"
 
@@ -45,8 +44,7 @@ pub fn in_the_way(out: Path, failure: error.Error) -> Text? {
 fn obstacle_in(failure: error.Error) -> Obstacle? {
   obstacle = try Obstacle.all.first_where(each => each.code == failure.code)
 
-  // A save is also denied if it may not write there at all, but then the error names something
-  // else.
+  // A save can be denied for other reasons, but then the error doesn't name the hidden folder.
   if obstacle is :unusable and not failure.subject.starts_with(common_prefix) { return none }
   obstacle
 }
