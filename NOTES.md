@@ -45,7 +45,6 @@ None.
 - split's `--out` can't be `.` or a link.
 - On a disk that has neither an exclusive rename nor hard links, join and extract can only look just before they rename. So there they could replace a file that another program makes at that moment.
 - If the name of split's output has more than 238 bytes, its hidden folder is named by a hash. A message may then give it only as `.partial-tree-…`, and the last look at the firmware comes before the images are synced.
-- If the reader of its pipe has gone, as after `| head`, verify counts its report as lost, and exits with 101. plan and split end quietly then, with 141.
 
 ### Memory
 - A bank's smallest run of whole pages and whole interleaves has to fit in memory, about three times over for verify. If it doesn't, the program stops with exit code 102, or the system kills it. That run is large if the interleave is huge, or doesn't line up with the pages: verify takes 6 GiB for eight 256 MiB chips with an interleave of `256M`. Chips that simply follow each other can each be given a bank, which avoids that.
